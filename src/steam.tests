@@ -1,0 +1,33 @@
+import ./basket { Dish }
+
+fn hot(dish: Dish) -> Basket { Basket { dish, chill: 0 } }
+
+test "with no baskets, all of the steam escapes" {
+  expect flow([]) == Flow { soaked: [], escaping: 100 }
+}
+
+test "each basket takes its share of what the ones below it left" {
+  expect flow([hot(:har_gow), hot(:har_gow), hot(:lotus_rice)])
+    == Flow { soaked: [10, 9, 22], escaping: 59 }
+}
+
+test "a cold, dense dish at the bottom starves everything above it" {
+  expect flow([Basket.new(:lotus_rice), hot(:har_gow), hot(:har_gow)])
+    == Flow { soaked: [54, 5, 5], escaping: 36 }
+}
+
+test "the steam runs out in a very tall stack" {
+  tall = flow(List.filled(500, hot(:siu_mai)))
+  expect tall.escaping == 0 and tall.soaked.sum() == 100 and tall.soaked[499] == 0
+}
+
+test "a basket takes nothing from those below it, and never helps those above" (
+  below: List<Basket>,
+  added: Basket,
+  above: List<Basket>,
+) {
+  without = flow(below + above).soaked
+  with_added = flow(below + [added] + above).soaked
+  expect with_added[..below.size] == without[..below.size]
+  for level in below.size..without.size { expect with_added[level + 1] <= without[level] }
+}
