@@ -1,0 +1,137 @@
+// The stack of baskets on the wok, and the cook's hands, which lift part of it and slip baskets in
+// and out at the gap.
+import ./basket { Basket, heat }
+import ./steam { Flow, wok_output }
+
+const grip_ticks = 2
+const ticks_per_lifted_basket = 2
+const slip_ticks = 3
+
+pub type Tower {
+  // From the bottom up, including any that are lifted.
+  pub readonly baskets: List<Basket> = [],
+  // How many baskets are below the place where the cook works. So 0 is right on the wok.
+  pub readonly marker: Size = 0,
+  // Whether the baskets above the marker are in the air.
+  pub readonly is_lifted: Bool = false,
+  // The ticks until the cook's hands are free.
+  pub readonly busy_ticks: Size = 0,
+}
+  claim @marker <= @baskets.size
+  claim if @is_lifted { @marker < @baskets.size }
+
+pub fn Tower.new() -> Tower { Tower {} }
+
+// How many baskets are on the steam.
+pub fn Tower.standing_count(self) -> Size {
+  if @is_lifted { @marker } else { @baskets.size }
+}
+
+// The basket just below the marker, which is the one that would be slipped out.
+pub fn Tower.marked(self) -> Basket? { @baskets.get(@marker - 1) }
+
+// Whether nothing rests on the marked place.
+pub fn Tower.has_gap(self) -> Bool { @standing_count() == @marker }
+
+pub fn Tower.can_slip(self) -> Bool { @has_gap() and @busy_ticks == 0 }
+
+pub fn Tower.flow(self) -> Flow { steam.flow(@baskets[..@standing_count()]) }
+
+pub fn lift_ticks(count: Size) -> Int { grip_ticks + ticks_per_lifted_basket * count }
+
+pub proof fn taller_takes_longer(shorter: Size, taller: Size) {
+  require shorter < taller
+  claim 0 < lift_ticks(shorter) < lift_ticks(taller)
+}
+
+// Lifts everything above the marker. Those baskets are off the steam from now on.
+pub fn Tower.lift(edit self) {
+  proved require not @has_gap() and @busy_ticks == 0
+  claim @baskets == old @baskets and @marker == old @marker and @is_lifted
+  claim @busy_ticks == lift_ticks(@baskets.size - @marker)
+
+  @is_lifted = true
+  @busy_ticks = lift_ticks(@baskets.size - @marker)
+}
+
+pub fn Tower.set_back(edit self) {
+  claim @baskets == old @baskets and @marker == old @marker and not @is_lifted
+
+  @is_lifted = false
+}
+
+// Sets back whatever is lifted, since the gap can't move.
+pub fn Tower.move_marker(edit self, marker: Size) {
+  proved require marker <= @baskets.size
+  claim @baskets == old @baskets and @marker == marker and not @is_lifted
+
+  @is_lifted = false
+  @marker = marker
+}
+
+// The new basket becomes the marked one.
+pub fn Tower.slip_in(edit self, basket: Basket) {
+  proved require @can_slip()
+  claim @baskets == (old @baskets)[..old @marker] + [basket] + (old @baskets)[old @marker..]
+  claim @marked() == some(basket) and @is_lifted == old @is_lifted
+
+  @baskets.insert(@marker, basket)
+  @marker += 1
+  @busy_ticks = slip_ticks
+}
+
+// Removes the marked basket.
+pub fn Tower.slip_out(edit self) -> Basket {
+  proved require @can_slip() and @marker > 0
+  claim old @baskets == @baskets[..@marker] + [result] + @baskets[@marker..]
+  claim @marker == old @marker - 1 and @is_lifted == old @is_lifted
+
+  @marker -= 1
+  @busy_ticks = slip_ticks
+  @baskets.remove(@marker)
+}
+
+// Lets one tick pass, and returns the steam that escaped.
+pub fn Tower.tick(edit self) -> Size {
+  claim @marker == old @marker and @is_lifted == old @is_lifted
+  claim @busy_ticks == max(old @busy_ticks - 1, 0)
+
+  // **Order.** Every basket stays at its height.
+  claim @baskets.size == old @baskets.size
+  claim every level, basket in @baskets { basket.dish == (old @baskets)[level].dish }
+
+  // **No steam appears or vanishes,** going by the heat that the baskets really gain.
+  claim total_heat(@baskets[..@standing_count()]) + result
+    == total_heat((old @baskets)[..@standing_count()]) + wok_output
+
+  // **Lifted baskets get no steam, and cool.**
+  claim every level in @standing_count()..@baskets.size {
+    @baskets[level] == (old @baskets)[level].cooled()
+  }
+
+  flow = @flow()
+  standing = @standing_count()
+  @baskets =
+    steamed(@baskets[..standing], flow.soaked) + @baskets[standing..].map(basket => basket.cooled())
+
+  if @busy_ticks > 0 { @busy_ticks -= 1 }
+  flow.escaping
+}
+
+fn steamed(stack: [Basket], soaked: [Size]) -> List<Basket> {
+  proved require soaked.size == stack.size
+  claim result.size == stack.size
+  claim every level, basket in result { basket.dish == stack[level].dish }
+  claim total_heat(result) == total_heat(stack) + soaked.sum()
+
+  var after = List<Basket>()
+  for level, basket in stack {
+    invariant total_heat(after) == total_heat(stack[..level]) + soaked[..level].sum()
+
+    after.push(basket.soaked(soaked[level]))
+  }
+
+  after
+}
+
+spec fn total_heat(stack: [Basket]) -> Int { stack.sum(basket => heat(basket)) }
