@@ -1,0 +1,160 @@
+// The dining room: who is waiting for what, who gets a finished dish, and what they pay. Times are
+// in ticks since the shift began.
+import ./basket { Basket, Dish }
+
+pub table Table | letter: Str {
+  a             | "A"
+  b             | "B"
+  c             | "C"
+  d             | "D"
+}
+
+// A party walks out if it hasn't had everything this long after it sat down.
+pub const patience_ticks = 900
+
+// A table is free this long after its party leaves.
+const clearing_ticks = 30
+
+// The tip is whole if the last dish comes this soon after the first, and is gone at `no_tip_ticks`.
+pub const together_ticks = 60
+pub const no_tip_ticks = 200
+
+pub type Outcome = together | apart | walked_out
+pub data Departure { at: Size, outcome: Outcome, tip: Size }
+
+pub data Party {
+  table: Table,
+  seated_at: Size,
+  ordered: List<Dish>,
+  // The part of the order that hasn't been served.
+  awaited: List<Dish>,
+  first_served_at: Size? = none,
+  bill: Size = 0,
+  departure: Departure? = none,
+}
+
+pub fn Party.awaits(self, dish: Dish) -> Bool { @departure is none and @awaited.has(dish) }
+
+pub fn Party.leaves_at(self) -> Int { @seated_at + patience_ticks }
+
+// The tip for a bill whose first and last dishes came `spread` ticks apart.
+pub fn tip(bill: Size, spread: Int) -> Size {
+  claim result <= bill
+  claim if spread <= together_ticks { result == bill }
+  claim if spread >= no_tip_ticks { result == 0 }
+
+  if spread <= together_ticks { return bill }
+  if spread >= no_tip_ticks { return 0 }
+  bill * (no_tip_ticks - spread) / (no_tip_ticks - together_ticks)
+}
+
+// **Together pays.**
+pub proof fn closer_never_tips_less(bill: Size, closer: Int, further: Int) {
+  require closer <= further
+  claim tip(bill, closer) >= tip(bill, further)
+}
+
+// A dish that's soggy or has gone cold sells at half price.
+pub fn price(basket: Basket) -> Size {
+  if basket.is_soggy() or basket.is_cold() { basket.dish.price / 2 } else { basket.dish.price }
+}
+
+fn Party.after_serving(self, basket: Basket, now: Size) -> Party {
+  proved require @awaits(basket.dish)
+  claim result.table == @table and result.seated_at == @seated_at
+  claim result.bill == @bill + price(basket)
+  claim result.awaited.size == @awaited.size - 1
+  claim every dish: Dish {
+    result.awaited.count(it => it == dish)
+      == @awaited.count(it => it == dish) - if dish == basket.dish { 1 } else { 0 }
+  }
+
+  var party = self
+  _ = party.awaited.remove(@awaited.find(basket.dish) else panic("the dish is awaited"))
+  party.bill += price(basket)
+  first = @first_served_at else now
+  party.first_served_at = first
+  if party.awaited.is_empty() {
+    outcome: Outcome = if now - first <= together_ticks { :together } else { :apart }
+    party.departure = Departure { at: now, outcome, tip: tip(party.bill, now - first) }
+  }
+
+  party
+}
+
+// Every party of the shift so far, including those that have left.
+pub type Room { pub readonly parties: List<Party> = [] }
+
+pub fn Room.new() -> Room { Room {} }
+
+// The party that's at this table, or that left it too recently for it to be cleared.
+pub fn Room.party_at(self, table: Table, now: Size) -> Party? {
+  party = try @parties.last_where(party => party.table == table)
+  if party.departure is some(departure) and now - departure.at >= clearing_ticks { return none }
+  party
+}
+
+// Returns false if no table is free.
+pub fn Room.seat(edit self, order: [Dish], now: Size) -> Bool {
+  table = Table.all.first_where(table => @party_at(table, now) is none) else return false
+  @parties.push(Party { table, seated_at: now, ordered: copy order, awaited: copy order })
+  true
+}
+
+// The position in `parties` of the one that would get this dish.
+pub fn Room.longest_waiting(self, dish: Dish) -> Size? {
+  claim (result is none) == every party in @parties { not party.awaits(dish) }
+  claim if result is some(chosen) {
+    chosen < @parties.size and @parties[chosen].awaits(dish) and every party in @parties {
+      if party.awaits(dish) { @parties[chosen].seated_at <= party.seated_at }
+    }
+  }
+
+  var longest: Size? = none
+  for index, party in @parties {
+    if not party.awaits(dish) { continue }
+    if longest is some(other) and @parties[other].seated_at <= party.seated_at { continue }
+    longest = index
+  }
+
+  longest
+}
+
+// Returns the table that gets the dish, or none if nobody is waiting for it.
+pub fn Room.serve(edit self, basket: Basket, now: Size) -> Table? {
+  // **Nobody gets raw food.**
+  proved require basket.is_finished()
+
+  // **The longest wait is served first,** and no other party is touched.
+  claim match (old self).longest_waiting(basket.dish) {
+    none => result is none and @parties == old @parties
+    some(chosen) => result == some((old @parties)[chosen].table)
+      and @parties.size == (old @parties).size
+      and every index, party in old @parties {
+        @parties[index] == if index == chosen { party.after_serving(basket, now) } else { party }
+      }
+  }
+
+  chosen = try @longest_waiting(basket.dish)
+  @parties[chosen] = @parties[chosen].after_serving(basket, now)
+  @parties[chosen].table
+}
+
+// Parties that are out of patience leave. They pay for what they've had, with no tip.
+pub fn Room.lose_impatient(edit self, now: Size) {
+  for edit party in @parties {
+    if party.departure is none and now >= party.leaves_at() {
+      party.departure = Departure { at: now, outcome: :walked_out, tip: 0 }
+    }
+  }
+}
+
+pub fn Room.is_empty(self, now: Size) -> Bool {
+  Table.all.all(table => @party_at(table, now) is none)
+}
+
+pub fn Room.sales(self) -> Int { @parties.sum(party => party.bill) }
+
+pub fn Room.tips(self) -> Int { @parties.sum(party => party.departure?.tip else 0) }
+
+pub fn Room.takings(self) -> Int { @sales() + @tips() }
