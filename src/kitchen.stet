@@ -1,0 +1,151 @@
+// What the cook does at the player's commands, with the tower and the counter beside it.
+import ./basket { Basket, Dish }
+import ./dining { Room, Table }
+import ./steam
+import ./tower { Tower }
+
+// Without a limit, a key that's held down would keep the cook busy long after it was let go.
+const max_queued = 8
+
+pub type Command = up | down | lift_or_set_back | add(Dish) | take_out | put_back | bin
+
+// What the last command led to, for the player to read.
+pub type News =
+  | served(Basket, Table)
+  | put_on_counter(Basket)
+  | binned(Basket)
+  | counter_is_full
+  | counter_is_empty
+  | nothing_marked
+  | nothing_to_lift
+
+pub type Kitchen {
+  pub readonly tower: Tower = Tower.new(),
+  // A basket that was slipped out and couldn't be served.
+  pub readonly counter: Basket? = none,
+  // Commands that wait for the cook's hands, oldest first.
+  pub readonly queued: List<Command> = [],
+  // With the tick at which it happened.
+  pub readonly news: (News, Size)? = none,
+  // Totals for the shift, in units.
+  pub readonly steam_made: Size = 0,
+  pub readonly steam_escaped: Size = 0,
+}
+
+pub fn Kitchen.new() -> Kitchen { Kitchen {} }
+
+// Carries out the command, or queues it if the cook is busy.
+pub fn Kitchen.command(edit self, command: Command, edit room: Room, now: Size) {
+  if @queued.size < max_queued { @queued.push(command) }
+  @work(edit room, now)
+}
+
+pub fn Kitchen.cancel_queued(edit self) { @queued.clear() }
+
+pub fn Kitchen.tick(edit self, edit room: Room, now: Size) {
+  @steam_made += steam.wok_output
+  @steam_escaped += @tower.tick()
+  if @counter is some(basket) {
+    cooled = basket.cooled()
+    @counter = if @offer(cooled, edit room, now) { none } else { cooled }
+  }
+
+  @work(edit room, now)
+}
+
+fn Kitchen.work(edit self, edit room: Room, now: Size) {
+  while @queued.first() is some(command) and @attempt(command, edit room, now) {
+    _ = @queued.remove(0)
+  }
+}
+
+// Returns false if the command has to wait.
+fn Kitchen.attempt(edit self, command: Command, edit room: Room, now: Size) -> Bool {
+  is_pointing = command is :up | :down and not @tower.is_lifted
+  if @tower.busy_ticks > 0 and not is_pointing { return false }
+
+  match command {
+    :up => @tower.move_marker(min(@tower.marker + 1, @tower.baskets.size))
+    :down => @tower.move_marker(max(@tower.marker - 1, 0))
+    :lift_or_set_back => @lift_or_set_back(now)
+    :add(dish) => {
+      if not @open_gap() { return false }
+      @tower.slip_in(Basket.new(dish))
+    }
+    :take_out if @tower.marker == 0 => @news = (:nothing_marked, now)
+    :take_out => {
+      if not @open_gap() { return false }
+      @take_out(edit room, now)
+    }
+    :put_back => if @counter is some(basket) {
+      if not @open_gap() { return false }
+      @tower.slip_in(basket)
+      @counter = none
+    } else {
+      @news = (:counter_is_empty, now)
+    }
+    :bin => @news =
+      (if @counter.take() is some(basket) { :binned(basket) } else { :counter_is_empty }, now)
+  }
+
+  true
+}
+
+fn Kitchen.lift_or_set_back(edit self, now: Size) {
+  proved require @tower.busy_ticks == 0
+
+  if @tower.is_lifted {
+    @tower.set_back()
+  } else if @tower.has_gap() {
+    @news = (:nothing_to_lift, now)
+  } else {
+    @tower.lift()
+  }
+}
+
+// Returns whether the marked place is clear, and otherwise starts to lift what rests on it.
+fn Kitchen.open_gap(edit self) -> Bool {
+  proved require @tower.busy_ticks == 0
+  claim result == @tower.can_slip() and @tower.marker == old @tower.marker
+
+  if @tower.has_gap() { return true }
+  @tower.lift()
+  false
+}
+
+// The marked basket goes to a table, or else to the counter, or else stays where it is.
+fn Kitchen.take_out(edit self, edit room: Room, now: Size) {
+  proved require @tower.can_slip() and @tower.marker > 0
+
+  // A basket on the counter is never pushed off it.
+  claim if old @counter is not none { @counter == old @counter }
+
+  // A finished dish that somebody awaits is always served, and nothing else is.
+  spec basket = (old @tower).baskets[(old @tower).marker - 1]
+  claim if basket.is_finished() and (old room).longest_waiting(basket.dish) is some(chosen) {
+    room.parties[chosen].bill == (old room).parties[chosen].bill + dining.price(basket)
+      and @tower.baskets.size == old @tower.baskets.size - 1
+      and @counter == old @counter
+  } else {
+    room.parties == (old room).parties
+      and if old @counter is none { @counter == some(basket) } else { @tower == old @tower }
+  }
+
+  marked = @tower.baskets[@tower.marker - 1]
+  if @offer(marked, edit room, now) {
+    _ = @tower.slip_out()
+  } else if @counter is none {
+    @counter = @tower.slip_out()
+    @news = (:put_on_counter(marked), now)
+  } else {
+    @news = (:counter_is_full, now)
+  }
+}
+
+// Returns whether a table took the basket.
+fn Kitchen.offer(edit self, basket: Basket, edit room: Room, now: Size) -> Bool {
+  if not basket.is_finished() { return false }
+  table = room.serve(basket, now) else return false
+  @news = (:served(basket, table), now)
+  true
+}
