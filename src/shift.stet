@@ -1,0 +1,73 @@
+// One shift, from opening the doors until the last table is cleared. It moves in ticks, and the
+// same seed and commands always give the same shift.
+import random
+import ./basket { Dish }
+import ./dining { Room }
+import ./kitchen { Command, Kitchen }
+
+pub const ticks_per_second = 10
+
+// Nobody is seated from this tick on.
+pub const closing_time = 180 * ticks_per_second
+
+// Picks a shift's parties and their orders.
+pub type Seed = u32
+
+data Arrival { at: Size, order: List<Dish> }
+
+// Parties come faster than one wok can feed them, and their orders grow as the shift goes on.
+fn plan_rush(seed: Seed) -> List<Arrival> {
+  var rng = random.new(seed), arrivals = List<Arrival>(), at: Size = 0
+  while at < closing_time {
+    size = match at * 3 / closing_time {
+      0 => if arrivals.size < 2 { 2 } else { rng.between(2, 3) }
+      1 => rng.between(2, 4)
+      else => rng.between(3, 4)
+    }
+
+    order = rng.sample(Dish.all, size).sorted_by(dish => Int(dish))
+    arrivals.push(Arrival { at, order })
+    at += rng.between(5, 11) * ticks_per_second
+  }
+
+  arrivals
+}
+
+pub type Shift {
+  pub readonly seed: Seed,
+  pub readonly now: Size = 0,
+  pub readonly kitchen: Kitchen = Kitchen.new(),
+  pub readonly room: Room = Room.new(),
+  // The parties that haven't been seated, in the order that they arrive.
+  unseated: List<Arrival>,
+}
+
+pub fn Shift.new(seed: Seed) -> Shift {
+  var shift = Shift { seed, unseated: plan_rush(seed) }
+  shift.seat_arrivals()
+  shift
+}
+
+pub fn Shift.is_closed(self) -> Bool { @now >= closing_time }
+
+pub fn Shift.is_over(self) -> Bool { @is_closed() and @room.is_empty(@now) }
+
+// The parties that are waiting for a table. They go home when the doors close.
+pub fn Shift.queue_size(self) -> Size {
+  if @is_closed() { 0 } else { @unseated.count(arrival => arrival.at <= @now) }
+}
+
+pub fn Shift.command(edit self, command: Command) { @kitchen.command(command, edit @room, @now) }
+
+pub fn Shift.cancel_queued(edit self) { @kitchen.cancel_queued() }
+
+pub fn Shift.tick(edit self) {
+  @now += 1
+  @room.lose_impatient(@now)
+  @seat_arrivals()
+  @kitchen.tick(edit @room, @now)
+}
+
+fn Shift.seat_arrivals(edit self) {
+  while @queue_size() > 0 and @room.seat(@unseated[0].order, @now) { _ = @unseated.remove(0) }
+}
