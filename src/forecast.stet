@@ -1,0 +1,57 @@
+// When each basket will be finished and who will get it, if the tower is set back now and then left
+// alone.
+import ./basket { Basket, Dish }
+import ./dining { Room, Table }
+import ./steam
+
+// A forecast looks this many ticks ahead, which is longer than any party waits.
+const horizon = 990
+
+// The ticks until each basket of a stack is finished, or none if that's beyond the horizon.
+pub fn ready_times(stack: [Basket]) -> List<Size?> {
+  var baskets = copy stack
+  var times = stack.map(basket => if basket.is_finished() { some(Size(0)) } else { none })
+  for tick in 1..=horizon {
+    if not times.has(none) { break }
+    for level, units in steam.flow(baskets).soaked {
+      if units == 0 { break }
+      baskets[level] = baskets[level].soaked(units)
+      if times[level] is none and baskets[level].is_finished() { times[level] = tick }
+    }
+  }
+
+  times
+}
+
+// The ticks that a fresh basket would take if it went in with `level` baskets below it.
+pub fn ready_time_if_added(stack: [Basket], level: Size, dish: Dish) -> Size? {
+  require level <= stack.size
+
+  ready_times(stack[..level] + [Basket.new(dish)])[level]
+}
+
+// `table` is none if more of this dish is cooking than has been ordered.
+pub data Prospect { dish: Dish, ready_in: Size?, table: Table? = none }
+
+// A prospect for each basket, from the bottom up. It supposes that baskets are served in the order
+// that they finish, and that nobody comes or goes.
+pub fn prospects(stack: [Basket], room: Room, now: Size) -> List<Prospect> {
+  times = ready_times(stack)
+  var result = List.filled_by(stack.size, level => {
+    Prospect { dish: stack[level].dish, ready_in: times[level] }
+  })
+
+  var levels = List.filled_by(stack.size, level => level), rehearsal = copy room
+  levels.sort_by(level => times[level] else horizon + 1)
+  for level in levels {
+    dish = stack[level].dish
+    result[level].table = rehearsal.serve(Basket { dish, chill: 0, cooked: dish.cooking }, now)
+  }
+
+  result
+}
+
+// How many more baskets of this dish the seated parties need.
+pub fn shortfall(dish: Dish, stack: [Basket], room: Room) -> Int {
+  max(room.parties.count(party => party.awaits(dish)) - stack.count(it => it.dish == dish), 0)
+}
