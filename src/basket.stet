@@ -4,19 +4,19 @@
 // - `warming` is the steam that takes it from stone cold to hot.
 // - `cooking` is the steam that it needs after that.
 pub table Dish | title: Str   | density: Int | warming: Int | cooking: Int | price: Int {
-  rice_roll    | "Rice roll"  | 8            | 200          | 600          | 4
-  har_gow      | "Har gow"    | 10           | 300          | 1000         | 4
-  siu_mai      | "Siu mai"    | 13           | 500          | 1600         | 6
-  pork_bun     | "Pork bun"   | 16           | 700          | 2200         | 6
-  spareribs    | "Spareribs"  | 21           | 1200         | 3200         | 8
-  lotus_rice   | "Lotus rice" | 27           | 2000         | 4600         | 10
+  rice_roll    | "Rice roll"  | 8            | 100          | 500          | 4
+  har_gow      | "Har gow"    | 11           | 200          | 900          | 4
+  siu_mai      | "Siu mai"    | 15           | 400          | 1700         | 6
+  pork_bun     | "Pork bun"   | 19           | 500          | 2600         | 6
+  spareribs    | "Spareribs"  | 26           | 900          | 4300         | 8
+  lotus_rice   | "Lotus rice" | 33           | 1400         | 6400         | 10
 }
 
 // Off the steam, a hot basket is stone cold after this many ticks.
 const ticks_to_cool = 100
 
 // A dish turns soggy once it has had this percentage of the cooking that it needs.
-const soggy_percent = 160
+const soggy_percent = 150
 
 // `chill` is the steam that the basket needs before it goes on cooking, and `cooked` is the steam
 // that has gone into cooking it so far.

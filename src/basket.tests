@@ -1,13 +1,13 @@
 test "steam warms a basket before it cooks it" {
   fresh = Basket.new(:har_gow)
-  expect fresh.soaked(299) == Basket { dish: :har_gow, chill: 1 }
-  expect fresh.soaked(350) == Basket { dish: :har_gow, chill: 0, cooked: 50 }
+  expect fresh.soaked(199) == Basket { dish: :har_gow, chill: 1 }
+  expect fresh.soaked(250) == Basket { dish: :har_gow, chill: 0, cooked: 50 }
 }
 
 test "a dish is finished, and later soggy" {
   hot = Basket { dish: :har_gow, chill: 0 }
-  expect not hot.soaked(999).is_finished() and hot.soaked(1000).is_finished()
-  expect not hot.soaked(1599).is_soggy() and hot.soaked(1600).is_soggy()
+  expect not hot.soaked(899).is_finished() and hot.soaked(900).is_finished()
+  expect not hot.soaked(1349).is_soggy() and hot.soaked(1350).is_soggy()
 }
 
 test "a stone-cold basket is twice as thirsty as a hot one" {

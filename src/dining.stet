@@ -10,17 +10,18 @@ pub table Table | letter: Str {
 }
 
 // A party walks out if it hasn't had everything this long after it sat down.
-pub const patience_ticks = 900
+pub const patience_ticks = 750
 
 // A table is free this long after its party leaves.
 const clearing_ticks = 30
 
-// The tip is whole if the last dish comes this soon after the first, and is gone at `no_tip_ticks`.
-pub const together_ticks = 60
-pub const no_tip_ticks = 200
+// The tip is twice the bill if the last dish comes this soon after the first, and falls to nothing
+// at `no_tip_ticks`.
+pub const together_ticks = 50
+pub const no_tip_ticks = 120
 
 pub type Outcome = together | apart | walked_out
-pub data Departure { at: Size, outcome: Outcome, tip: Size }
+pub data Departure { at: Size, outcome: Outcome, tip: Int }
 
 pub data Party {
   table: Table,
@@ -38,14 +39,14 @@ pub fn Party.awaits(self, dish: Dish) -> Bool { @departure is none and @awaited.
 pub fn Party.leaves_at(self) -> Int { @seated_at + patience_ticks }
 
 // The tip for a bill whose first and last dishes came `spread` ticks apart.
-pub fn tip(bill: Size, spread: Int) -> Size {
-  claim result <= bill
-  claim if spread <= together_ticks { result == bill }
+pub fn tip(bill: Size, spread: Int) -> Int {
+  claim 0 <= result <= 2 * bill
+  claim if spread <= together_ticks { result == 2 * bill }
   claim if spread >= no_tip_ticks { result == 0 }
 
-  if spread <= together_ticks { return bill }
+  if spread <= together_ticks { return 2 * bill }
   if spread >= no_tip_ticks { return 0 }
-  bill * (no_tip_ticks - spread) / (no_tip_ticks - together_ticks)
+  Int(i128(2 * bill) * (no_tip_ticks - spread) / (no_tip_ticks - together_ticks))
 }
 
 // **Together pays.**

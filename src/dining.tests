@@ -29,11 +29,11 @@ test "of two parties that sat down at once, the first to be seated is served" {
 
 test "the tip falls with the time from the first dish to the last" {
   (spread, outcome, tip) = each(
-    (0, Outcome.together, 10),
-    (60, Outcome.together, 10),
-    (61, Outcome.apart, 9),
-    (130, Outcome.apart, 5),
-    (200, Outcome.apart, 0),
+    (0, Outcome.together, 20),
+    (50, Outcome.together, 20),
+    (51, Outcome.apart, 19),
+    (85, Outcome.apart, 10),
+    (120, Outcome.apart, 0),
   )
   var room = room_with([[:har_gow, :siu_mai]])
   _ = room.serve(finished(:siu_mai), 300)
@@ -46,17 +46,17 @@ test "the tip falls with the time from the first dish to the last" {
 test "soggy and cold dishes sell at half price" {
   expect price(finished(:lotus_rice)) == 10
   expect price(finished(:lotus_rice).soaked(4000)) == 5
-  expect price(Basket { ..finished(:lotus_rice), chill: 1001 }) == 5
+  expect price(Basket { ..finished(:lotus_rice), chill: 701 }) == 5
 }
 
 test "a party that runs out of patience pays for what it had, and gets nothing more" {
   var room = room_with([[:har_gow, :siu_mai]])
   _ = room.serve(finished(:siu_mai), 100)
-  room.lose_impatient(899)
+  room.lose_impatient(749)
   expect room.parties[0].awaits(:har_gow)
-  room.lose_impatient(900)
+  room.lose_impatient(750)
   expect room.parties[0].departure?.outcome == :walked_out
-  expect room.serve(finished(:har_gow), 900) is none and room.takings() == 6
+  expect room.serve(finished(:har_gow), 750) is none and room.takings() == 6
 }
 
 test "a full room seats nobody until a table has been cleared" {

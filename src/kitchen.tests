@@ -39,10 +39,10 @@ test "a finished dish is served when it's taken out" {
   var scene = Scene {}
   expect scene.room.seat([:rice_roll], 0)
   scene.run([:add(:rice_roll)])
-  scene.wait(100)
+  scene.wait(80)
   expect scene.room.takings() == 0
   scene.run([:take_out])
-  expect scene.news() is some(:served(_, :a)) and scene.room.takings() == 8
+  expect scene.news() is some(:served(_, :a)) and scene.room.takings() == 12
   expect scene.dishes() == [] and scene.kitchen.counter is none
 }
 
@@ -61,7 +61,7 @@ test "a finished dish on the counter goes to the next table that orders it, even
   (delay, sales) = each((10, 4), (60, 2))
   var scene = Scene {}
   scene.run([:add(:rice_roll)])
-  scene.wait(100)
+  scene.wait(80)
   scene.run([:take_out])
   scene.wait(delay)
   expect scene.room.seat([:rice_roll], scene.now)

@@ -8,12 +8,12 @@ test "with no baskets, all of the steam escapes" {
 
 test "each basket takes its share of what the ones below it left" {
   expect flow([hot(:har_gow), hot(:har_gow), hot(:lotus_rice)])
-    == Flow { soaked: [10, 9, 22], escaping: 59 }
+    == Flow { soaked: [11, 10, 27], escaping: 52 }
 }
 
 test "a cold, dense dish at the bottom starves everything above it" {
   expect flow([Basket.new(:lotus_rice), hot(:har_gow), hot(:har_gow)])
-    == Flow { soaked: [54, 5, 5], escaping: 36 }
+    == Flow { soaked: [66, 4, 4], escaping: 26 }
 }
 
 test "the steam runs out in a very tall stack" {

@@ -46,11 +46,11 @@ test "nothing can be slipped in or out until the lift is over" {
 test "steam escapes at the gap, and the baskets above it cool until they're set back" {
   var tower = hot_tower([:har_gow, :har_gow], 1)
   tower.lift()
-  expect tower.tick() == 90
+  expect tower.tick() == 89
   expect tower.baskets
-    == [Basket { dish: :har_gow, chill: 0, cooked: 10 }, Basket { dish: :har_gow, chill: 3 }]
+    == [Basket { dish: :har_gow, chill: 0, cooked: 11 }, Basket { dish: :har_gow, chill: 2 }]
 
   tower.set_back()
-  expect tower.tick() == 81
-  expect tower.baskets[1] == Basket { dish: :har_gow, chill: 0, cooked: 6 }
+  expect tower.tick() == 79
+  expect tower.baskets[1] == Basket { dish: :har_gow, chill: 0, cooked: 8 }
 }
