@@ -18,6 +18,8 @@ const ticks_to_cool = 100
 // A dish turns soggy once it has had this percentage of the cooking that it needs.
 const soggy_percent = 150
 
+pub fn Dish.soggy_at(self) -> Int { @cooking * soggy_percent / 100 }
+
 // `chill` is the steam that the basket needs before it goes on cooking, and `cooked` is the steam
 // that has gone into cooking it so far.
 pub data Basket { dish: Dish, chill: Size, cooked: Size = 0 } where chill <= dish.warming
@@ -27,7 +29,7 @@ pub fn Basket.new(dish: Dish) -> Basket { Basket { dish, chill: dish.warming } }
 
 pub fn Basket.is_finished(self) -> Bool { @cooked >= @dish.cooking }
 
-pub fn Basket.is_soggy(self) -> Bool { @cooked * 100 >= @dish.cooking * soggy_percent }
+pub fn Basket.is_soggy(self) -> Bool { @cooked >= @dish.soggy_at() }
 
 pub fn Basket.is_cold(self) -> Bool { @chill * 2 > @dish.warming }
 
