@@ -1,6 +1,7 @@
 // The colors and small shapes that every part of the screen shares. The game paints its own dark
 // background, so that it looks the same on a light terminal.
 import extra/tui { Color, Frame, Style }
+import ./basket { Dish }
 import ./dining { Table }
 import ./shift { ticks_per_second }
 
@@ -49,6 +50,9 @@ pub fn bar(part: Int, whole: Int, width: Size) -> Text {
   eighths = part.clamp(0, whole) * width * 8 / whole
   "{"█".repeat(eighths / 8)}{partial_cells[eighths % 8]}".pad_end(width)
 }
+
+// The key that adds this dish.
+pub fn digit(dish: Dish) -> Char { Char('1' + u8(Int(dish))) }
 
 // Rounds up, so that a countdown shows 0 only when it's over.
 pub fn seconds(ticks: Int) -> Int { ticks.ceil_div(ticks_per_second) }

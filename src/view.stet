@@ -3,6 +3,7 @@ import extra/term_ui as ui
 import extra/tui { Frame, Key }
 import ./app { App }
 import ./basket { Dish }
+import ./dining_view
 import ./forecast
 import ./kitchen { Command }
 import ./paint
@@ -21,7 +22,7 @@ table command_keys(command: Command) -> List<Key> {
   :up               => [:up, :char('k')]
   :down             => [:down, :char('j')]
   :lift_or_set_back => [:char(' ')]
-  :add(dish)        => [:char(Char('1' + u8(Int(dish))))]
+  :add(dish)        => [:char(paint.digit(dish))]
   :take_out         => [:enter]
   :put_back         => [:char('c')]
   :bin              => [:char('x')]
@@ -57,5 +58,6 @@ fn draw_shift(game: Shift, height: Size) -> Frame {
   tower = game.kitchen.tower
   prospects = forecast.prospects(tower.baskets, game.room, game.now)
   stage.put_frame(0, 1, tower_view.draw(tower, prospects, game.now, height - 1 - footer_height))
+  stage.put_frame(tower_view.width, 2, dining_view.draw(game.room, prospects, game.now))
   stage
 }

@@ -1,0 +1,45 @@
+import ./basket { Basket }
+
+fn finished(dish: Dish) -> Basket { Basket { dish, chill: 0, cooked: dish.cooking } }
+
+fn shown(room: Room, stack: [Basket], now: Size) -> Text {
+  draw(room, forecast.prospects(stack, room, now), now).text()
+}
+
+fn room_with_order() -> Room {
+  var room = Room.new()
+  expect room.seat([:rice_roll, :har_gow, :lotus_rice], 0)
+  room
+}
+
+test "a table shows its patience, and when each of its dishes will be ready" {
+  lines = shown(room_with_order(), [Basket.new(:rice_roll), finished(:har_gow)], 300)
+    .lines()
+    .map(line => Text() + line.trim_end())
+  expect lines[0] == " A  45s ━━━━━━━"
+  expect lines[1] == "1 Rice roll   8s 2 Har gow    now"
+  expect lines[2] == "6 Lotus rice"
+  expect lines[4] == " B  free"
+}
+
+test "the tip runs down from the first dish" {
+  (now, text) = each((100, "full tip 5s"), (185, "tip 50%"), (220, "no tip"))
+  var room = room_with_order()
+  _ = room.serve(finished(:har_gow), 100)
+  expect shown(room, [], now).contains(text) and shown(room, [], now).contains("Har gow      ✓")
+}
+
+test "a party says how it went as it leaves" {
+  (last_at, text) = each((150, "All together! $18 + $36 tip"), (185, "Bit by bit: $18 + $18 tip"))
+  var room = room_with_order()
+  _ = room.serve(finished(:har_gow), 100)
+  _ = room.serve(finished(:rice_roll), 100)
+  _ = room.serve(finished(:lotus_rice), last_at)
+  expect shown(room, [], last_at).contains(text)
+}
+
+test "a party that walks out shows what it missed" {
+  var room = room_with_order()
+  room.lose_impatient(750)
+  expect shown(room, [], 750).contains("Walked out!") and shown(room, [], 750).count("✗") == 3
+}
