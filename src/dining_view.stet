@@ -7,7 +7,7 @@ import ./paint { bold, ink }
 
 const width = 33
 const table_height = 4
-pub const height = table_height * Table.all.size
+const height = table_height * Table.all.size
 
 // A party's patience turns red when it has this many ticks left.
 const warning_ticks = 150
@@ -31,7 +31,7 @@ pub fn draw(room: Room, prospects: [Prospect], now: Size) -> Frame {
     for place, dish in party.ordered {
       (x, row) = (place % 2 * 17, y + 1 + place / 2)
       (status, style) = dish_status(party, dish, prospects)
-      frame.put(x, row, "{paint.digit(dish)} {dish.title.pad_end(10)}{status.pad_start(4)}", style)
+      frame.put(x, row, "{paint.digit(dish)} {dish.title} {status}", style)
     }
   }
 

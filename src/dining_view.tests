@@ -17,7 +17,7 @@ test "a table shows its patience, and when each of its dishes will be ready" {
     .lines()
     .map(line => Text() + line.trim_end())
   expect lines[0] == " A  45s ━━━━━━━"
-  expect lines[1] == "1 Rice roll   8s 2 Har gow    now"
+  expect lines[1] == "1 Rice roll 8s   2 Har gow now"
   expect lines[2] == "6 Lotus rice"
   expect lines[4] == " B  free"
 }
@@ -26,7 +26,7 @@ test "the tip runs down from the first dish" {
   (now, text) = each((100, "full tip 5s"), (185, "tip 50%"), (220, "no tip"))
   var room = room_with_order()
   _ = room.serve(finished(:har_gow), 100)
-  expect shown(room, [], now).contains(text) and shown(room, [], now).contains("Har gow      ✓")
+  expect shown(room, [], now).contains(text) and shown(room, [], now).contains("Har gow ✓")
 }
 
 test "a party says how it went as it leaves" {

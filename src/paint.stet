@@ -42,6 +42,19 @@ pub fn put_centered(edit frame: Frame, row: Int, text: Str, style: Style) {
   frame.put((frame.columns - text.char_count()) / 2, row, text, style)
 }
 
+// A centered line of keys, each with what it does.
+pub fn put_keys(edit frame: Frame, row: Int, keys: [(Str, Str)]) {
+  gap = 3
+  total = keys.sum(((key, action)) => key.char_count() + 1 + action.char_count() + gap) - gap
+  var column = (frame.columns - total) / 2
+  for (key, action) in keys {
+    frame.put(column, row, key, bold(gold))
+    column += key.char_count() + 1
+    frame.put(column, row, action, ink(gray))
+    column += action.char_count() + gap
+  }
+}
+
 // A bar that's `width` cells wide when it's full, in steps of an eighth of a cell.
 pub fn bar(part: Int, whole: Int, width: Size) -> Text {
   require whole > 0

@@ -1,22 +1,16 @@
 // What the screen shows, and what each key does.
 import extra/term_ui as ui
-import extra/tui { Frame, Key }
+import extra/tui { Key }
 import ./app { App }
 import ./basket { Dish }
-import ./dining_view
-import ./forecast
 import ./kitchen { Command }
 import ./paint
-import ./shift { Shift, ticks_per_second }
-import ./tower_view
+import ./shift { ticks_per_second }
+import ./shift_view
 
 // The game is drawn on a stage in the middle of the terminal.
-const stage_width = 80
 const min_stage_height = 24
-const max_stage_height = 36
-
-// The rows below the tower.
-const footer_height = 5
+const max_stage_height = 32
 
 table command_keys(command: Command) -> List<Key> {
   :up               => [:up, :char('k')]
@@ -43,7 +37,7 @@ pub fn show(edit app: App) {
   if ui.is_pressed(:backspace) { app.shift.cancel_queued() }
   if ui.is_pressed(:char('q')) { ui.quit() }
   ui.canvas((edit frame) => {
-    stage = draw_shift(app.shift, frame.rows.clamp(min_stage_height, max_stage_height))
+    stage = shift_view.draw(app.shift, frame.rows.clamp(min_stage_height, max_stage_height))
     frame = paint.blank(frame.columns, frame.rows)
     frame.put_frame(
       max(frame.columns - stage.columns, 0) / 2,
@@ -51,13 +45,4 @@ pub fn show(edit app: App) {
       stage,
     )
   })
-}
-
-fn draw_shift(game: Shift, height: Size) -> Frame {
-  var stage = paint.blank(stage_width, height)
-  tower = game.kitchen.tower
-  prospects = forecast.prospects(tower.baskets, game.room, game.now)
-  stage.put_frame(0, 1, tower_view.draw(tower, prospects, game.now, height - 1 - footer_height))
-  stage.put_frame(tower_view.width, 2, dining_view.draw(game.room, prospects, game.now))
-  stage
 }

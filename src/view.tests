@@ -1,5 +1,7 @@
 // A Session runs the view with no terminal.
 
+import ./dining
+
 const down = "\x1b[B"
 
 type Player { app: App = App.new(1), session: ui.Session = ui.Session.new((80, 24)) }
@@ -70,7 +72,7 @@ test "a tower that's taller than the screen scrolls with the marker" {
 
   expect player.screen().contains("more below")
   for _ in 0..=30 {
-    expect player.screen().contains("▶")
+    expect player.row_with("▶").contains("Har gow") or player.row_with("▶").contains("100 steam")
     player.press(down)
   }
 
@@ -82,4 +84,55 @@ test "Backspace cancels the keys that were typed ahead" {
   player.press("1234\x7f")
   player.wait(20)
   expect player.dishes() == [:rice_roll]
+}
+
+test "the menu shows what's needed, and how long it would take at the marker" {
+  var player = Player {}
+  [first, second] = player.app.shift.room.parties[0].ordered else panic("it orders two dishes")
+  expect player.screen().count("need 1") == 2
+  player.press("{paint.digit(first)}{paint.digit(second)}")
+  player.wait(5)
+  expect not player.screen().contains("need 1")
+
+  // The rice roll's time comes first.
+  expect not player.screen().lines()[21].starts_with("   8s")
+  player.press("jj")
+  expect player.screen().lines()[21].starts_with("   8s")
+}
+
+test "serving a table's whole order at once earns its bill and the full tip" {
+  var player = Player {}
+  order = player.app.shift.room.parties[0].ordered
+  for dish in order { player.press("{paint.digit(dish)}") }
+  player.wait(5)
+  while not player.app.shift.kitchen.tower.baskets.all(basket => basket.is_finished()) {
+    player.wait(1)
+  }
+
+  expect player.screen().contains("Enter serves this {order[1].title} to table A.")
+  bill = player.app.shift.kitchen.tower.baskets.sum(basket => dining.price(basket))
+  player.press("\r\r")
+  player.wait(5)
+  expect player.screen().contains("All together!")
+  expect player.row_with("STEAMER TOWER").contains("${3 * bill}")
+}
+
+test "an unfinished basket is shown on the counter until it's binned" {
+  var player = Player {}
+  player.press("5\r")
+  player.wait(10)
+  expect player.row_with("Counter").contains("Spareribs")
+  expect player.screen().contains("It isn't finished")
+  player.press("x")
+  expect player.row_with("Counter").contains("empty")
+}
+
+test "the player is told how long a lift takes, and reminded to set it back" {
+  var player = Player {}
+  player.press("12jj")
+  player.wait(10)
+  expect player.screen().contains("Lifting 2 baskets takes 0.6s.")
+  player.press(" ")
+  player.wait(6)
+  expect player.screen().contains("Space sets them back")
 }
