@@ -1,10 +1,35 @@
-// The state of the program, apart from the screen.
+// The state of the program, apart from the screen: the shift, and whether it's running.
 import ./shift { Seed, Shift }
 
-pub data App { shift: Shift }
+pub type Phase = welcome | playing | paused | results
+
+pub type App {
+  pub shift: Shift,
+  pub readonly phase: Phase = :welcome,
+  // The most that any finished shift has taken since the program started.
+  pub readonly best: Int = 0,
+}
 
 pub fn App.new(seed: Seed) -> App { App { shift: Shift.new(seed) } }
 
+pub fn App.resume(edit self) {
+  if @phase is :welcome | :paused { @phase = :playing }
+}
+
+pub fn App.pause(edit self) {
+  if @phase is :playing { @phase = :paused }
+}
+
+pub fn App.start_shift(edit self, seed: Seed) {
+  @shift = Shift.new(seed)
+  @phase = :playing
+}
+
 pub fn App.tick(edit self) {
-  if not @shift.is_over() { @shift.tick() }
+  if @phase is not :playing { return }
+  @shift.tick()
+  if @shift.is_over() {
+    @phase = :results
+    @best = max(@best, @shift.room.takings())
+  }
 }

@@ -11,7 +11,11 @@ import ./shift { Seed }
 import ./view
 
 // Serve a dim sum rush from one towering stack of baskets.
-data Options is cli.Cli {}
+data Options {
+  seed: Seed?,  // play the rush with this number
+}
+
+Options is cli.Cli { seed as "--seed N" }
 
 // How long the program has to finish after a signal such as SIGTERM.
 const time_to_stop = 5s
@@ -30,8 +34,8 @@ fn run_on_screen(edit app: App) -> ui.Ending {
 }
 
 fn main() -> u8 {
-  _ = cli.read<Options>("steamer-tower") catch e { return cli.report(e) }
-  var app = App.new(Seed(Random.below(1_000_000)))
+  options = cli.read<Options>("steamer-tower") catch e { return cli.report(e) }
+  var app = App.new(options.seed else view.fresh_seed())
   ending = run_on_screen(edit app) catch e {
     return io.report(1, "steamer-tower: can't use the terminal: {e}")
   }

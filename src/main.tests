@@ -13,8 +13,8 @@ with Env = FakeEnv.new(),
 test "q quits, and the terminal is put back" {
   // If the q were lost, the program would rightly keep running.
   run_as_written()
-  Stdin.after(1s, "1")
-  Stdin.after(2s, "q")
+  Stdin.after(1s, "\r1")
+  Stdin.after(2s, "qq")
   expect main() == 0 and Terminal.mode is :normal
   expect Stdout.out.contains("Rice roll")
 }
@@ -35,4 +35,17 @@ test "the terminal is put back after SIGTERM" {
 test "it says so if there's no terminal" {
   Terminal.attached = false
   expect main() == 1 and Log.lines.any(line => line.contains("can't use the terminal"))
+}
+
+test "--seed picks the rush, and a shift that's left alone ends with its results" {
+  run_as_written()
+  Env.arguments = ["--seed", "4242"]
+  Stdin.after(1s, "\r")
+  Stdin.after(5m, "q")
+  expect main() == 0 and Stdout.out.contains("4242")
+}
+
+test "a seed that's out of range is refused" {
+  Env.arguments = ["--seed", each("-1", "4294967296", "tea")]
+  expect main() == 2
 }

@@ -23,7 +23,7 @@ const key_help = [
   ("1-6", "slip in"),
   ("Enter", "slip out"),
   ("Space", "lift/set back"),
-  ("q", "quit"),
+  ("p", "pause"),
 ]
 
 pub fn draw(game: Shift, height: Size) -> Frame {

@@ -1,11 +1,12 @@
 // What the screen shows, and what each key does.
 import extra/term_ui as ui
-import extra/tui { Key }
+import extra/tui { Frame, Key }
 import ./app { App }
 import ./basket { Dish }
 import ./kitchen { Command }
+import ./pages
 import ./paint
-import ./shift { ticks_per_second }
+import ./shift { Seed, ticks_per_second }
 import ./shift_view
 
 // The game is drawn on a stage in the middle of the terminal.
@@ -27,22 +28,62 @@ const commands: List<Command> = Dish.all.map(dish => Command.add(dish))
 
 // This runs again after every key or timer, so the state changes only inside a handler.
 pub fn show(edit app: App) {
+  ui.with_size((columns, rows) => {
+    if columns < shift_view.width or rows < min_stage_height {
+      // No timer runs here, so the shift waits until the player can see it.
+      ui.text("Make the terminal at least {shift_view.width} by {min_stage_height}, or press q.")
+      if ui.is_pressed(:char('q')) { ui.quit() }
+      return
+    }
+
+    handle_events(edit app)
+    ui.canvas((edit frame) => {
+      stage = draw_stage(app, rows.clamp(min_stage_height, max_stage_height))
+      frame = paint.blank(columns, rows)
+      frame.put_frame((columns - stage.columns) / 2, (rows - stage.rows) / 2, stage)
+    })
+  })
+}
+
+fn handle_events(edit app: App) {
+  match app.phase {
+    :playing => handle_play(edit app)
+    :welcome | :paused => {
+      if is_any_pressed([:enter, :char(' '), :char('p')]) { app.resume() }
+      if ui.is_pressed(:char('q')) { ui.quit() }
+    }
+    // Enter and Space do nothing here, since the player may still be pressing them.
+    :results => {
+      if ui.is_pressed(:char('n')) { app.start_shift(fresh_seed()) }
+      if ui.is_pressed(:char('r')) { app.start_shift(app.shift.seed) }
+      if ui.is_pressed(:char('q')) { ui.quit() }
+    }
+  }
+}
+
+fn handle_play(edit app: App) {
   if ui.every("tick", 1s / ticks_per_second) { app.tick() }
   for command in commands {
-    for key in command_keys(command) {
-      if ui.is_pressed(key) { app.shift.command(command) }
-    }
+    if is_any_pressed(command_keys(command)) { app.shift.command(command) }
   }
 
   if ui.is_pressed(:backspace) { app.shift.cancel_queued() }
-  if ui.is_pressed(:char('q')) { ui.quit() }
-  ui.canvas((edit frame) => {
-    stage = shift_view.draw(app.shift, frame.rows.clamp(min_stage_height, max_stage_height))
-    frame = paint.blank(frame.columns, frame.rows)
-    frame.put_frame(
-      max(frame.columns - stage.columns, 0) / 2,
-      max(frame.rows - stage.rows, 0) / 2,
-      stage,
-    )
-  })
+
+  // q is next to 1 and 2 on the keyboard, so it takes a second press to quit.
+  if is_any_pressed([:char('p'), :char('q'), :escape]) { app.pause() }
+}
+
+fn is_any_pressed(keys: [Key]) -> Bool { keys.any(key => ui.is_pressed(key)) }
+
+// Short enough to remember.
+pub fn fresh_seed() -> Seed { Seed(Random.below(100_000)) }
+
+fn draw_stage(app: App, height: Size) -> Frame {
+  match app.phase {
+    :welcome =>
+      pages.instructions("THE STEAMER TOWER", [("Enter", "open the doors"), ("q", "quit")])
+    :playing => shift_view.draw(app.shift, height)
+    :paused => pages.instructions("PAUSED", [("Enter", "carry on"), ("q", "quit")])
+    :results => pages.results(app.shift, app.best)
+  }
 }

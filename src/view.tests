@@ -10,6 +10,12 @@ fn Player.screen(edit self) -> Text {
   @session.render((edit provider) => with ui.View = edit provider { show(edit @app) }).text()
 }
 
+fn Player.at_work() -> Player {
+  var player = Player {}
+  player.press("\r")
+  player
+}
+
 fn Player.press(edit self, keys: Str) {
   @session.send_keys(keys)
   _ = @screen()
@@ -31,7 +37,7 @@ fn Player.row_with(edit self, text: Str) -> Text {
 fn Player.dishes(self) -> List<Dish> { @app.shift.kitchen.tower.baskets.map(basket => basket.dish) }
 
 test "the digits add dishes, and the arrows choose the height" {
-  var player = Player {}
+  var player = Player.at_work()
   player.press("16{down}3 ")
   player.wait(20)
   expect player.dishes() == [:rice_roll, :siu_mai, :lotus_rice]
@@ -40,21 +46,21 @@ test "the digits add dishes, and the arrows choose the height" {
 }
 
 test "the screen shows what a basket soaks up and what escapes" {
-  var player = Player {}
+  var player = Player.at_work()
   expect player.screen().contains("100 escaping")
   player.press("6")
   expect player.row_with("▶").contains("66 ▶") and player.screen().contains("34 escaping")
 }
 
 test "a lifted basket is shown cooling" {
-  var player = Player {}
+  var player = Player.at_work()
   player.press("2j ")
   player.wait(10)
   expect player.row_with("cooling").contains("Har gow") and player.screen().contains("100 escaping")
 }
 
 test "a basket counts down, is ready, and then turns soggy" {
-  var player = Player {}
+  var player = Player.at_work()
   player.press("1")
   expect player.row_with("▶").contains(" 8s")
   player.wait(75)
@@ -64,7 +70,7 @@ test "a basket counts down, is ready, and then turns soggy" {
 }
 
 test "a tower that's taller than the screen scrolls with the marker" {
-  var player = Player {}
+  var player = Player.at_work()
   for _ in 0..30 {
     player.press("2")
     player.wait(3)
@@ -80,14 +86,14 @@ test "a tower that's taller than the screen scrolls with the marker" {
 }
 
 test "Backspace cancels the keys that were typed ahead" {
-  var player = Player {}
+  var player = Player.at_work()
   player.press("1234\x7f")
   player.wait(20)
   expect player.dishes() == [:rice_roll]
 }
 
 test "the menu shows what's needed, and how long it would take at the marker" {
-  var player = Player {}
+  var player = Player.at_work()
   [first, second] = player.app.shift.room.parties[0].ordered else panic("it orders two dishes")
   expect player.screen().count("need 1") == 2
   player.press("{paint.digit(first)}{paint.digit(second)}")
@@ -101,7 +107,7 @@ test "the menu shows what's needed, and how long it would take at the marker" {
 }
 
 test "serving a table's whole order at once earns its bill and the full tip" {
-  var player = Player {}
+  var player = Player.at_work()
   order = player.app.shift.room.parties[0].ordered
   for dish in order { player.press("{paint.digit(dish)}") }
   player.wait(5)
@@ -118,7 +124,7 @@ test "serving a table's whole order at once earns its bill and the full tip" {
 }
 
 test "an unfinished basket is shown on the counter until it's binned" {
-  var player = Player {}
+  var player = Player.at_work()
   player.press("5\r")
   player.wait(10)
   expect player.row_with("Counter").contains("Spareribs")
@@ -128,11 +134,78 @@ test "an unfinished basket is shown on the counter until it's binned" {
 }
 
 test "the player is told how long a lift takes, and reminded to set it back" {
-  var player = Player {}
+  var player = Player.at_work()
   player.press("12jj")
   player.wait(10)
   expect player.screen().contains("Lifting 2 baskets takes 0.6s.")
   player.press(" ")
   player.wait(6)
   expect player.screen().contains("Space sets them back")
+}
+
+test "the shift waits on the welcome screen" {
+  var player = Player {}
+  player.press("1")
+  player.wait(20)
+  expect player.screen().contains("open the doors")
+  expect player.app.shift.now == 0 and player.dishes() == []
+}
+
+test "nothing moves during a pause" {
+  var player = Player.at_work()
+  player.wait(10)
+  player.press(each("p", "q"))
+  player.press("1")
+  player.wait(20)
+  expect player.screen().contains("PAUSED") and not player.session.has_quit()
+  expect player.app.shift.now == 10 and player.dishes() == []
+  player.press("\r")
+  player.wait(5)
+  expect player.app.shift.now == 15
+}
+
+test "the shift waits while the terminal is too small" {
+  var player = Player.at_work()
+  player.session.resize(each((79, 24), (80, 23)))
+  _ = player.screen()  // The real event loop also draws at once after a resize.
+  player.wait(20)
+  expect player.screen().contains("at least 80 by 24") and player.app.shift.now == 0
+  player.session.resize((80, 24))
+  _ = player.screen()
+  player.wait(5)
+  expect player.app.shift.now == 5
+}
+
+test "the results stay up until the player chooses another shift" {
+  var player = Player.at_work()
+  dish = player.app.shift.room.parties[0].ordered[0]
+  player.press("{paint.digit(dish)}")
+  while player.app.shift.kitchen.tower.marked()?.is_finished() != true { player.app.tick() }
+  player.press("\r")
+  while player.app.phase is :playing { player.app.tick() }
+  player.press("\r 1")
+  expect player.row_with("Dishes sold").contains("${dish.price}")
+  expect player.row_with("Best shift").contains("${dish.price}")
+  expect player.screen().contains("play rush 1 again")
+
+  player.press("r")
+  expect player.screen().contains("Doors close in 3:00")
+  expect player.app.shift.seed == 1 and player.app.shift.room.takings() == 0
+  while player.app.phase is :playing { player.app.tick() }
+  expect player.row_with("Best shift").contains("${dish.price}")
+  player.press("n")
+  expect player.app.phase is :playing and player.app.shift.now == 0
+}
+
+test "any keys can be pressed on a screen of any size" (columns: u8, rows: u8, choices: List<u8>) {
+  var player = Player.at_work()
+  for choice in choices.first_items(30) {
+    events = player.session.active_events()
+    player.session.send_event(events[choice % events.size])
+    player.wait(1)
+  }
+
+  player.session.resize((Int(columns), Int(rows)))
+  _ = player.screen()
+  expect player.session.active_events().has(:key(:char('q'), :plain)) or player.session.has_quit()
 }

@@ -1,0 +1,103 @@
+// The screens around a shift: how to play, and how it went.
+import extra/tui { Frame }
+import ./dining { Outcome }
+import ./paint { bold, ink, put_centered }
+import ./shift { Shift }
+
+const width = 80
+const height = 24
+
+const rules = [
+  "One wok steams the whole tower, and every basket steals steam from those",
+  "above it. Cold, dense dishes steal the most. A tall section is slow to",
+  "lift, and it cools until you set it back.",
+  "",
+  "A finished dish goes to the table that has waited longest for it. Get a",
+  "table all of its dishes within {paint.seconds(dining.together_ticks)} seconds and it tips twice the bill, so",
+  "pick heights that make the countdowns match. Soggy or cold is half price.",
+]
+
+const controls = [
+  ("↑ ↓", "move the marker ▶ up and down the tower (or k and j)"),
+  ("1 - 6", "lift what's above ▶, and slip that dish in"),
+  ("Enter", "lift what's above ▶, and slip the marked basket out"),
+  ("Space", "set the lifted baskets back, or just lift them"),
+  ("c  x", "put the counter's basket back in, or bin it"),
+  ("Backspace", "cancel the keys that you typed ahead"),
+  ("p", "pause"),
+]
+
+// The stars and the title that a shift earns.
+table rank(takings: Int) -> (Size, Str) {
+  0..=99    => (0, "The tea was nice")
+  100..=239 => (1, "Basket washer")
+  240..=359 => (2, "Apprentice")
+  360..=479 => (3, "Steamer cook")
+  480..=599 => (4, "Dim sum chef")
+  else      => (5, "Master of the tower")
+}
+
+fn page(title: Str) -> Frame {
+  var frame = paint.blank(width, height)
+  trim = "══╪═══╪═══╪═══╪═══╪═══╪═══╪═══╪═══╪═══╪══"
+  put_centered(edit frame, 0, "( ) ' ( ) ( ' )", ink(paint.gray))
+  put_centered(edit frame, 1, trim, ink(paint.brown, paint.dark_bamboo))
+  put_centered(edit frame, 2, " ".repeat(trim.char_count() - 2), ink(paint.night, paint.bamboo))
+  put_centered(edit frame, 2, title, bold(paint.lacquer, paint.bamboo))
+  put_centered(edit frame, 3, trim, ink(paint.brown, paint.dark_bamboo))
+  frame
+}
+
+pub fn instructions(title: Str, keys: [(Str, Str)]) -> Frame {
+  var frame = page(title)
+  for row, line in rules { frame.put(4, 5 + row, line, ink(paint.white)) }
+  for row, (key, action) in controls {
+    frame.put(6, 13 + row, key.pad_start(9), bold(paint.gold))
+    frame.put(17, 13 + row, action, ink(paint.gray))
+  }
+
+  paint.put_keys(edit frame, height - 2, keys)
+  frame
+}
+
+pub fn results(game: Shift, best: Int) -> Frame {
+  var frame = page("THE SHIFT IS OVER")
+  (room, kitchen) = (game.room, game.kitchen)
+  (stars, title) = rank(room.takings())
+  put_centered(edit frame, 5, "${room.takings()}", bold(paint.gold))
+  put_centered(
+    edit frame,
+    6,
+    "{"★ ".repeat(stars)}{"☆ ".repeat(5 - stars)}".trim(),
+    ink(paint.gold),
+  )
+  put_centered(edit frame, 7, title, bold(paint.white))
+  lines: List<(Text, Text)> = [
+    ("Dishes sold", "${room.sales()}"),
+    ("Tips", "${room.tips()}"),
+    ("Best shift so far", "${best}"),
+    ("", ""),
+    ("Tables served together", "{parties_that_left(game, :together)}"),
+    ("Tables served bit by bit", "{parties_that_left(game, :apart)}"),
+    ("Tables that walked out", "{parties_that_left(game, :walked_out)}"),
+    ("", ""),
+    ("Steam from the wok", kitchen.steam_made.with_commas()),
+    ("  soaked up", (kitchen.steam_made - kitchen.steam_escaped).with_commas()),
+    ("  escaped", kitchen.steam_escaped.with_commas()),
+  ]
+
+  for row, (label, value) in lines {
+    frame.put(23, 9 + row, label, ink(paint.gray))
+    frame.put(48, 9 + row, value.pad_start(9), ink(paint.white))
+  }
+
+  again = "play rush {game.seed} again"
+  paint.put_keys(edit frame, height - 2, [("n", "new rush"), ("r", again[..]), ("q", "quit")])
+  frame
+}
+
+fn parties_that_left(game: Shift, outcome: Outcome) -> Int {
+  game.room.parties.count(party => party.departure?.outcome == outcome)
+}
+
+expect rank(0).0 == 0 and rank(479).0 == 3 and rank(480).0 == 4 and rank(900).0 == 5
