@@ -13,10 +13,15 @@ pub fn ready_times(stack: [Basket]) -> List<Size?> {
   var times = stack.map(basket => if basket.is_finished() { some(Size(0)) } else { none })
   for tick in 1..=horizon {
     if not times.has(none) { break }
-    for level, units in steam.flow(baskets).soaked {
-      if units == 0 { break }
-      baskets[level] = baskets[level].soaked(units)
-      if times[level] is none and baskets[level].is_finished() { times[level] = tick }
+
+    // This runs for every frame, so unlike `steam.flow` it stops where the steam runs out.
+    var rising: Size = steam.wok_output
+    for level, edit basket in baskets {
+      if rising == 0 { break }
+      units = steam.share(basket, rising)
+      rising -= units
+      basket = basket.soaked(units)
+      if times[level] is none and basket.is_finished() { times[level] = tick }
     }
   }
 

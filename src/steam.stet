@@ -6,7 +6,7 @@ pub const wok_output = 100
 
 // What a basket takes from the steam that reaches it. Rounding up means that any steam at all
 // cooks it in the end.
-fn share(basket: Basket, reaching: Size) -> Size {
+pub fn share(basket: Basket, reaching: Size) -> Size {
   claim result <= reaching
   claim (result > 0) == (reaching > 0)
 

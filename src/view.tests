@@ -209,3 +209,16 @@ test "any keys can be pressed on a screen of any size" (columns: u8, rows: u8, c
   _ = player.screen()
   expect player.session.active_events().has(:key(:char('q'), :plain)) or player.session.has_quit()
 }
+
+test "a tower of hundreds of baskets can still be drawn and lifted" {
+  var player = Player.at_work()
+  while player.app.shift.now < 2000 {
+    player.app.shift.command(:add(:rice_roll))
+    player.app.tick()
+  }
+
+  player.press("\x7fj ")
+  player.wait(10)
+  expect player.dishes().size == 667 and player.screen().contains("more below")
+  expect player.row_with("cooling").contains("Rice roll")
+}
