@@ -4,6 +4,7 @@ import ./basket { Basket, Dish }
 import ./dining { Table }
 import ./forecast { Prospect }
 import ./kitchen { Command }
+import ./pages
 import ./shift { Seed, Shift }
 
 const ticks_per_key = 4
@@ -79,8 +80,11 @@ fn total_spread(prospects: [Prospect]) -> Int {
   })
 }
 
+const seeds: List<Seed> = [1, 2, 3, 4]
+
+fn stars(cook: Cook, seed: Seed) -> Int { pages.rank(play(cook, seed).room.takings()).0 }
+
 fn average_takings(cook: Cook) -> Int {
-  seeds: List<Seed> = [1, 2, 3, 4]
   seeds.sum(seed => play(cook, seed).room.takings()) / seeds.size
 }
 
@@ -98,4 +102,10 @@ test "a tower beats a short stack, but it can be too tall" {
   })
 
   expect takings[0] < takings[1] and takings[1] > takings[2]
+}
+
+test "five stars are within reach, but not for a cook who always uses the top" {
+  set_time_limit(120s)
+  expect seeds.any(seed => stars(Cook { placement: :to_finish_together }, seed) == 5)
+  expect seeds.all(seed => stars(Cook { placement: :on_top }, seed) < 5)
 }

@@ -12,9 +12,9 @@ const rules = [
   "above it. Cold, dense dishes steal the most. A tall section is slow to",
   "lift, and it cools until you set it back.",
   "",
-  "A finished dish goes to the table that has waited longest for it. Get a",
-  "table all of its dishes within {paint.seconds(dining.together_ticks)} seconds and it tips twice the bill, so",
-  "pick heights that make the countdowns match. Soggy or cold is half price.",
+  "A finished dish goes to the table that has waited longest for it. If",
+  "a table's dishes all come within {paint.seconds(dining.together_ticks)} seconds of each other, it tips double.",
+  "Pick heights that make the countdowns match. Soggy or cold is half price.",
 ]
 
 const controls = [
@@ -28,7 +28,7 @@ const controls = [
 ]
 
 // The stars and the title that a shift earns.
-table rank(takings: Int) -> (Size, Str) {
+pub table rank(takings: Int) -> (Size, Str) {
   0..=99    => (0, "The tea was nice")
   100..=239 => (1, "Basket washer")
   240..=359 => (2, "Apprentice")
