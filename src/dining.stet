@@ -34,7 +34,12 @@ pub data Party {
   departure: Departure? = none,
 }
 
-pub fn Party.awaits(self, dish: Dish) -> Bool { @departure is none and @awaited.has(dish) }
+pub fn Party.awaits(self, dish: Dish) -> Bool {
+  // Nothing is served to a party that has left, or that isn't owed it.
+  claim result == (@departure is none and any owed in @awaited { owed == dish })
+
+  @departure is none and @awaited.has(dish)
+}
 
 pub fn Party.leaves_at(self) -> Int { @seated_at + patience_ticks }
 
@@ -65,6 +70,14 @@ fn Party.after_serving(self, basket: Basket, now: Size) -> Party {
   claim result.table == @table and result.seated_at == @seated_at
   claim result.bill == @bill + price(basket)
   claim result.awaited.size == @awaited.size - 1
+
+  // A party leaves when it has had everything, and tips by the time since its first dish.
+  claim result.first_served_at == some(@first_served_at else now)
+  claim (result.departure is not none) == result.awaited.is_empty()
+  claim if result.departure is some(departure) {
+    departure.tip == tip(result.bill, now - (@first_served_at else now))
+  }
+
   claim every dish: Dish {
     result.awaited.count(it => it == dish)
       == @awaited.count(it => it == dish) - if dish == basket.dish { 1 } else { 0 }
