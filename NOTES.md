@@ -7,8 +7,23 @@
 
 ## Rules that must always hold
 1. No steam appears or vanishes: what enters the stack is what the baskets soak up plus what escapes from the top.
-2. A basket steals steam only from those above it, and a colder or denser one never steals less.
+2. A basket steals steam only from those above it, and being colder or denser never makes it steal less.
 3. Baskets that I lift come back in the same order, and none is lost or doubled.
 4. Lifting a taller section takes longer, and lifted baskets get no steam and cool.
 5. A finished dish goes to the table that has waited longest for that dish. Nobody gets raw food, or a dish that they aren't waiting for.
 6. A table never tips less for getting its dishes closer together.
+
+## Other rules that a player would notice
+- The doors are open for three minutes. Parties that are still in line then go home, and the shift ends when the last table is cleared.
+- There are four tables, and each takes three seconds to clear. A party's wait starts when it sits down. Of two that sat down at once, the first in line counts as waiting longer.
+- A party orders two to four different dishes. One that walks out pays for what it had, with no tip.
+- Ingredients are free, so binning a basket costs only the steam and the time.
+- The tower has no height limit. It's drawn tighter, and then scrolls, when it doesn't fit.
+- Slipping a basket in or out takes 0.3 seconds. Setting baskets back takes no time, and the top of the stack needs no lift.
+- Up to eight keys wait their turn while the cook is busy, and any more are dropped.
+- A hot basket that's off the steam is cold after five seconds and stone cold after ten. Cooking is never undone, and a basket on the stack never cools.
+- A dish is soggy once it has had half as much cooking again as it needs.
+- A finished dish on the counter goes to the next table that orders it. If the counter is full, a basket that can't be served stays in the tower.
+- Countdowns suppose that the tower is set back now and left alone. A basket's table supposes that baskets are served in the order that they finish.
+- The shift stands still while it's paused, or while the terminal is too small.
+- The best score lasts until the program ends.
