@@ -126,6 +126,9 @@ fn Kitchen.take_out(edit self, edit room: Room, now: Size) {
     room.parties[chosen].bill == (old room).parties[chosen].bill + dining.price(basket)
       and @tower.baskets.size == old @tower.baskets.size - 1
       and @counter == old @counter
+      and every index, party in (old room).parties {
+        index == chosen or room.parties[index] == party
+      }
   } else {
     room.parties == (old room).parties
       and if old @counter is none { @counter == some(basket) } else { @tower == old @tower }
