@@ -60,6 +60,7 @@ pub spec fn heat(basket: Basket) -> Int { basket.dish.warming - basket.chill + b
 pub fn Basket.soaked(self, units: Size) -> Basket {
   claim result.dish == @dish and heat(result) == heat(self) + units
   claim result.cooked >= @cooked and result.chill <= @chill
+  claim if result.cooked > @cooked { result.chill == 0 }
 
   warming = min(units, @chill)
   Basket { dish: @dish, chill: @chill - warming, cooked: @cooked + units - warming }

@@ -24,6 +24,9 @@ pub fn Tower.new() -> Tower { Tower {} }
 
 // How many baskets are on the steam.
 pub fn Tower.standing_count(self) -> Size {
+  // The claims below rest on this count, so it has its own.
+  claim result + (if @is_lifted { @baskets[@marker..].size } else { 0 }) == @baskets.size
+
   if @is_lifted { @marker } else { @baskets.size }
 }
 
@@ -104,6 +107,22 @@ pub fn Tower.tick(edit self) -> Size {
   claim total_heat(@baskets[..@standing_count()]) + result
     == total_heat((old @baskets)[..@standing_count()]) + wok_output
 
+  // **Each share goes to its own basket.**
+  spec shares = (old self).flow().soaked
+  claim every level in 0..@standing_count() {
+    @baskets[level] == (old @baskets)[level].soaked(shares[level])
+  }
+
+  claim result == (old self).flow().escaping
+
+  // **Steam is stolen only from above.** This doesn't go by `flow`: what a basket gains follows
+  // from its own thirst, and from the heat that those below it really gained.
+  claim every level in 0..@standing_count() {
+    was = (old @baskets)[level]
+    stolen = total_heat(@baskets[..level]) - total_heat((old @baskets)[..level])
+    heat(@baskets[level]) - heat(was) == ((wok_output - stolen) * was.thirst()).ceil_div(100)
+  }
+
   // **Lifted baskets get no steam, and cool.**
   claim every level in @standing_count()..@baskets.size {
     @baskets[level] == (old @baskets)[level].cooled()
@@ -121,12 +140,18 @@ pub fn Tower.tick(edit self) -> Size {
 fn steamed(stack: [Basket], soaked: [Size]) -> List<Basket> {
   proved require soaked.size == stack.size
   claim result.size == stack.size
-  claim every level, basket in result { basket.dish == stack[level].dish }
+  claim every level, basket in result { basket == stack[level].soaked(soaked[level]) }
   claim total_heat(result) == total_heat(stack) + soaked.sum()
+  claim every level in 0..stack.size {
+    total_heat(result[..level]) == total_heat(stack[..level]) + soaked[..level].sum()
+  }
 
   var after = List<Basket>()
   for level, basket in stack {
     invariant total_heat(after) == total_heat(stack[..level]) + soaked[..level].sum()
+    invariant every below in 0..level {
+      total_heat(after[..below]) == total_heat(stack[..below]) + soaked[..below].sum()
+    }
 
     after.push(basket.soaked(soaked[level]))
   }
