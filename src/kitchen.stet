@@ -31,8 +31,18 @@ pub type Kitchen {
   pub readonly steam_made: Size = 0,
   pub readonly steam_escaped: Size = 0,
 }
+  claim @steam_escaped <= @steam_made
+  claim every method except [tick] {
+    @steam_made == old @steam_made and @steam_escaped == old @steam_escaped
+  }
 
 pub fn Kitchen.new() -> Kitchen { Kitchen {} }
+
+pub fn Kitchen.steam_soaked(self) -> Size {
+  claim result + @steam_escaped == @steam_made
+
+  @steam_made - @steam_escaped
+}
 
 // Carries out the command, or queues it if the cook is busy.
 pub fn Kitchen.command(edit self, command: Command, edit room: Room, now: Size) {
@@ -43,6 +53,12 @@ pub fn Kitchen.command(edit self, command: Command, edit room: Room, now: Size) 
 pub fn Kitchen.cancel_queued(edit self) { @queued.clear() }
 
 pub fn Kitchen.tick(edit self, edit room: Room, now: Size) {
+  // **The totals say where the steam really went.**
+  spec flow = (old @tower).flow()
+  claim @steam_made == old @steam_made + steam.wok_output
+  claim @steam_escaped == old @steam_escaped + flow.escaping
+  claim @steam_soaked() == (old self).steam_soaked() + flow.soaked.sum()
+
   @steam_made += steam.wok_output
   @steam_escaped += @tower.tick()
   if @counter is some(basket) {

@@ -82,7 +82,7 @@ pub fn results(game: Shift, best: Int) -> Frame {
     ("Tables that walked out", "{parties_that_left(game, :walked_out)}"),
     ("", ""),
     ("Steam from the wok", kitchen.steam_made.with_commas()),
-    ("  soaked up", (kitchen.steam_made - kitchen.steam_escaped).with_commas()),
+    ("  soaked up", kitchen.steam_soaked().with_commas()),
     ("  escaped", kitchen.steam_escaped.with_commas()),
   ]
 

@@ -34,6 +34,9 @@ fn Player.row_with(edit self, text: Str) -> Text {
   screen.lines().first_where(line => line.contains(text)) else panic("no {text} in\n{screen}")
 }
 
+// What the results show beside this label.
+fn Player.figure(edit self, label: Str) -> Text { @row_with(label).replace(label, "").trim() }
+
 fn Player.dishes(self) -> List<Dish> { @app.shift.kitchen.tower.baskets.map(basket => basket.dish) }
 
 test "the digits add dishes, and the arrows choose the height" {
@@ -195,6 +198,21 @@ test "the results stay up until the player chooses another shift" {
   expect player.row_with("Best shift").contains("${dish.price}")
   player.press("n")
   expect player.app.phase is :playing and player.app.shift.now == 0
+}
+
+test "the results count as soaked up just the heat that the baskets gained" {
+  var player = Player.at_work()
+  player.press("16")
+  while player.app.phase is :playing { player.app.tick() }
+
+  // Neither basket has left the steam, so they still hold all that they took.
+  game = player.app.shift
+  soaked = game.kitchen.tower.baskets.sum(basket => basket.dish.warming + basket.cooked)
+  made = 100 * game.now
+  expect 0 < soaked < made
+  expect player.figure("Steam from the wok") == made.with_commas()
+  expect player.figure("soaked up") == soaked.with_commas()
+  expect player.figure("escaped") == (made - soaked).with_commas()
 }
 
 test "any keys can be pressed on a screen of any size" (columns: u8, rows: u8, choices: List<u8>) {
