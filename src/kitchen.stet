@@ -2,7 +2,7 @@
 import ./basket { Basket, Dish }
 import ./dining { Room, Table }
 import ./steam
-import ./tower { Tower }
+import ./tower { Tower, lift_ticks }
 
 // Without a limit, a key that's held down would keep the cook busy long after it was let go.
 const max_queued = 8
@@ -77,6 +77,39 @@ fn Kitchen.work(edit self, edit room: Room, now: Size) {
 
 // Returns false if the command has to wait.
 fn Kitchen.attempt(edit self, command: Command, edit room: Room, now: Size) -> Bool {
+  spec stack = (old @tower).baskets
+  spec marker = (old @tower).marker
+
+  // **Baskets keep their order and their cooking.** A command moves just the one that it names.
+  claim match command {
+    :add(dish) if result =>
+      @tower.baskets == with_basket(stack, marker, Basket.new(dish)) and @counter == old @counter
+    :put_back if result and old @counter is some(basket) =>
+      @tower.baskets == with_basket(stack, marker, basket) and @counter is none
+    :take_out if result and marker > 0 =>
+      @tower.baskets == stack or @tower.baskets == stack[..marker - 1] + stack[marker..]
+    :bin if result => @tower.baskets == stack and @counter is none
+    else => @tower.baskets == stack and @counter == old @counter
+  }
+
+  // **No cooking is lost or doubled.** It leaves the kitchen only for a table or the bin.
+  claim if command is not :bin and room.parties == (old room).parties {
+    total_cooking(self) == total_cooking(old self)
+  }
+
+  // A command waits only for the cook's hands, or for the lift that it has just begun.
+  claim result or @tower.busy_ticks > 0
+  claim if (old @tower).can_slip() { result }
+
+  // **A lift can't be cut short,** and no basket moves until it's over.
+  claim if (old @tower).is_lifted and (old @tower).busy_ticks > 0 {
+    not result and @tower == old @tower
+  }
+
+  claim if @tower.is_lifted and not (old @tower).is_lifted {
+    @tower.busy_ticks == lift_ticks(stack.size - marker)
+  }
+
   is_pointing = command is :up | :down and not @tower.is_lifted
   if @tower.busy_ticks > 0 and not is_pointing { return false }
 
@@ -105,6 +138,16 @@ fn Kitchen.attempt(edit self, command: Command, edit room: Room, now: Size) -> B
   }
 
   true
+}
+
+spec fn with_basket(stack: [Basket], level: Size, basket: Basket) -> [Basket] {
+  require level <= stack.size
+
+  stack[..level] + [basket] + stack[level..]
+}
+
+spec fn total_cooking(kitchen: Kitchen) -> Int {
+  kitchen.tower.baskets.sum(basket => basket.cooked) + (kitchen.counter?.cooked else 0)
 }
 
 fn Kitchen.lift_or_set_back(edit self, now: Size) {

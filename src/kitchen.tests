@@ -57,6 +57,18 @@ test "an unfinished basket waits on the counter, and can go back in at another h
   expect scene.dishes() == [:siu_mai, :har_gow] and scene.kitchen.counter is none
 }
 
+test "a basket that's put back has cooled, and has kept its cooking" {
+  var scene = Scene {}
+  scene.run([:add(:har_gow)])
+  scene.wait(40)
+  cooked = scene.kitchen.tower.baskets[0].cooked
+  scene.run([:take_out])
+  scene.wait(7)
+  scene.kitchen.command(:put_back, edit scene.room, scene.now)
+  expect cooked > 0
+  expect scene.kitchen.tower.baskets == [Basket { dish: :har_gow, chill: 20, cooked }]
+}
+
 test "a finished dish on the counter goes to the next table that orders it, even if it's cold" {
   (delay, sales) = each((10, 4), (60, 2))
   var scene = Scene {}
