@@ -36,7 +36,7 @@ pub data Party {
 
 pub fn Party.awaits(self, dish: Dish) -> Bool {
   // Nothing is served to a party that has left, or that isn't owed it.
-  claim result == (@departure is none and any owed in @awaited { owed == dish })
+  claim result == (@departure is none and any wanted in @awaited { wanted == dish })
 
   @departure is none and @awaited.has(dish)
 }
@@ -134,6 +134,36 @@ pub fn Room.longest_waiting(self, dish: Dish) -> Size? {
   longest
 }
 
+// How many of this dish a party has yet to get.
+pub spec fn owed(party: Party, dish: Dish) -> Int { party.awaited.count(it => it == dish) }
+
+// The party at `chosen` got this one basket and was billed for it, and nobody else was affected.
+pub spec fn got_basket(before: [Party], after: [Party], chosen: Size, basket: Basket) -> Bool {
+  chosen < before.size
+    and after.size == before.size
+    and owed(after[chosen], basket.dish) == owed(before[chosen], basket.dish) - 1
+    and after[chosen].awaited.size == before[chosen].awaited.size - 1
+    and after[chosen].bill == before[chosen].bill + price(basket)
+    and every index, party in before { index == chosen or after[index] == party }
+}
+
+// However many dishes were served between the two, nobody jumped the queue: whoever got one was
+// waiting for it, and nobody who sat down earlier still is.
+pub spec fn served_in_turn(before: [Party], after: [Party]) -> Bool {
+  after.size == before.size and every index, was in before {
+    party = after[index]
+    party.seated_at == was.seated_at and every dish: Dish {
+      owed(party, dish) <= owed(was, dish)
+        and (was.awaits(dish) or not party.awaits(dish))
+        and if owed(party, dish) < owed(was, dish) {
+          was.awaits(dish) and every other in after {
+            if other.awaits(dish) { other.seated_at >= was.seated_at }
+          }
+        }
+    }
+  }
+}
+
 // Returns the table that gets the dish, or none if nobody is waiting for it.
 pub fn Room.serve(edit self, basket: Basket, now: Size) -> Table? {
   // **Nobody gets raw food.**
@@ -148,6 +178,8 @@ pub fn Room.serve(edit self, basket: Basket, now: Size) -> Table? {
         @parties[index] == if index == chosen { party.after_serving(basket, now) } else { party }
       }
   }
+
+  claim served_in_turn(old @parties, @parties)
 
   chosen = try @longest_waiting(basket.dish)
   @parties[chosen] = @parties[chosen].after_serving(basket, now)

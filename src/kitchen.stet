@@ -1,6 +1,6 @@
 // What the cook does at the player's commands, with the tower and the counter beside it.
 import ./basket { Basket, Dish }
-import ./dining { Room, Table }
+import ./dining { Room, Table, got_basket, owed, served_in_turn }
 import ./steam
 import ./tower { Tower, lift_ticks }
 
@@ -46,6 +46,8 @@ pub fn Kitchen.steam_soaked(self) -> Size {
 
 // Carries out the command, or queues it if the cook is busy.
 pub fn Kitchen.command(edit self, command: Command, edit room: Room, now: Size) {
+  claim served_in_turn((old room).parties, room.parties)
+
   if @queued.size < max_queued { @queued.push(command) }
   @work(edit room, now)
 }
@@ -59,18 +61,53 @@ pub fn Kitchen.tick(edit self, edit room: Room, now: Size) {
   claim @steam_escaped == old @steam_escaped + flow.escaping
   claim @steam_soaked() == (old self).steam_soaked() + flow.soaked.sum()
 
+  // **Nobody jumps the queue,** whether a dish comes from the counter or from a queued command.
+  claim served_in_turn((old room).parties, room.parties)
+
+  // **The counter's finished dish goes to the longest wait for it,** however busy the cook is.
+  claim if old @counter is some(basket)
+      and basket.is_finished()
+      and (old room).longest_waiting(basket.dish) is some(chosen) {
+    owed(room.parties[chosen], basket.dish) < owed((old room).parties[chosen], basket.dish)
+  }
+
+  // With no command to carry out, that's all that happens to the counter and the room.
+  claim if (old @queued).is_empty() { counter_was_tended(old @counter, @counter, old room, room) }
+
   @steam_made += steam.wok_output
   @steam_escaped += @tower.tick()
+  @tend_counter(edit room, now)
+  @work(edit room, now)
+}
+
+fn Kitchen.tend_counter(edit self, edit room: Room, now: Size) {
+  claim counter_was_tended(old @counter, @counter, old room, room)
+  claim @tower == old @tower
+
   if @counter is some(basket) {
     cooled = basket.cooled()
     @counter = if @offer(cooled, edit room, now) { none } else { cooled }
   }
+}
 
-  @work(edit room, now)
+// A finished dish that somebody awaits has left the counter for the longest wait. Any other basket
+// is still there, and has cooled.
+spec fn counter_was_tended(had: Basket?, has: Basket?, before: Room, after: Room) -> Bool {
+  basket = had else return has is none and after.parties == before.parties
+  if basket.is_finished() and before.longest_waiting(basket.dish) is some(chosen) {
+    has is none and got_basket(before.parties, after.parties, chosen, basket.cooled())
+  } else {
+    has == some(basket.cooled()) and after.parties == before.parties
+  }
 }
 
 fn Kitchen.work(edit self, edit room: Room, now: Size) {
+  claim served_in_turn((old room).parties, room.parties)
+  claim if (old @queued).is_empty() { self == old self and room == old room }
+
   while @queued.first() is some(command) and @attempt(command, edit room, now) {
+    invariant served_in_turn((old room).parties, room.parties)
+
     _ = @queued.remove(0)
   }
 }
@@ -96,6 +133,9 @@ fn Kitchen.attempt(edit self, command: Command, edit room: Room, now: Size) -> B
   claim if command is not :bin and room.parties == (old room).parties {
     total_cooking(self) == total_cooking(old self)
   }
+
+  claim served_in_turn((old room).parties, room.parties)
+  claim if command is not :take_out { room == old room }
 
   // A command waits only for the cook's hands, or for the lift that it has just begun.
   claim result or @tower.busy_ticks > 0
@@ -182,15 +222,16 @@ fn Kitchen.take_out(edit self, edit room: Room, now: Size) {
   // A finished dish that somebody awaits is always served, and nothing else is.
   spec basket = (old @tower).baskets[(old @tower).marker - 1]
   claim if basket.is_finished() and (old room).longest_waiting(basket.dish) is some(chosen) {
-    room.parties[chosen].bill == (old room).parties[chosen].bill + dining.price(basket)
+    got_basket((old room).parties, room.parties, chosen, basket)
       and @tower.baskets.size == old @tower.baskets.size - 1
       and @counter == old @counter
-      and every index, party in (old room).parties {
-        index == chosen or room.parties[index] == party
-      }
   } else {
     room.parties == (old room).parties
-      and if old @counter is none { @counter == some(basket) } else { @tower == old @tower }
+      and if old @counter is none {
+        @counter == some(basket) and @tower.baskets.size == old @tower.baskets.size - 1
+      } else {
+        @tower == old @tower
+      }
   }
 
   marked = @tower.baskets[@tower.marker - 1]

@@ -81,6 +81,22 @@ test "a finished dish on the counter goes to the next table that orders it, even
   expect scene.kitchen.counter is none and scene.room.sales() == sales
 }
 
+test "the counter serves the longest wait, ahead of a dish that's slipped out in the same tick" {
+  var scene = Scene {}
+  scene.run([:add(:rice_roll), :add(:rice_roll)])
+  scene.wait(80)
+  scene.run([:take_out])
+  scene.run([:add(:lotus_rice), :down])
+  scene.kitchen.command(:take_out, edit scene.room, scene.now)
+  scene.wait(3)
+  expect scene.room.seat([:siu_mai], scene.now - 2)
+  expect scene.room.seat([:rice_roll], scene.now) and scene.room.seat([:rice_roll], scene.now - 1)
+  scene.wait(1)
+  expect scene.room.parties.map(party => party.bill) == [0, 4, 4]
+  expect scene.news() is some(:served(Basket { chill: 0, .. }, :b))
+  expect scene.kitchen.counter is none and scene.dishes() == [:lotus_rice]
+}
+
 test "the bin empties the counter" {
   var scene = Scene {}
   scene.run([:add(:har_gow), :take_out, :bin])
