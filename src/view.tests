@@ -1,7 +1,9 @@
 // A Session runs the view with no terminal.
 
+import ./app { Phase }
 import ./dining
 
+const up = "\x1b[A"
 const down = "\x1b[B"
 
 type Player { app: App = App.new(1), session: ui.Session = ui.Session.new((80, 24)) }
@@ -46,6 +48,75 @@ test "the digits add dishes, and the arrows choose the height" {
   expect player.dishes() == [:rice_roll, :siu_mai, :lotus_rice]
   expect player.row_with("▶").contains("Siu mai")
   expect not player.app.shift.kitchen.tower.is_lifted
+}
+
+// The marker is between two baskets, a third is on the counter and the cook is free. So each
+// command does something, and no two do the same.
+fn Player.with_every_choice() -> Player {
+  var player = Player.at_work()
+  player.press("123\r{down}")
+  player.wait(12)
+  player
+}
+
+// These are README.md's keys. They're written out so as not to share a slip with `command_keys`.
+test "each key gives its own command, and no other" {
+  (key, command) = each(
+    (up, Command.up),
+    ("k", Command.up),
+    (down, Command.down),
+    ("j", Command.down),
+    ("1", Command.add(:rice_roll)),
+    ("2", Command.add(:har_gow)),
+    ("3", Command.add(:siu_mai)),
+    ("4", Command.add(:pork_bun)),
+    ("5", Command.add(:spareribs)),
+    ("6", Command.add(:lotus_rice)),
+    ("\r", Command.take_out),
+    (" ", Command.lift_or_set_back),
+    ("c", Command.put_back),
+    ("x", Command.bin),
+  )
+  var player = Player.with_every_choice()
+  var expected = copy player.app.shift
+  expected.command(command)
+  expect player.app.shift != expected
+  player.press(key)
+  expect player.app.shift == expected and player.app.phase is :playing
+}
+
+fn Player.in_phase(phase: Phase) -> Player {
+  if phase is :welcome { return Player {} }
+  var player = Player.with_every_choice()
+  if phase is :paused { player.app.pause() }
+  while player.app.phase != phase { player.app.tick() }
+  player
+}
+
+// Where a key leads, or none if it quits.
+table phase_after(phase: Phase, key: Key) -> Phase? {
+  :playing            | :char('p') or :char('q') or :escape => :paused
+  _                   | :char('q')                          => none
+  :welcome or :paused | :enter or :char(' ') or :char('p')  => :playing
+  :results            | :char('n') or :char('r')            => :playing
+  _                   | _                                   => phase
+}
+
+test "on each screen, only its own keys do anything" {
+  start = Player.in_phase(each(Phase.all)).app
+  play_keys = "123456jkcx ".char_list().map(c => Key.char(c)) + [Key.up, :down, :enter]
+  keys = List.filled_by(95, index => Key.char(Char(' ' + u8(index))))
+    + [Key.up, :down, :left, :right, :enter, :escape, :tab, :backspace, :delete]
+  for key in keys {
+    var player = Player { app: start }
+    player.session.send_event(:key(key, :plain))
+    _ = player.screen()
+    phase = if player.session.has_quit() { none } else { some(player.app.phase) }
+    expect phase == phase_after(start.phase, key)
+    if phase == start.phase {
+      expect (player.app != start) == (start.phase is :playing and play_keys.has(key))
+    }
+  }
 }
 
 test "the screen shows what a basket soaks up and what escapes" {
