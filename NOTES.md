@@ -1,6 +1,7 @@
 # Notes
 
 ## Open questions about the spec
+- **Should five stars take a choice of heights?** The spec says that the score depends on placing each basket at the right height. Today a cook who always uses the top, and leaves finished dishes in until the rest of their table's are nearly ready, often earns five stars. The owner asked that the game's numbers stay as they are for now.
 - **Is it played against the clock?** The spec speaks of a rush and of baskets that cool, so the game runs in real time.
 - **What does "together" mean?** It's taken to be the time from a table's first dish to its last, which sets the tip.
 - **When does a finished dish leave the stack?** Only when the player slips it out. Until then it goes on soaking up steam.

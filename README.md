@@ -33,7 +33,9 @@ It needs a terminal of at least 80 by 24, and looks best in 256 colors. A shift 
 - For the same bill, dishes that come closer together never earn a smaller tip.
 
 ## What's only tested
-Turning keys into those moves, the counter, seating and walking out, prices, adding up the score, the countdowns and the screen. So is the balance: scripted cooks play whole shifts, and one who chooses each basket's height has to beat one who always uses the top or the bottom. Arithmetic overflow and list indexes that aren't proved safe are checked as the game runs.
+Turning keys into those moves, the counter, seating and walking out, prices, adding up the score, the countdowns and the screen. Arithmetic overflow and list indexes that aren't proved safe are checked as the game runs.
+
+The balance is tested only by a few scripted cooks, on seeds 1 to 4. For a cook who serves each dish the moment it's ready, choosing heights averages over 10% more than always using the top, and over twice as much as always using the bottom. For one who leaves finished dishes in until the rest of their table's are nearly ready, it beats the top by less than 10%. Five stars don't take a choice of heights: always using the top, that cook earns them on three of the four seeds.
 
 ## The code
 | In src/ | What it has |

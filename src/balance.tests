@@ -1,5 +1,5 @@
-// Scripted cooks play whole shifts at a person's pace, to show that the game rewards what the spec
-// says it should.
+// Scripted cooks play whole shifts at a person's pace, to show what the game rewards. Each test
+// speaks only for the cooks that it names, on the four rushes in `seeds`.
 import ./basket { Basket, Dish }
 import ./dining { Table }
 import ./forecast { Prospect }
@@ -7,16 +7,24 @@ import ./kitchen { Command }
 import ./pages
 import ./shift { Seed, Shift }
 
-const ticks_per_key = 4
-
 type Placement = on_top | on_the_wok | to_finish_together
 
-data Cook { placement: Placement, max_height: Int = 6 }
+// `with_its_table` leaves a finished dish in until the table's other baskets are nearly ready.
+type Serving = at_once | with_its_table
+
+const nearly_ready_ticks = 30
+
+data Cook {
+  placement: Placement,
+  serving: Serving = :at_once,
+  max_height: Int = 6,
+  ticks_per_key: Int = 4,
+}
 
 fn play(cook: Cook, seed: Seed) -> Shift {
   var game = Shift.new(seed), plan = List<Command>()
   while not game.is_over() {
-    if game.now % ticks_per_key == 0 and game.kitchen.queued.is_empty() {
+    if game.now % cook.ticks_per_key == 0 and game.kitchen.queued.is_empty() {
       if plan.is_empty() { plan = cook.next_job(game) }
       if not plan.is_empty() { game.command(plan.remove(0)) }
     }
@@ -32,7 +40,7 @@ fn Cook.next_job(self, game: Shift) -> List<Command> {
   if game.kitchen.counter is not none { return [:bin] }
 
   prospects = forecast.prospects(tower.baskets, game.room, game.now)
-  if prospects.find_last_where(prospect => prospect.ready_in == 0) is some(level) {
+  if prospects.find_last_where(prospect => @would_serve(prospect, prospects)) is some(level) {
     return moves(tower.marker, level + 1) + [Command.take_out]
   }
 
@@ -41,6 +49,12 @@ fn Cook.next_job(self, game: Shift) -> List<Command> {
   }
 
   if tower.is_lifted { [:lift_or_set_back] } else { [] }
+}
+
+fn Cook.would_serve(self, prospect: Prospect, prospects: [Prospect]) -> Bool {
+  if prospect.ready_in != 0 { return false }
+  if @serving is :at_once or prospect.table is none { return true }
+  prospects.all(other => other.table != prospect.table or time(other) <= nearly_ready_ticks)
 }
 
 fn time(prospect: Prospect) -> Int { prospect.ready_in else 1000 }
@@ -88,14 +102,21 @@ fn average_takings(cook: Cook) -> Int {
   seeds.sum(seed => play(cook, seed).room.takings()) / seeds.size
 }
 
-test "choosing each basket's height beats always using the top or the bottom" {
+test "for a cook who serves at once, choosing heights beats always using the top or the bottom" {
   set_time_limit(120s)
   chosen = average_takings(Cook { placement: :to_finish_together })
   expect chosen * 100 > average_takings(Cook { placement: :on_top }) * 110
   expect chosen * 100 > average_takings(Cook { placement: :on_the_wok }) * 200
 }
 
-test "a tower beats a short stack, but it can be too tall" {
+test "for a cook who holds dishes for their table, the top is nearly as good as choosing heights" {
+  set_time_limit(120s)
+  chosen = average_takings(Cook { placement: :to_finish_together, serving: :with_its_table })
+  on_top = average_takings(Cook { placement: :on_top, serving: :with_its_table })
+  expect on_top < chosen and chosen * 100 < on_top * 110
+}
+
+test "for a cook who serves at once, six baskets beat both two and twelve" {
   set_time_limit(120s)
   takings = [2, 6, 12].map(max_height => {
     average_takings(Cook { placement: :to_finish_together, max_height })
@@ -104,8 +125,16 @@ test "a tower beats a short stack, but it can be too tall" {
   expect takings[0] < takings[1] and takings[1] > takings[2]
 }
 
-test "five stars are within reach, but not for a cook who always uses the top" {
+test "on these rushes, a cook who serves at once gets five stars by choosing heights, not on top" {
   set_time_limit(120s)
   expect seeds.any(seed => stars(Cook { placement: :to_finish_together }, seed) == 5)
   expect seeds.all(seed => stars(Cook { placement: :on_top }, seed) < 5)
+}
+
+// This records how the game is tuned today, and isn't an aim. See the open question in NOTES.md.
+test "a cook who always uses the top gets five stars by holding dishes, or by typing faster" {
+  set_time_limit(120s)
+  holding = Cook { placement: :on_top, serving: :with_its_table }
+  expect seeds.map(seed => stars(holding, seed)) == [5, 5, 4, 5]
+  expect stars(Cook { placement: :on_top, ticks_per_key: 1 }, 4) == 5
 }
