@@ -27,7 +27,12 @@ pub data Basket { dish: Dish, chill: Size, cooked: Size = 0 } where chill <= dis
 // Every basket starts stone cold.
 pub fn Basket.new(dish: Dish) -> Basket { Basket { dish, chill: dish.warming } }
 
-pub fn Basket.is_finished(self) -> Bool { @cooked >= @dish.cooking }
+pub fn Basket.is_finished(self) -> Bool {
+  // The claims that nobody gets raw food rest on this.
+  claim result == (@cooked >= @dish.cooking) and (@cooked > 0 or not result)
+
+  @cooked >= @dish.cooking
+}
 
 pub fn Basket.is_soggy(self) -> Bool { @cooked >= @dish.soggy_at() }
 

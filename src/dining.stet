@@ -62,6 +62,9 @@ pub proof fn closer_never_tips_less(bill: Size, closer: Int, further: Int) {
 
 // A dish that's soggy or has gone cold sells at half price.
 pub fn price(basket: Basket) -> Size {
+  // No dish is free, or costs more than the menu says.
+  claim 0 < result <= basket.dish.price
+
   if basket.is_soggy() or basket.is_cold() { basket.dish.price / 2 } else { basket.dish.price }
 }
 
@@ -98,6 +101,23 @@ fn Party.after_serving(self, basket: Basket, now: Size) -> Party {
 
 // Every party of the shift so far, including those that have left.
 pub type Room { pub readonly parties: List<Party> = [] }
+  // **A party that has left is settled.** It gets no more dishes, and its bill and tip stand.
+  claim every method {
+    @parties.size >= (old @parties).size
+      and every index, was in old @parties { was.departure is none or @parties[index] == was }
+  }
+  // **Nobody loses their place.** Who has waited longest is judged by `seated_at`.
+  claim every method {
+    @parties.size >= (old @parties).size and every index, was in old @parties {
+      @parties[index].seated_at == was.seated_at and @parties[index].table == was.table
+    }
+  }
+  // **No table is given away while its party is still there.**
+  claim every later, party in @parties {
+    every earlier in 0..later {
+      @parties[earlier].table != party.table or @parties[earlier].departure is not none
+    }
+  }
 
 pub fn Room.new() -> Room { Room {} }
 
@@ -110,6 +130,21 @@ pub fn Room.party_at(self, table: Table, now: Size) -> Party? {
 
 // Returns false if no table is free.
 pub fn Room.seat(edit self, order: [Dish], now: Size) -> Bool {
+  claim result == Table.all.any(table => (old self).party_at(table, now) is none)
+
+  // A party's wait starts now, for all that it ordered.
+  claim if result {
+    @parties.last() is some(party)
+      and @parties == old @parties + [party]
+      and party.seated_at == now
+      and party.awaited == order
+      and party.first_served_at is none
+      and party.bill == 0
+      and party.departure is none
+  } else {
+    @parties == old @parties
+  }
+
   table = Table.all.first_where(table => @party_at(table, now) is none) else return false
   @parties.push(Party { table, seated_at: now, ordered: copy order, awaited: copy order })
   true
@@ -121,6 +156,13 @@ pub fn Room.longest_waiting(self, dish: Dish) -> Size? {
   claim if result is some(chosen) {
     chosen < @parties.size and @parties[chosen].awaits(dish) and every party in @parties {
       if party.awaits(dish) { @parties[chosen].seated_at <= party.seated_at }
+    }
+  }
+
+  // Of two that sat down at once, the first in line is served.
+  claim if result is some(chosen) {
+    every index, party in @parties {
+      if index < chosen and party.awaits(dish) { @parties[chosen].seated_at < party.seated_at }
     }
   }
 
@@ -188,6 +230,16 @@ pub fn Room.serve(edit self, basket: Basket, now: Size) -> Table? {
 
 // Parties that are out of patience leave. They pay for what they've had, with no tip.
 pub fn Room.lose_impatient(edit self, now: Size) {
+  claim @parties.size == (old @parties).size
+  claim every index, was in old @parties {
+    @parties[index]
+      == if was.departure is none and now - was.seated_at >= patience_ticks {
+        Party { ..was, departure: Departure { at: now, outcome: :walked_out, tip: 0 } }
+      } else {
+        was
+      }
+  }
+
   for edit party in @parties {
     if party.departure is none and now >= party.leaves_at() {
       party.departure = Departure { at: now, outcome: :walked_out, tip: 0 }
