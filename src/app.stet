@@ -26,6 +26,10 @@ pub fn App.start_shift(edit self, seed: Seed) {
 }
 
 pub fn App.tick(edit self) {
+  // The shift stands still unless it's being played.
+  claim if old @phase is :playing { @shift.now == old @shift.now + 1 } else { self == old self }
+  claim @best >= old @best
+
   if @phase is not :playing { return }
   @shift.tick()
   if @shift.is_over() {

@@ -190,19 +190,21 @@ pub spec fn got_basket(before: [Party], after: [Party], chosen: Size, basket: Ba
 }
 
 // However many dishes were served between the two, nobody jumped the queue: whoever got one was
-// waiting for it, and nobody who sat down earlier still is.
+// waiting for it, and nobody who sat down earlier still is. Nobody who had left came back.
 pub spec fn served_in_turn(before: [Party], after: [Party]) -> Bool {
   after.size == before.size and every index, was in before {
     party = after[index]
-    party.seated_at == was.seated_at and every dish: Dish {
-      owed(party, dish) <= owed(was, dish)
-        and (was.awaits(dish) or not party.awaits(dish))
-        and if owed(party, dish) < owed(was, dish) {
-          was.awaits(dish) and every other in after {
-            if other.awaits(dish) { other.seated_at >= was.seated_at }
+    party.seated_at == was.seated_at
+      and (was.departure is none or party == was)
+      and every dish: Dish {
+        owed(party, dish) <= owed(was, dish)
+          and (was.awaits(dish) or not party.awaits(dish))
+          and if owed(party, dish) < owed(was, dish) {
+            was.awaits(dish) and every other in after {
+              if other.awaits(dish) { other.seated_at >= was.seated_at }
+            }
           }
-        }
-    }
+      }
   }
 }
 

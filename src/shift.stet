@@ -2,8 +2,9 @@
 // same seed and commands always give the same shift.
 import random
 import ./basket { Dish }
-import ./dining { Room }
+import ./dining { Room, served_in_turn }
 import ./kitchen { Command, Kitchen }
+import ./steam
 
 pub const ticks_per_second = 10
 
@@ -41,6 +42,19 @@ pub type Shift {
   // The parties that haven't been seated, in the order that they arrive.
   unseated: List<Arrival>,
 }
+  // The wok's steam is counted once for each tick.
+  claim every method {
+    @kitchen.steam_made - old @kitchen.steam_made == (@now - old @now) * steam.wok_output
+  }
+  // Nobody is seated after the doors close, or stays once their patience has run out.
+  claim every party in @room.parties {
+    party.seated_at < closing_time and (party.departure is not none or @now < party.leaves_at())
+  }
+  // **Nobody who's already seated jumps the queue,** whatever is done to the shift.
+  claim every method {
+    seated = (old @room).parties
+    seated.size <= @room.parties.size and served_in_turn(seated, @room.parties[..seated.size])
+  }
 
 pub fn Shift.new(seed: Seed) -> Shift {
   var shift = Shift { seed, unseated: plan_rush(seed) }
