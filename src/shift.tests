@@ -1,3 +1,6 @@
+import ./forecast
+import ./model { Model }
+
 test "every order has two to four different dishes" (seed: Seed) {
   for arrival in plan_rush(seed) {
     expect 2 <= arrival.order.size <= 4 and Set.of(arrival.order).size == arrival.order.size
@@ -65,4 +68,86 @@ test "under any commands, each dish that's served goes to the longest wait for i
   }
 
   expect served > 0
+}
+
+// The real shift and the model take each step together, and have to agree after it.
+type Twins { shift: Shift, model: Model }
+
+fn Twins.new(seed: Seed) -> Twins {
+  var model = Model { line: plan_rush(seed).map(arrival => (Int(arrival.at), copy arrival.order)) }
+  model.seat()
+  Twins { shift: Shift.new(seed), model }
+}
+
+fn Twins.command(edit self, command: Command) {
+  @shift.command(command)
+  @model.command(command)
+  @compare()
+}
+
+fn Twins.wait(edit self, ticks: Int) {
+  for _ in 0..ticks {
+    @shift.tick()
+    @model.tick()
+    @compare()
+  }
+}
+
+fn Twins.compare(self) {
+  (kitchen, tower) = (@shift.kitchen, @shift.kitchen.tower)
+  expect tower.baskets == @model.below + @model.above
+  expect tower.marker == @model.below.size and tower.is_lifted == @model.is_lifted
+  expect tower.busy_ticks == max(@model.hands_free_at - @model.now, 0)
+  expect kitchen.counter == @model.counter and kitchen.queued == @model.queued
+  expect kitchen.steam_made == 100 * @model.now and kitchen.steam_soaked() == @model.steam_soaked
+  expect @shift.room.parties == @model.parties and @shift.room.takings() == @model.takings
+  expect @shift.queue_size() == @model.waiting() and @shift.is_over() == @model.is_over()
+}
+
+type Step = press(Command) | wait(u8)
+
+test "any keys and waits do what they do in the model" (seed: Seed, steps: List<Step>) {
+  var twins = Twins.new(seed)
+  for step in steps {
+    match step {
+      :press(command) => twins.command(command)
+      :wait(ticks) => twins.wait(ticks)
+    }
+  }
+}
+
+// Random keys seldom finish an order, so this cook mostly presses one that helps.
+fn clumsy_command(shift: Shift, edit rng: random.Rng) -> Command? {
+  tower = shift.kitchen.tower
+  dish = Dish.all[rng.below(Dish.all.size)]
+  slips: List<Command> = [:up, :down, :lift_or_set_back, :add(dish), :take_out, :put_back, :bin]
+  if rng.below(6) == 0 { return slips[rng.below(slips.size)] }
+  if tower.baskets.find_where(basket => basket.is_finished()) is some(level) {
+    if tower.marker == level + 1 { return :take_out }
+    return if tower.marker <= level { :up } else { :down }
+  }
+
+  is_wanted = forecast.shortfall(dish, tower.baskets, shift.room) > 0
+  if is_wanted and tower.baskets.size < 6 { return :add(dish) }
+  if tower.is_lifted { :lift_or_set_back } else { none }
+}
+
+test "a clumsy cook's whole shifts go as they do in the model" {
+  var outcomes = Set<dining.Outcome?>()
+  for seed in 1..=12 {
+    var twins = Twins.new(Seed(seed)), rng = random.new(Seed(seed))
+    while not twins.shift.is_over() {
+      if twins.shift.kitchen.queued.is_empty()
+          and clumsy_command(twins.shift, edit rng) is some(command) {
+        presses = if rng.below(100) == 0 { 12 } else { 1 }
+        for _ in 0..presses { twins.command(command) }
+      }
+
+      twins.wait(rng.below(4))
+    }
+
+    for party in twins.shift.room.parties { outcomes.add(party.departure?.outcome) }
+  }
+
+  expect outcomes == Set.of(dining.Outcome.all.map(outcome => some(outcome)))
 }
