@@ -35,6 +35,9 @@ fn play(cook: Cook, seed: Seed) -> Shift {
   game
 }
 
+// A finished shift with sales, tips and parties that left in each way.
+pub fn middling_shift() -> Shift { play(Cook { placement: :on_the_wok }, 1) }
+
 fn Cook.next_job(self, game: Shift) -> List<Command> {
   tower = game.kitchen.tower
   if game.kitchen.counter is not none { return [:bin] }

@@ -101,3 +101,9 @@ fn parties_that_left(game: Shift, outcome: Outcome) -> Int {
 }
 
 expect rank(0).0 == 0 and rank(479).0 == 3 and rank(480).0 == 4 and rank(900).0 == 5
+
+test "each star is earned at its own figure" {
+  for stars, takings in [100, 240, 360, 480, 600] {
+    expect rank(takings - 1).0 == stars and rank(takings).0 == stars + 1
+  }
+}

@@ -1,6 +1,7 @@
 // A Session runs the view with no terminal.
 
 import ./app { Phase }
+import ./balance
 import ./dining
 
 const up = "\x1b[A"
@@ -269,6 +270,27 @@ test "the results stay up until the player chooses another shift" {
   expect player.row_with("Best shift").contains("${dish.price}")
   player.press("n")
   expect player.app.phase is :playing and player.app.shift.now == 0
+  expect player.app.shift.seed != 1
+}
+
+test "each figure in the results is the one that its label names" {
+  var player = Player.at_work()
+  player.app.shift = balance.middling_shift()
+  player.wait(1)
+  parties = player.app.shift.room.parties
+  departures = parties.filter_map(party => party.departure)
+  (sales, tips) = (parties.sum(party => party.bill), departures.sum(it => it.tip))
+  counts = dining.Outcome.all.map(outcome => departures.count(it => it.outcome == outcome))
+
+  // The figures differ, so one in another's place would show.
+  expect 0 < tips < sales < 240 <= sales + tips < 360 and Set.of(counts).size == 3
+  expect player.figure("Dishes sold") == "${sales}" and player.figure("Tips") == "${tips}"
+  expect player.row_with("$").trim() == "${sales + tips}"
+  expect player.figure("Best shift so far") == "${sales + tips}"
+  expect player.row_with("★").trim() == "★ ★ ☆ ☆ ☆"
+  expect player.figure("Tables served together") == "{counts[0]}"
+  expect player.figure("Tables served bit by bit") == "{counts[1]}"
+  expect player.figure("Tables that walked out") == "{counts[2]}"
 }
 
 test "the results count as soaked up just the heat that the baskets gained" {
