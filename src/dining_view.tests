@@ -43,3 +43,10 @@ test "a party that walks out shows what it missed" {
   room.lose_impatient(750)
   expect shown(room, [], 750).contains("Walked out!") and shown(room, [], 750).count("✗") == 3
 }
+
+test "a basket's countdown is shown only at the table that will get it" {
+  var room = room_with_order()
+  expect room.seat([:rice_roll], 1)
+  text = shown(room, [Basket.new(:rice_roll)], 1)
+  expect text.lines()[1].starts_with("1 Rice roll 8s") and text.lines()[5].trim() == "1 Rice roll"
+}

@@ -47,3 +47,17 @@ test "the basket that finishes first is meant for the table that has waited long
   expect prospects(stack, room, 2).map(prospect => prospect.table) == [some(:b), none, some(:a)]
   expect shortfall(:har_gow, stack, room) == 0 and shortfall(:siu_mai, stack, room) == 1
 }
+
+test "a basket with no ready time comes last for a table" {
+  var room = Room.new()
+  expect room.seat([:lotus_rice], 0)
+  tall = prospects(List.filled(30, Basket.new(:lotus_rice)), room, 0)
+  expect tall[0].table == :a and tall[1..].all(prospect => prospect.table is none)
+}
+
+test "a party that has walked out needs no baskets" {
+  var room = Room.new()
+  expect room.seat([:har_gow], 0)
+  room.lose_impatient(750)
+  expect shortfall(:har_gow, [], room) == 0
+}

@@ -198,6 +198,27 @@ test "serving a table's whole order at once earns its bill and the full tip" {
   expect player.row_with("STEAMER TOWER").contains("${3 * bill}")
 }
 
+test "the advice names the table that gets a dish, and the news says what it paid" {
+  var player = Player.at_work()
+  while player.app.shift.room.parties.size < 2 { player.app.tick() }
+  parties = player.app.shift.room.parties
+  dish =
+    parties[1].ordered.first_where(it => not parties[0].awaits(it)) else panic("the orders differ")
+  player.press("{paint.digit(dish)}")
+  while not player.app.shift.kitchen.tower.baskets[0].is_soggy() { player.app.tick() }
+  expect player.screen().contains("Enter serves this {dish.title} to table B.")
+  player.press("\r")
+  expect player.screen().contains("{dish.title} to table B, soggy: ${dish.price / 2}")
+}
+
+test "the header counts down to closing, and counts the parties in line" {
+  var player = Player.at_work()
+  for _ in 0..555 { player.app.tick() }
+  header = player.row_with("STEAMER TOWER")
+  expect header.contains("Doors close in 2:05")
+  expect header.contains("{player.app.shift.queue_size()} parties in line")
+}
+
 test "an unfinished basket is shown on the counter until it's binned" {
   var player = Player.at_work()
   player.press("5\r")
@@ -249,6 +270,13 @@ test "the shift waits while the terminal is too small" {
   _ = player.screen()
   player.wait(5)
   expect player.app.shift.now == 5
+}
+
+test "q quits when the terminal is too small" {
+  var player = Player.at_work()
+  player.session.resize((79, 24))
+  player.press("q")
+  expect player.session.has_quit()
 }
 
 test "the results stay up until the player chooses another shift" {

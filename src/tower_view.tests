@@ -1,0 +1,38 @@
+import ./basket { Dish }
+
+fn hot(dish: Dish) -> Basket { Basket { dish, chill: 0 } }
+
+// From the top down, each basket's row without its progress bar, and with single spaces.
+fn basket_rows(stack: [Basket], prospects: [Prospect]) -> List<Text> {
+  var tower = Tower.new()
+  for basket in stack {
+    while not tower.can_slip() { _ = tower.tick() }
+    tower.slip_in(basket)
+  }
+
+  text = draw(tower, prospects, 0, 18).text()
+  text.lines().filter(line => line.contains("▐")).map(line => {
+    var kept = ""
+    for column, cell in line.char_list() {
+      if column < basket_column + 13 or column >= basket_column + basket_width {
+        kept.push_char(cell)
+      }
+    }
+
+    kept.words().list().join(" ")
+  })
+}
+
+test "each basket is drawn at its height, beside its own steam, countdown and table" {
+  stack = [hot(:lotus_rice), hot(:har_gow), Basket { dish: :rice_roll, chill: 100, cooked: 500 }]
+  prospects = [
+    Prospect { dish: :lotus_rice, ready_in: 190, table: :c },
+    Prospect { dish: :har_gow, ready_in: 110 },
+    Prospect { dish: :rice_roll, ready_in: 0, table: :b },
+  ]
+  expect basket_rows(stack, prospects) == [
+    "░░░░▓ 10 ▶ ▐ Rice roll cold B",
+    "░░░░░▓ 8 ▐ Har gow 11s -",
+    "░░░░░░▓▓ 33 ▐ Lotus rice 19s C",
+  ]
+}
