@@ -2,7 +2,7 @@
 import ./basket { Basket, Dish }
 import ./dining { Room, Table, got_basket, owed, served_in_turn }
 import ./steam
-import ./tower { Tower, lift_ticks }
+import ./tower { Tower, lift_ticks, total_heat }
 
 // Without a limit, a key that's held down would keep the cook busy long after it was let go.
 const max_queued = 8
@@ -60,6 +60,11 @@ pub fn Kitchen.tick(edit self, edit room: Room, now: Size) {
   claim @steam_made == old @steam_made + steam.wok_output
   claim @steam_escaped == old @steam_escaped + flow.escaping
   claim @steam_soaked() == (old self).steam_soaked() + flow.soaked.sum()
+  spec standing = (old @tower).standing_count()
+  claim if (old @queued).is_empty() {
+    total_heat(@tower.baskets[..standing])
+      == total_heat((old @tower).baskets[..standing]) + flow.soaked.sum()
+  }
 
   // **Nobody jumps the queue,** whether a dish comes from the counter or from a queued command.
   claim served_in_turn((old room).parties, room.parties)

@@ -13,6 +13,14 @@ pub fn share(basket: Basket, reaching: Size) -> Size {
   (reaching * basket.thirst()).ceil_div(100)
 }
 
+// **Being colder or denser never makes a basket steal less,** of any steam that reaches it.
+// Coldness is the fraction of its warming that a basket still needs.
+pub proof fn colder_or_denser_never_steals_less(mild: Basket, greedy: Basket, reaching: Size) {
+  require mild.dish.density <= greedy.dish.density
+  require mild.chill * greedy.dish.warming <= greedy.chill * mild.dish.warming
+  claim share(mild, reaching) <= share(greedy, reaching)
+}
+
 // Where one tick's steam goes. `soaked` has an entry for each basket, from the bottom up.
 pub data Flow { soaked: List<Size>, escaping: Size }
 

@@ -159,4 +159,4 @@ fn steamed(stack: [Basket], soaked: [Size]) -> List<Basket> {
   after
 }
 
-spec fn total_heat(stack: [Basket]) -> Int { stack.sum(basket => heat(basket)) }
+pub spec fn total_heat(stack: [Basket]) -> Int { stack.sum(basket => heat(basket)) }
