@@ -7,6 +7,8 @@ fn Tower.wait_for_hands(edit self) {
 fn Tower.dishes(self) -> List<Dish> { @baskets.map(basket => basket.dish) }
 
 fn hot_tower(dishes: [Dish], marker: Size) -> Tower {
+  require marker <= dishes.size
+
   Tower { baskets: dishes.map(dish => Basket { dish, chill: 0 }), marker }
 }
 
