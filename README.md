@@ -35,7 +35,7 @@ It needs a terminal of at least 80 by 24, and looks best in 256 colors. A shift 
 ## What's only tested
 Turning keys into those moves, the counter, seating and walking out, prices, adding up the score, the countdowns and the screen. Arithmetic overflow and list indexes that aren't proved safe are checked as the game runs.
 
-The balance is tested only by a few scripted cooks, on seeds 1 to 4. For a cook who serves each dish the moment it's ready, choosing heights averages over 10% more than always using the top, and over twice as much as always using the bottom. For one who leaves finished dishes in until the rest of their table's are nearly ready, it beats the top by less than 10%. Five stars don't take a choice of heights: always using the top, that cook earns them on three of the four seeds.
+The balance is tested only by a few scripted cooks, mostly on seeds 1 to 4. For a cook who serves each dish the moment it's ready, choosing heights averages over 10% more than always using the top, and over twice as much as always using the bottom. For one who leaves finished dishes in until the rest of their table's are nearly ready, it beats the top by less than 10%. Five stars don't take a choice of heights: always using the top, that cook earns them on three of the four seeds. Serving at once from the top can earn them too, as it does on seed 5.
 
 ## The code
 | In src/ | What it has |

@@ -1,5 +1,5 @@
 // Scripted cooks play whole shifts at a person's pace, to show what the game rewards. Each test
-// speaks only for the cooks that it names, on the four rushes in `seeds`.
+// speaks only for the cooks that it names, on the rushes that it plays.
 import ./basket { Basket, Dish }
 import ./dining { Table }
 import ./forecast { Prospect }
@@ -135,9 +135,10 @@ test "on these rushes, a cook who serves at once gets five stars by choosing hei
 }
 
 // This records how the game is tuned today, and isn't an aim. See the open question in NOTES.md.
-test "a cook who always uses the top gets five stars by holding dishes, or by typing faster" {
+test "a cook who always uses the top gets five stars by holding dishes, by speed or by luck" {
   set_time_limit(120s)
   holding = Cook { placement: :on_top, serving: :with_its_table }
   expect seeds.map(seed => stars(holding, seed)) == [5, 5, 4, 5]
   expect stars(Cook { placement: :on_top, ticks_per_key: 1 }, 4) == 5
+  expect stars(Cook { placement: :on_top }, 5) == 5
 }
