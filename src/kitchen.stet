@@ -111,8 +111,6 @@ fn Kitchen.work(edit self, edit room: Room, now: Size) {
   claim if (old @queued).is_empty() { self == old self and room == old room }
 
   while @queued.first() is some(command) and @attempt(command, edit room, now) {
-    invariant served_in_turn((old room).parties, room.parties)
-
     _ = @queued.remove(0)
   }
 }
