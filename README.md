@@ -25,15 +25,27 @@ It needs a terminal of at least 80 by 24, and looks best in 256 colors. A shift 
 - **Planning.** Beside each basket are its countdown and the table that it should go to. The menu shows how long each dish would take at the marker. Pick heights that make a table's countdowns match.
 
 ## What's proved
-- The steam that enters the stack equals the heat that its baskets gain plus the steam that escapes.
-- Each basket takes its share of what those below it left. Of two baskets of one dish, the colder never takes a smaller share. A denser dish takes a larger one, comparing both fresh or both hot.
-- Lifting, setting back and the passing of time keep every basket in its place. Slipping one in or out leaves the others in order.
-- A taller section takes longer to lift, and lifted baskets get no steam and cool.
-- A finished dish that's slipped out goes to the party that has waited longest for it, if any is waiting, and no other party is affected. An unfinished dish is never served.
+**Steam**
+- The steam that enters the stack equals the heat that its baskets gain plus the steam that escapes. Each tick adds just those amounts to the shift's totals.
+- Each basket on the steam gains exactly its own share of what those below it left, and warms before it cooks.
+- Of the same steam, a basket that's at least as dense and at least as cold never takes less. Coldness is the fraction of its warming that it still needs.
+
+**Baskets**
+- Lifting, setting back and a tick of the tower keep every basket in its place. Slipping one in or out leaves the others in order.
+- The counter's basket goes back in at the marker exactly as it is. No command loses any cooking, unless it serves a basket or bins one.
+- A taller section takes longer to lift, no command cuts a lift short, and lifted baskets get no steam and cool.
+
+**Tables**
+- A finished dish that's slipped out, or is on the counter at a tick, goes to the party that has waited longest for it, if any is waiting. A tie goes to the one that was seated first. An unfinished dish is never served.
+- However many dishes a command or a tick serves, each goes to a party that was waiting for it, and nobody who sat down earlier is left waiting for that dish.
+- A party's wait starts when it sits down. Nobody is seated at a table that's in use or after closing, or stays once their patience has run out. A party that has left gets nothing more, and its bill and tip stand.
 - For the same bill, dishes that come closer together never earn a smaller tip.
 
+**Where the proofs stop.** Those about baskets cover one command as it's carried out, or one tick of the tower, and not the queue of keys that were typed ahead. That the kitchen's tick really heats the tower, and cools a basket that stays on the counter, is proved only for a tick with no key in that queue. Every proof takes the game's numbers as they are, and ends before the keyboard and the screen. They cover calls that return: arithmetic overflow and list indexes that aren't proved safe are checked as the game runs.
+
 ## What's only tested
-Turning keys into those moves, the counter, seating and walking out, prices, adding up the score, the countdowns and the screen. Arithmetic overflow and list indexes that aren't proved safe are checked as the game runs.
+- **Against a plain model** of the rules, src/model.tests, after every command and tick of whole shifts: keys that are typed ahead, the marker, the numbers for cooking, lifting and tips, the line for tables, prices and the score.
+- **By examples and generated inputs:** each key on each screen, the figures in the results, the parties that a seed gives, the countdowns and the rest of the screen's text, apart from a few hints. Colors aren't tested.
 
 The balance is tested only by a few scripted cooks, mostly on seeds 1 to 4. For a cook who serves each dish the moment it's ready, choosing heights averages over 10% more than always using the top, and over twice as much as always using the bottom. For one who leaves finished dishes in until the rest of their table's are nearly ready, it beats the top by less than 10%. Five stars don't take a choice of heights: always using the top, that cook earns them on three of the four seeds. Serving at once from the top can earn them too, as it does on seed 5.
 
