@@ -19,6 +19,15 @@ test "q quits, and the terminal is put back" {
   expect Stdout.out.contains("Rice roll")
 }
 
+// A terminal sends Alt and a key as Esc and that key.
+test "Esc pauses even if another key follows at once" {
+  run_as_written()
+  Stdin.after(1s, "\r")
+  Stdin.after(2s, "\x1b" + each("1", "j", "c", "\x7f", "\x1b[A"))
+  Stdin.after(3s, "\x03")
+  expect main() == 130 and Stdout.out.contains("PAUSED")
+}
+
 test "Ctrl-C isn't a success" {
   run_as_written()
   Stdin.after(1s, "\x03")
