@@ -27,4 +27,5 @@
 - A finished dish on the counter goes to the next table that orders it. If the counter is full, a basket that can't be served stays in the tower.
 - Countdowns suppose that the tower is set back now and left alone. A basket's table supposes that baskets are served in the order that they finish.
 - The shift stands still while it's paused, or while the terminal is too small.
+- Alt and a key count as Esc and then that key, since a terminal sends them alike.
 - The best score lasts until the program ends.
