@@ -162,7 +162,7 @@ test "a tower that's taller than the screen scrolls with the marker" {
 
 test "Backspace cancels the keys that were typed ahead" {
   var player = Player.at_work()
-  player.press("1234\x7f")
+  player.press("1234" + each("\x7f", "\x08"))  // Terminals differ in which they send.
   player.wait(20)
   expect player.dishes() == [:rice_roll]
 }
