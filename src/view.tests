@@ -86,6 +86,17 @@ test "each key gives its own command, and no other" {
   expect player.app.shift == expected and player.app.phase is :playing
 }
 
+test "a key does the same in either form that terminals send" {
+  (usual, other) = each((up, "\x1bOA"), (down, "\x1bOB"), ("\r", "\x1bOM"), ("\x7f", "\x08"))
+  var player = Player.with_every_choice()
+  player.press("12")
+  start = copy player.app
+  var twin = Player { app: start }
+  player.press(usual)
+  twin.press(other)
+  expect player.app != start and twin.app == player.app
+}
+
 fn Player.in_phase(phase: Phase) -> Player {
   if phase is :welcome { return Player {} }
   var player = Player.with_every_choice()
