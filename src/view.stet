@@ -67,7 +67,10 @@ fn handle_play(edit app: App) {
     if is_any_pressed(command_keys(command)) { app.shift.command(command) }
   }
 
-  if ui.is_pressed(:backspace) { app.shift.cancel_queued() }
+  // Some terminals send Backspace as Ctrl-H.
+  if ui.is_pressed(:backspace) or ui.is_pressed(:char('h'), mods: :ctrl) {
+    app.shift.cancel_queued()
+  }
 
   // q is next to 1 and 2 on the keyboard, so it takes a second press to quit.
   if is_any_pressed([:char('p'), :char('q'), :escape]) { app.pause() }
