@@ -240,6 +240,14 @@ test "an unfinished basket is shown on the counter until it's binned" {
   expect player.row_with("Counter").contains("empty")
 }
 
+test "a basket that has been put back is no longer said to be on the counter" {
+  var player = Player.at_work()
+  player.press("5\rc")
+  player.wait(10)
+  expect player.row_with("Counter").contains("empty")
+  expect not player.screen().contains("it's on the counter")
+}
+
 test "the player is told how long a lift takes, and reminded to set it back" {
   var player = Player.at_work()
   player.press("12jj")
