@@ -90,7 +90,9 @@ fn draw_menu(edit frame: Frame, y: Int, game: Shift) {
 fn status(game: Shift) -> (Text, Style) {
   tower = game.kitchen.tower
   is_holding = tower.is_lifted and tower.busy_ticks == 0
-  if game.kitchen.news is some((news, at)) and game.now - at < news_ticks {
+  if game.kitchen.news is some((news, at))
+      and game.now - at < news_ticks
+      and is_still_true(news, game.kitchen) {
     if not (is_holding and game.now - at >= news_ticks / 2) { return describe(news) }
   }
 
@@ -99,6 +101,16 @@ fn status(game: Shift) -> (Text, Style) {
   }
 
   (advice(game.kitchen, game.room), ink(paint.gray))
+}
+
+fn is_still_true(news: News, kitchen: Kitchen) -> Bool {
+  match news {
+    :served(_, _) | :binned(_) => true
+    :put_on_counter(_) | :counter_is_full => kitchen.counter is not none
+    :counter_is_empty => kitchen.counter is none
+    :nothing_marked => kitchen.tower.marked() is none
+    :nothing_to_lift => kitchen.tower.marker == kitchen.tower.baskets.size
+  }
 }
 
 fn advice(kitchen: Kitchen, room: dining.Room) -> Text {

@@ -248,6 +248,31 @@ test "a basket that has been put back is no longer said to be on the counter" {
   expect not player.screen().contains("it's on the counter")
 }
 
+test "each hint and piece of news is shown when it applies" {
+  (keys, message) = each(
+    ("", "Press a dish's number to put a basket on the wok."),
+    ("1", "The top needs no lift, but gets the least steam."),
+    ("12jj ", "Holding up 2 baskets…"),
+    ("\r", "There's no basket at ▶."),
+    ("1 ", "There's nothing above ▶ to lift."),
+    ("c", "There's nothing on the counter."),
+    ("12\r\r", "The counter is full. c puts its basket back, x bins it."),
+    ("1\rx", "Rice roll goes in the bin."),
+  )
+  var player = Player.at_work()
+  player.press(keys)
+  player.wait(10)
+  expect player.screen().contains(message)
+}
+
+test "the news says so if nobody wants a finished dish" {
+  var player = Player.at_work()
+  player.press("1")
+  player.wait(80)
+  player.press("\r")
+  expect player.screen().contains("Nobody wants it, so it's on the counter.")
+}
+
 test "the player is told how long a lift takes, and reminded to set it back" {
   var player = Player.at_work()
   player.press("12jj")
