@@ -222,6 +222,19 @@ test "the advice names the table that gets a dish, and the news says what it pai
   expect player.screen().contains("{dish.title} to table B, soggy: ${dish.price / 2}")
 }
 
+test "of two finished baskets of one dish, the marked one shows the table that Enter serves" {
+  var player = Player.at_work()
+  player.press("4")
+  player.wait(100)
+  player.press("j4k")
+  player.wait(200)
+  expect player.app.shift.kitchen.tower.baskets.count(basket => basket.is_finished()) == 2
+  expect player.screen().contains("Enter serves this Pork bun to table A.")
+  expect player.row_with("▶").contains("soggy  A") and player.screen().contains("READY  -")
+  player.press("j")
+  expect player.row_with("▶").contains("READY  A") and player.screen().contains("soggy  -")
+}
+
 test "the header counts down to closing, and counts the parties in line" {
   var player = Player.at_work()
   for _ in 0..555 { player.app.tick() }
