@@ -1,6 +1,10 @@
 import random
 import ./kitchen { Command }
 
+const counter_row = 18
+const status_row = 22
+const table_letter_column = 43
+
 // Each screen of a shift in which the cook presses keys at random.
 fn each_screen(seed: shift.Seed, check: fn([Str])) {
   var game = Shift.new(seed), rng = random.new(seed)
@@ -24,12 +28,30 @@ fn marked_row(screen: [Str]) -> Size {
 
 test "the news never contradicts the counter or the tower above it" {
   each_screen(shift.Seed(each(1..=8)), screen => {
-    news = screen[22]
-    if news.contains("x bins it") { expect not screen[18].contains("Counter  empty") }
-    if news.contains("nothing on the counter") { expect screen[18].contains("Counter  empty") }
+    news = screen[status_row]
+    if news.contains("x bins it") { expect not screen[counter_row].contains("Counter  empty") }
+    if news.contains("nothing on the counter") {
+      expect screen[counter_row].contains("Counter  empty")
+    }
+
     if news.contains("no basket at ▶") { expect not screen[marked_row(screen)].contains("▐") }
     if news.contains("nothing above ▶") {
       expect not screen[..marked_row(screen)].any(row => row.contains("▐"))
     }
   })
+}
+
+test "the table beside the marked basket is the one that Enter would serve" {
+  var offers = 0
+  for seed in 1..=8 {
+    each_screen(shift.Seed(seed), screen => {
+      if screen[status_row].contains("Enter serves") {
+        letter = screen[marked_row(screen)].char_list()[table_letter_column]
+        expect screen[status_row].contains("to table {letter}.")
+        offers += 1
+      }
+    })
+  }
+
+  expect offers > 0
 }
