@@ -25,7 +25,7 @@
 - A hot basket that's off the steam is cold after five seconds and stone cold after ten. Cooking is never undone, and a basket on the stack never cools.
 - A dish is soggy once it has had half as much cooking again as it needs.
 - A finished dish on the counter goes to the next table that orders it. If the counter is full, a basket that can't be served stays in the tower.
-- Countdowns suppose that the tower is set back now and left alone. A basket's table supposes that baskets are served in the order that they finish.
+- Countdowns suppose that the tower is set back now and left alone. A basket's table supposes that baskets are served in the order that they finish. Of those that are ready together, the marked one goes first, and then the lowest.
 - The shift stands still while it's paused, or while the terminal is too small.
 - Alt and a key count as Esc and then that key, since a terminal sends them alike.
 - The best score lasts until the program ends.

@@ -39,15 +39,16 @@ pub fn ready_time_if_added(stack: [Basket], level: Size, dish: Dish) -> Size? {
 pub data Prospect { dish: Dish, ready_in: Size?, table: Table? = none }
 
 // A prospect for each basket, from the bottom up. It supposes that baskets are served in the order
-// that they finish, and that nobody comes or goes.
-pub fn prospects(stack: [Basket], room: Room, now: Size) -> List<Prospect> {
+// that they finish, and that nobody comes or goes. Of those that are ready together, the one just
+// below `marker` goes first, since it's the one that the cook would slip out.
+pub fn prospects(stack: [Basket], room: Room, now: Size, marker: Size = 0) -> List<Prospect> {
   times = ready_times(stack)
   var result = List.filled_by(stack.size, level => {
     Prospect { dish: stack[level].dish, ready_in: times[level] }
   })
 
   var levels = List.filled_by(stack.size, level => level), rehearsal = copy room
-  levels.sort_by(level => times[level] else horizon + 1)
+  levels.sort_by(level => (times[level] else horizon + 1, level + 1 != marker))
   for level in levels {
     dish = stack[level].dish
     result[level].table = rehearsal.serve(Basket { dish, chill: 0, cooked: dish.cooking }, now)

@@ -30,7 +30,7 @@ pub fn draw(game: Shift, height: Size) -> Frame {
   var frame = paint.blank(width, height)
   footer = height - footer_height
   tower = game.kitchen.tower
-  prospects = forecast.prospects(tower.baskets, game.room, game.now)
+  prospects = forecast.prospects(tower.baskets, game.room, game.now, tower.marker)
   draw_header(edit frame, game)
   frame.put_frame(0, 1, tower_view.draw(tower, prospects, game.now, footer - 1))
   tables = dining_view.draw(game.room, prospects, game.now)
