@@ -1,16 +1,21 @@
 import ./basket { Dish }
+import ./dining { Room }
 
 fn hot(dish: Dish) -> Basket { Basket { dish, chill: 0 } }
 
-// From the top down, each basket's row without its progress bar, and with single spaces.
-fn basket_rows(stack: [Basket], prospects: [Prospect]) -> List<Text> {
+fn tower_of(stack: [Basket]) -> Tower {
   var tower = Tower.new()
   for basket in stack {
     while not tower.can_slip() { _ = tower.tick() }
     tower.slip_in(basket)
   }
 
-  text = draw(tower, prospects, 0, 18).text()
+  tower
+}
+
+// From the top down, each basket's row without its progress bar, and with single spaces.
+fn basket_rows(stack: [Basket], prospects: [Prospect]) -> List<Text> {
+  text = draw(tower_of(stack), prospects, 0, 18).text()
   text.lines().filter(line => line.contains("▐")).map(line => {
     var kept = ""
     for column, cell in line.char_list() {
@@ -35,4 +40,12 @@ test "each basket is drawn at its height, beside its own steam, countdown and ta
     "░░░░░▓ 8 ▐ Har gow 11s -",
     "░░░░░░▓▓ 33 ▐ Lotus rice 19s C",
   ]
+}
+
+fn shown(tower: Tower, height: Size) -> Text {
+  draw(tower, forecast.prospects(tower.baskets, Room.new(), 0), 0, height).text()
+}
+
+test "a tower whose lid is on the top row still shows what escapes" {
+  expect shown(tower_of(List.filled(15, hot(:rice_roll))), 18).contains("24 escaping")
 }
