@@ -49,3 +49,27 @@ fn shown(tower: Tower, height: Size) -> Text {
 test "a tower whose lid is on the top row still shows what escapes" {
   expect shown(tower_of(List.filled(15, hot(:rice_roll))), 18).contains("24 escaping")
 }
+
+test "wherever the lid or the gap is in view, the steam that no basket takes is shown escaping" {
+  height = Size(each(18, 19, 26))
+  for count in 1..=30 {
+    var tower = tower_of(List.filled(count, hot(:rice_roll)))
+    while tower.busy_ticks > 0 { _ = tower.tick() }
+    for marker in 0..=tower.baskets.size {
+      tower.move_marker(marker)
+      expect_escaping_is_shown(tower, height)
+      if not tower.has_gap() {
+        var lifted = copy tower
+        lifted.lift()
+        expect_escaping_is_shown(lifted, height)
+      }
+    }
+  }
+}
+
+fn expect_escaping_is_shown(tower: Tower, height: Size) {
+  text = shown(tower, height)
+  figure = "{100 - tower.flow().soaked.sum()} escaping"
+  expect text.lines().any(row => row.starts_with(figure))
+    == (tower.is_lifted or text.contains("▁▂▃"))
+}
