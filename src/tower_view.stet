@@ -143,7 +143,8 @@ fn draw_plume(edit frame: Frame, y: Int, flow: Flow, now: Size) {
     draw_wisps(edit frame, y - rise, flow.escaping / (rise + 1), now - 3 * rise)
   }
 
-  draw_escaping(edit frame, y, flow)
+  // If the lid is on the top row, the figure goes beside it.
+  draw_escaping(edit frame, if y == -1 { 0 } else { y }, flow)
 }
 
 fn draw_escaping(edit frame: Frame, y: Int, flow: Flow) {
