@@ -42,13 +42,8 @@ fn draw_patience(edit frame: Frame, y: Int, party: Party, now: Size) {
   left = party.leaves_at() - now
   color = if left <= warning_ticks { paint.red } else { paint.gray }
   frame.put(3, y, " ".repeat(width - 3), ink(color, paint.slate))
-  frame.put(3, y, paint.countdown(max(left, 0)).pad_start(4), bold(color, paint.slate))
-  frame.put(
-    8,
-    y,
-    "━".repeat(max(left * 11, 0).ceil_div(dining.patience_ticks)),
-    ink(color, paint.slate),
-  )
+  frame.put(3, y, paint.countdown(left).pad_start(4), bold(color, paint.slate))
+  frame.put(8, y, "━".repeat((left * 11).ceil_div(dining.patience_ticks)), ink(color, paint.slate))
   if party.first_served_at is some(first) {
     (text, style) = tip_status(now - first)
     frame.put(width - 1 - text.char_count(), y, text, style)
