@@ -52,7 +52,11 @@ pub fn Kitchen.command(edit self, command: Command, edit room: Room, now: Size) 
   @work(edit room, now)
 }
 
-pub fn Kitchen.cancel_queued(edit self) { @queued.clear() }
+pub fn Kitchen.cancel_queued(edit self) {
+  claim self == Kitchen { ..old self, queued: [] }
+
+  @queued.clear()
+}
 
 pub fn Kitchen.tick(edit self, edit room: Room, now: Size) {
   // **The totals say where the steam really went.**

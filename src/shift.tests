@@ -85,6 +85,12 @@ fn Twins.command(edit self, command: Command) {
   @compare()
 }
 
+fn Twins.cancel_queued(edit self) {
+  @shift.cancel_queued()
+  @model.queued.clear()
+  @compare()
+}
+
 fn Twins.wait(edit self, ticks: Int) {
   for _ in 0..ticks {
     @shift.tick()
@@ -104,16 +110,28 @@ fn Twins.compare(self) {
   expect @shift.queue_size() == @model.waiting() and @shift.is_over() == @model.is_over()
 }
 
-type Step = press(Command) | wait(u8)
+type Step = press(Command) | cancel | wait(u8)
 
 test "any keys and waits do what they do in the model" (seed: Seed, steps: List<Step>) {
   var twins = Twins.new(seed)
   for step in steps {
     match step {
       :press(command) => twins.command(command)
+      :cancel => twins.cancel_queued()
       :wait(ticks) => twins.wait(ticks)
     }
   }
+}
+
+test "canceling in the middle of a lift leaves the baskets up and the counter as it was" {
+  var twins = Twins.new(1)
+  commands: List<Command> = [:add(:har_gow), :add(:siu_mai), :take_out, :down, :put_back]
+  for command in commands { twins.command(command) }
+  twins.wait(10)
+  expect twins.shift.kitchen.queued == [:put_back]
+  twins.cancel_queued()
+  twins.wait(10)
+  expect twins.shift.kitchen.tower.is_lifted and twins.shift.kitchen.counter?.dish == :siu_mai
 }
 
 // Random keys seldom finish an order, so this cook mostly presses one that helps.
