@@ -48,6 +48,10 @@ pub fn Kitchen.steam_soaked(self) -> Size {
 pub fn Kitchen.command(edit self, command: Command, edit room: Room, now: Size) {
   claim served_in_turn((old room).parties, room.parties)
 
+  // A command joins the back of the queue, and is dropped only if that's full.
+  spec given = if (old @queued).size < max_queued { old @queued + [command] } else { old @queued }
+  claim worked_through(given, old self, self, old room, room)
+
   if @queued.size < max_queued { @queued.push(command) }
   @work(edit room, now)
 }
@@ -113,11 +117,35 @@ spec fn counter_was_tended(had: Basket?, has: Basket?, before: Room, after: Room
 fn Kitchen.work(edit self, edit room: Room, now: Size) {
   claim served_in_turn((old room).parties, room.parties)
   claim if (old @queued).is_empty() { self == old self and room == old room }
+  claim worked_through(old @queued, old self, self, old room, room)
 
   while @queued.first() is some(command) and @attempt(command, edit room, now) {
     _ = @queued.remove(0)
   }
 }
+
+// The commands left the queue from its front, and any that remain wait for the cook's hands. They
+// didn't cut a lift short, and lost no cooking unless a basket was served or binned.
+spec fn worked_through(
+  given: [Command],
+  was: Kitchen,
+  kitchen: Kitchen,
+  before: Room,
+  after: Room,
+) -> Bool {
+  done = given.size - kitchen.queued.size
+  done >= 0
+    and kitchen.queued == given[done..]
+    and (kitchen.queued.is_empty() or kitchen.tower.busy_ticks > 0)
+    and (if was.tower.is_lifted and was.tower.busy_ticks > 0 {
+      done == 0 and kitchen.tower == was.tower
+    })
+    and if (every at in 0..done { given[at] is not :bin }) and billed(after) == billed(before) {
+      total_cooking(kitchen) == total_cooking(was)
+    }
+}
+
+spec fn billed(room: Room) -> Int { room.parties.sum(party => party.bill) }
 
 // Returns false if the command has to wait.
 fn Kitchen.attempt(edit self, command: Command, edit room: Room, now: Size) -> Bool {
@@ -143,6 +171,8 @@ fn Kitchen.attempt(edit self, command: Command, edit room: Room, now: Size) -> B
 
   claim served_in_turn((old room).parties, room.parties)
   claim if command is not :take_out { room == old room }
+  claim room.parties == (old room).parties or billed(room) > billed(old room)
+  claim @queued == old @queued
 
   // A command waits only for the cook's hands, or for the lift that it has just begun.
   claim result or @tower.busy_ticks > 0
