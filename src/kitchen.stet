@@ -51,6 +51,7 @@ pub fn Kitchen.command(edit self, command: Command, edit room: Room, now: Size) 
   // A command joins the back of the queue, and is dropped only if that's full.
   spec given = if (old @queued).size < max_queued { old @queued + [command] } else { old @queued }
   claim worked_through(given, old self, self, old room, room)
+  claim kept_in_order((old @tower).baskets, @tower.baskets)
 
   if @queued.size < max_queued { @queued.push(command) }
   @work(edit room, now)
@@ -73,6 +74,9 @@ pub fn Kitchen.tick(edit self, edit room: Room, now: Size) {
     total_heat(@tower.baskets[..standing])
       == total_heat((old @tower).baskets[..standing]) + flow.soaked.sum()
   }
+
+  // Typing ahead never skips or repeats a tick of the tower or the counter.
+  claim Tower.tick.calls.size == 1 and Kitchen.tend_counter.calls.size == 1
 
   // **Nobody jumps the queue,** whether a dish comes from the counter or from a queued command.
   claim served_in_turn((old room).parties, room.parties)
@@ -118,8 +122,13 @@ fn Kitchen.work(edit self, edit room: Room, now: Size) {
   claim served_in_turn((old room).parties, room.parties)
   claim if (old @queued).is_empty() { self == old self and room == old room }
   claim worked_through(old @queued, old self, self, old room, room)
+  claim kept_in_order((old @tower).baskets, @tower.baskets)
 
   while @queued.first() is some(command) and @attempt(command, edit room, now) {
+    // A slip takes time, so there's no second one.
+    invariant @tower.baskets == (old @tower).baskets or @tower.busy_ticks > 0
+    invariant kept_in_order((old @tower).baskets, @tower.baskets)
+
     _ = @queued.remove(0)
   }
 }
@@ -145,6 +154,15 @@ spec fn worked_through(
     }
 }
 
+// At most one basket went in or came out, and all the others are as they were.
+spec fn kept_in_order(before: [Basket], after: [Basket]) -> Bool {
+  after == before or lacks_one(before, after) or lacks_one(after, before)
+}
+
+spec fn lacks_one(shorter: [Basket], taller: [Basket]) -> Bool {
+  any level in 0..taller.size { shorter == taller[..level] + taller[level + 1..] }
+}
+
 spec fn billed(room: Room) -> Int { room.parties.sum(party => party.bill) }
 
 // Returns false if the command has to wait.
@@ -163,6 +181,15 @@ fn Kitchen.attempt(edit self, command: Command, edit room: Room, now: Size) -> B
     :bin if result => @tower.baskets == stack and @counter is none
     else => @tower.baskets == stack and @counter == old @counter
   }
+
+  claim kept_in_order(stack, @tower.baskets) by {
+    after = @tower.baskets
+    prove if after.size > stack.size { stack == after[..marker] + after[marker + 1..] }
+    prove if after.size < stack.size { after == stack[..marker - 1] + stack[marker..] }
+  }
+
+  // Moving a basket needs free hands, and takes time.
+  claim if @tower.baskets != stack { (old @tower).busy_ticks == 0 and @tower.busy_ticks > 0 }
 
   // **No cooking is lost or doubled.** It leaves the kitchen only for a table or the bin.
   claim if command is not :bin and room.parties == (old room).parties {

@@ -77,6 +77,7 @@ pub fn Tower.slip_in(edit self, basket: Basket) {
   proved require @can_slip()
   claim @baskets == (old @baskets)[..old @marker] + [basket] + (old @baskets)[old @marker..]
   claim @marked() == some(basket) and @is_lifted == old @is_lifted
+  claim @busy_ticks > 0
 
   @baskets.insert(@marker, basket)
   @marker += 1
@@ -88,6 +89,7 @@ pub fn Tower.slip_out(edit self) -> Basket {
   proved require @can_slip() and @marker > 0
   claim old @baskets == @baskets[..@marker] + [result] + @baskets[@marker..]
   claim @marker == old @marker - 1 and @is_lifted == old @is_lifted
+  claim @busy_ticks > 0
 
   @marker -= 1
   @busy_ticks = slip_ticks
