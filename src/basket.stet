@@ -41,6 +41,8 @@ pub fn Basket.is_cold(self) -> Bool { @chill * 2 > @dish.warming }
 // The percentage of the passing steam that it soaks up, which doubles when it's stone cold.
 pub fn Basket.thirst(self) -> Int {
   claim 0 < result < 100
+  claim if @chill == 0 { result == @dish.density }
+  claim if @chill == @dish.warming { result == 2 * @dish.density }
 
   @dish.density + @dish.density * @chill / @dish.warming
 }

@@ -191,6 +191,9 @@ fn Kitchen.attempt(edit self, command: Command, edit room: Room, now: Size) -> B
   // Moving a basket needs free hands, and takes time.
   claim if @tower.baskets != stack { (old @tower).busy_ticks == 0 and @tower.busy_ticks > 0 }
 
+  // **Nothing is slipped under a section that hasn't been lifted.**
+  claim if @tower.baskets != stack { (old @tower).is_lifted or marker == stack.size }
+
   // **No cooking is lost or doubled.** It leaves the kitchen only for a table or the bin.
   claim if command is not :bin and room.parties == (old room).parties {
     total_cooking(self) == total_cooking(old self)
@@ -200,6 +203,17 @@ fn Kitchen.attempt(edit self, command: Command, edit room: Room, now: Size) -> B
   claim if command is not :take_out { room == old room }
   claim room.parties == (old room).parties or billed(room) > billed(old room)
   claim @queued == old @queued
+
+  // Slipping out a finished dish serves the longest wait for it, and the tip is timed by `now`.
+  claim if command is :take_out and result and marker > 0 {
+    basket = stack[marker - 1]
+    if basket.is_finished() and (old room).longest_waiting(basket.dish) is some(chosen) {
+      got_basket((old room).parties, room.parties, chosen, basket)
+        and @tower.baskets.size == stack.size - 1
+        and room.parties[chosen].first_served_at
+          == some((old room).parties[chosen].first_served_at else now)
+    }
+  }
 
   // A command waits only for the cook's hands, or for the lift that it has just begun.
   claim result or @tower.busy_ticks > 0
