@@ -208,6 +208,13 @@ pub spec fn served_in_turn(before: [Party], after: [Party]) -> Bool {
   }
 }
 
+// Whoever left between the two had had everything.
+pub spec fn none_left_hungry(before: [Party], after: [Party]) -> Bool {
+  after.size == before.size and every index, party in after {
+    party.departure is none or party.awaited.is_empty() or party == before[index]
+  }
+}
+
 // Returns the table that gets the dish, or none if nobody is waiting for it.
 pub fn Room.serve(edit self, basket: Basket, now: Size) -> Table? {
   // **Nobody gets raw food.**

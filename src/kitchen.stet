@@ -1,6 +1,6 @@
 // What the cook does at the player's commands, with the tower and the counter beside it.
 import ./basket { Basket, Dish }
-import ./dining { Room, Table, got_basket, owed, served_in_turn }
+import ./dining { Room, Table, got_basket, none_left_hungry, owed, served_in_turn }
 import ./steam
 import ./tower { Tower, lift_ticks, total_heat }
 
@@ -47,6 +47,7 @@ pub fn Kitchen.steam_soaked(self) -> Size {
 // Carries out the command, or queues it if the cook is busy.
 pub fn Kitchen.command(edit self, command: Command, edit room: Room, now: Size) {
   claim served_in_turn((old room).parties, room.parties)
+  claim none_left_hungry((old room).parties, room.parties)
 
   // A command joins the back of the queue, and is dropped only if that's full.
   spec given = if (old @queued).size < max_queued { old @queued + [command] } else { old @queued }
@@ -80,6 +81,7 @@ pub fn Kitchen.tick(edit self, edit room: Room, now: Size) {
 
   // **Nobody jumps the queue,** whether a dish comes from the counter or from a queued command.
   claim served_in_turn((old room).parties, room.parties)
+  claim none_left_hungry((old room).parties, room.parties)
 
   // **The counter's finished dish goes to the longest wait for it,** however busy the cook is.
   claim if old @counter is some(basket)
@@ -120,6 +122,7 @@ spec fn counter_was_tended(had: Basket?, has: Basket?, before: Room, after: Room
 
 fn Kitchen.work(edit self, edit room: Room, now: Size) {
   claim served_in_turn((old room).parties, room.parties)
+  claim none_left_hungry((old room).parties, room.parties)
   claim if (old @queued).is_empty() { self == old self and room == old room }
   claim worked_through(old @queued, old self, self, old room, room)
   claim kept_in_order((old @tower).baskets, @tower.baskets)
@@ -200,6 +203,7 @@ fn Kitchen.attempt(edit self, command: Command, edit room: Room, now: Size) -> B
   }
 
   claim served_in_turn((old room).parties, room.parties)
+  claim none_left_hungry((old room).parties, room.parties)
   claim if command is not :take_out { room == old room }
   claim room.parties == (old room).parties or billed(room) > billed(old room)
   claim @queued == old @queued

@@ -50,6 +50,10 @@ pub type Shift {
   claim every party in @room.parties {
     party.seated_at < closing_time and (party.departure is not none or @now < party.leaves_at())
   }
+  // Nobody leaves hungry before then.
+  claim every party in @room.parties {
+    party.departure is none or party.awaited.is_empty() or @now >= party.leaves_at()
+  }
   // **Nobody who's already seated jumps the queue,** whatever is done to the shift.
   claim every method {
     seated = (old @room).parties
@@ -76,6 +80,11 @@ pub fn Shift.command(edit self, command: Command) { @kitchen.command(command, ed
 pub fn Shift.cancel_queued(edit self) { @kitchen.cancel_queued() }
 
 pub fn Shift.tick(edit self) {
+  // A party's wait starts at the tick when it sits down.
+  claim every index, party in @room.parties {
+    if index >= (old @room).parties.size { party.seated_at == @now }
+  }
+
   @now += 1
   @room.lose_impatient(@now)
   @seat_arrivals()
