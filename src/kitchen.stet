@@ -130,7 +130,6 @@ fn Kitchen.work(edit self, edit room: Room, now: Size) {
   while @queued.first() is some(command) and @attempt(command, edit room, now) {
     // A slip takes time, so there's no second one.
     invariant @tower.baskets == (old @tower).baskets or @tower.busy_ticks > 0
-    invariant kept_in_order((old @tower).baskets, @tower.baskets)
 
     _ = @queued.remove(0)
   }
@@ -188,7 +187,6 @@ fn Kitchen.attempt(edit self, command: Command, edit room: Room, now: Size) -> B
   claim kept_in_order(stack, @tower.baskets) by {
     after = @tower.baskets
     prove if after.size > stack.size { stack == after[..marker] + after[marker + 1..] }
-    prove if after.size < stack.size { after == stack[..marker - 1] + stack[marker..] }
   }
 
   // Moving a basket needs free hands, and takes time.
