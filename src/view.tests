@@ -249,6 +249,8 @@ test "an unfinished basket is shown on the counter until it's binned" {
   player.wait(10)
   expect player.row_with("Counter").contains("Spareribs")
   expect player.screen().contains("It isn't finished")
+  player.wait(20)
+  expect player.screen().contains("c slips the counter's basket back in, and x bins it.")
   player.press("x")
   expect player.row_with("Counter").contains("empty")
 }
