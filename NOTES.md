@@ -2,6 +2,9 @@
 
 ## Open questions about the spec
 - **Should five stars take a choice of heights?** The spec says that the score depends on placing each basket at the right height. Today a cook who always uses the top, and leaves finished dishes in until the rest of their table's are nearly ready, often earns five stars. The owner asked that the game's numbers stay as they are for now.
+- **Should a basket be shown for a table that may leave before it's ready?** Today it is, even at 32s for a party with 10s left, since serving the baskets below often speeds it up in time. It could be marked as late, or shown for the next table.
+- **Should Backspace cancel the key whose lift has begun?** Today it does, and the section stays up. That key also takes one of the eight places in the queue.
+- **Should an unfinished basket on the counter count toward an order?** Today it doesn't, so the menu says that the dish is still needed.
 - **Is it played against the clock?** The spec speaks of a rush and of baskets that cool, so the game runs in real time.
 - **What does "together" mean?** It's taken to be the time from a table's first dish to its last, which sets the tip.
 - **When does a finished dish leave the stack?** Only when the player slips it out. Until then it goes on soaking up steam.
@@ -19,7 +22,7 @@
 - There are four tables, and each takes three seconds to clear. A party's wait starts when it sits down. Of two that sat down at once, the first in line counts as waiting longer.
 - A party orders two to four different dishes. One that walks out pays for what it had, with no tip.
 - Ingredients are free, so binning a basket costs only the steam and the time.
-- The tower has no height limit. It's drawn tighter, and then scrolls, when it doesn't fit.
+- The tower has no height limit. It's drawn tighter, and then scrolls, when it doesn't fit. The steam that escapes is shown only while the lid or the gap is in view.
 - Slipping a basket in or out takes 0.3 seconds. Setting baskets back takes no time, and the top of the stack needs no lift.
 - Up to eight keys wait their turn while the cook is busy, and any more are dropped.
 - A hot basket that's off the steam is cold after five seconds and stone cold after ten. Cooking is never undone, and a basket on the stack never cools.

@@ -28,24 +28,25 @@ It needs a terminal of at least 80 by 24, and looks best in 256 colors. A shift 
 **Steam**
 - The steam that enters the stack equals the heat that its baskets gain plus the steam that escapes. Each tick adds just those amounts to the shift's totals.
 - Each basket on the steam gains exactly its own share of what those below it left, and warms before it cooks.
-- Of the same steam, a basket that's at least as dense and at least as cold never takes less. Coldness is the fraction of its warming that it still needs.
+- Of the same steam, a basket that's at least as dense and at least as cold never takes less. Coldness is the fraction of its warming that it still needs. Stone cold, its percentage is twice what it is when hot.
 
 **Baskets**
-- Lifting, setting back and a tick of the tower keep every basket in its place. Slipping one in or out leaves the others in order.
+- Lifting, setting back and a tick of the tower keep every basket in its place. Slipping one in or out leaves the others in order, even for keys that were typed ahead.
 - The counter's basket goes back in at the marker exactly as it is. No command loses any cooking, unless it serves a basket or bins one.
-- A taller section takes longer to lift, no command cuts a lift short, and lifted baskets get no steam and cool.
+- A taller section takes longer to lift, no command cuts a lift short, and lifted baskets get no steam and cool. Nothing is slipped in or out below a section until it has been lifted.
+- Commands leave the queue oldest first, and wait only while the cook is busy. Canceling them changes nothing else in the kitchen.
 
 **Tables**
 - A finished dish that's slipped out, or is on the counter at a tick, goes to the party that has waited longest for it, if any is waiting. A tie goes to the one that was seated first. An unfinished dish is never served.
 - However many dishes a command or a tick serves, each goes to a party that was waiting for it, and nobody who sat down earlier is left waiting for that dish.
-- A party's wait starts when it sits down. Nobody is seated at a table that's in use or after closing, or stays once their patience has run out. A party that has left gets nothing more, and its bill and tip stand.
+- A party's wait starts when it sits down. Nobody is seated at a table that's in use or after closing, leaves hungry before their patience has run out, or stays once it has. A party that has left gets nothing more, and its bill and tip stand.
 - For the same bill, dishes that come closer together never earn a smaller tip.
 
-**Where the proofs stop.** Those about baskets cover one command as it's carried out, or one tick of the tower, and not the queue of keys that were typed ahead. That the kitchen's tick really heats the tower, and cools a basket that stays on the counter, is proved only for a tick with no key in that queue. Every proof takes the game's numbers as they are, and ends before the keyboard and the screen. They cover calls that return: arithmetic overflow and list indexes that aren't proved safe are checked as the game runs.
+**Where the proofs stop.** Those about baskets cover one command, one pass through the queue of keys that were typed ahead, or one tick of the tower. That every command which leaves the queue has its effect is only tested. The kitchen's tick always ticks the tower and the counter just once, but the heat that they hold at its end is proved only for a tick with no key in the queue. That a tip is timed by the shift's own clock is only tested. Every proof takes the game's numbers as they are, and ends before the keyboard and the screen. They cover calls that return: arithmetic overflow and list indexes that aren't proved safe are checked as the game runs.
 
 ## What's only tested
-- **Against a plain model** of the rules, src/model.tests, after every command and tick of whole shifts: keys that are typed ahead, the marker, the numbers for cooking, lifting and tips, the line for tables, prices and the score.
-- **By examples and generated inputs:** each key on each screen, the figures in the results, the parties that a seed gives, the countdowns and the rest of the screen's text, apart from a few hints. Colors aren't tested.
+- **Against a plain model** of the rules, src/model.tests, after every command and tick of whole shifts: keys that are typed ahead or canceled, the marker, the numbers for cooking, lifting and tips, the line for tables, prices and the score.
+- **By examples and generated inputs:** each key on each screen, the figures in the results, the parties that a seed gives, the countdowns and the rest of the screen's text. Colors aren't tested.
 
 The balance is tested only by a few scripted cooks, mostly on seeds 1 to 4. For a cook who serves each dish the moment it's ready, choosing heights averages over 10% more than always using the top, and over twice as much as always using the bottom. For one who leaves finished dishes in until the rest of their table's are nearly ready, it beats the top by less than 10%. Five stars don't take a choice of heights: always using the top, that cook earns them on three of the four seeds. Serving at once from the top can earn them too, as it does on seed 5.
 
