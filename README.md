@@ -58,3 +58,4 @@ The balance is tested only by a few scripted cooks, mostly on seeds 1 to 4. For 
 | forecast | The countdowns |
 | app, view, main | The phases of the program, its keys and the terminal |
 | shift_view, tower_view, dining_view, pages, paint | Drawing |
+| cooks | Scripted cooks for the balance tests |
