@@ -29,6 +29,12 @@ test "for a cook who holds dishes for their table, the top is nearly as good as 
   expect on_top < chosen and chosen * 100 < on_top * 110
 }
 
+test "piling eight baskets on top and holding them for their table loses to choosing heights" {
+  set_time_limit(120s)
+  piled = average_takings(Cook { placement: :on_top, serving: :with_its_table, max_height: 8 })
+  expect piled < average_takings(Cook { placement: :to_finish_together, serving: :with_its_table })
+}
+
 test "for a cook who serves at once, six baskets beat both two and twelve" {
   set_time_limit(120s)
   takings = [2, 6, 12].map(max_height => {

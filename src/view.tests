@@ -31,6 +31,16 @@ fn Player.wait(edit self, ticks: Int) {
   }
 }
 
+// Plays on until this long after the doors opened, and then presses the keys.
+fn Player.press_at(edit self, time: Duration, keys: Str) {
+  @wait_until(time)
+  @press(keys)
+}
+
+fn Player.wait_until(edit self, time: Duration) {
+  while @app.shift.now < time.ms() / 100 { @app.tick() }
+}
+
 // The first row of the screen that has this text.
 fn Player.row_with(edit self, text: Str) -> Text {
   screen = @screen()
@@ -207,6 +217,21 @@ test "serving a table's whole order at once earns its bill and the full tip" {
   player.wait(5)
   expect player.screen().contains("All together!")
   expect player.row_with("STEAMER TOWER").contains("${3 * bill}")
+}
+
+// Table A's whole order on seed 1: spareribs on the wok, and a pork bun above them.
+fn Player.cooking_for_a() -> Player {
+  var player = Player.at_work()
+  player.press("5")
+  player.press_at(400ms, "4")
+  player
+}
+
+test "a soggy dish costs the tip, even if the table's dishes come together" {
+  var player = Player.cooking_for_a()
+  player.press_at(28s, "\r")
+  player.press_at(29s, "\r")
+  expect player.row_with("STEAMER TOWER").words().list().last() == "$10"
 }
 
 test "the advice names the table that gets a dish, and the news says what it paid" {
