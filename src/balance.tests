@@ -35,6 +35,17 @@ test "piling eight baskets on top and holding them for their table loses to choo
   expect piled < average_takings(Cook { placement: :to_finish_together, serving: :with_its_table })
 }
 
+// This is a sample of test/balance.stet, which plays 40 seeds.
+test "with a pile of any height, the top seldom earns five stars, and choosing takes 10% more" {
+  set_time_limit(120s)
+  chooser = cooks.record(Cook { placement: :to_finish_together }, seeds)
+  expect chooser.five_stars > 1
+  for cook in cooks.all_with(:on_top) {
+    piler = cooks.record(cook, seeds)
+    expect piler.five_stars <= 1 and chooser.takings * 100 >= piler.takings * 110
+  }
+}
+
 test "for a cook who serves at once, six baskets beat both two and twelve" {
   set_time_limit(120s)
   takings = [2, 6, 12].map(max_height => {

@@ -4,6 +4,7 @@ import ./basket { Basket, Dish }
 import ./dining { Table }
 import ./forecast { Prospect }
 import ./kitchen { Command }
+import ./pages
 import ./shift { Seed, Shift }
 
 pub type Placement = on_top | on_the_wok | to_finish_together
@@ -91,4 +92,19 @@ fn total_spread(prospects: [Prospect]) -> Int {
     times = prospects.filter(it => it.table == table).map(time)
     (times.max() else 0) - (times.min() else 0)
   })
+}
+
+// Each way of serving, with each limit from a short pile to one that fills the screen.
+pub fn all_with(placement: Placement) -> List<Cook> {
+  Serving.all.flat_map(serving => {
+    [4, 6, 8, 10, 16].map(max_height => Cook { placement, serving, max_height })
+  })
+}
+
+// How a cook did over several shifts.
+pub data Record { cook: Cook, takings: Int, five_stars: Int }
+
+pub fn record(cook: Cook, seeds: [Seed]) -> Record {
+  takings = seeds.map(seed => play(cook, seed).room.takings())
+  Record { cook, takings: takings.sum(), five_stars: takings.count(it => pages.rank(it).0 == 5) }
 }
