@@ -1,7 +1,6 @@
 # Notes
 
 ## Open questions about the spec
-- **Should five stars take a choice of heights?** The spec says that the score depends on placing each basket at the right height. Today a cook who always uses the top, and leaves finished dishes in until the rest of their table's are nearly ready, often earns five stars. The owner asked that the game's numbers stay as they are for now.
 - **Should a basket be shown for a table that may leave before it's ready?** Today it is, even at 32s for a party with 10s left, since serving the baskets below often speeds it up in time. It could be marked as late, or shown for the next table.
 - **Should Backspace cancel the key whose lift has begun?** Today it does, and the section stays up. That key also takes one of the eight places in the queue.
 - **Should an unfinished basket on the counter count toward an order?** Today it doesn't, so the menu says that the dish is still needed.
@@ -14,13 +13,15 @@
 2. A basket steals steam only from those above it, and being colder or denser never makes it steal less.
 3. Baskets that I lift come back in the same order, and none is lost or doubled.
 4. Lifting a taller section takes longer, and lifted baskets get no steam and cool.
-5. A finished dish goes to the table that has waited longest for that dish. Nobody gets raw food, or a dish that they aren't waiting for.
-6. A table never tips less for getting its dishes closer together.
+5. A finished dish goes to the table that has waited longest for that dish, even if it's soggy or cold. Nobody gets raw food, or a dish that they aren't waiting for.
+6. For the same dishes in the same state, a table never tips less for getting them closer together.
+7. A party that was served a soggy or cold dish never tips, and every other party tips by how close together its dishes came.
+8. Five stars take a choice of heights, as far as test/balance.stet measures it.
 
 ## Other rules that a player would notice
 - The doors are open for three minutes. Parties that are still in line then go home, and the shift ends when the last table is cleared.
 - There are four tables, and each takes three seconds to clear. A party's wait starts when it sits down. Of two that sat down at once, the first in line counts as waiting longer.
-- A party orders two to four different dishes. One that walks out pays for what it had, with no tip.
+- A party orders two to four different dishes. One that walks out pays for what it had, with no tip. The results count it only as a walkout, even if it had a soggy or cold dish.
 - Ingredients are free, so binning a basket costs only the steam and the time.
 - The tower has no height limit. It's drawn tighter, and then scrolls, when it doesn't fit. The steam that escapes is shown only while the lid or the gap is in view.
 - Slipping a basket in or out takes 0.3 seconds. Setting baskets back takes no time, and the top of the stack needs no lift.

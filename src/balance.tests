@@ -22,11 +22,11 @@ test "for a cook who serves at once, choosing heights beats always using the top
   expect chosen * 100 > average_takings(Cook { placement: :on_the_wok }) * 200
 }
 
-test "for a cook who holds dishes for their table, the top is nearly as good as choosing heights" {
+test "for a cook who holds dishes for their table, choosing heights beats always using the top" {
   set_time_limit(120s)
   chosen = average_takings(Cook { placement: :to_finish_together, serving: :with_its_table })
   on_top = average_takings(Cook { placement: :on_top, serving: :with_its_table })
-  expect on_top < chosen and chosen * 100 < on_top * 110
+  expect chosen * 100 > on_top * 110
 }
 
 test "piling eight baskets on top and holding them for their table loses to choosing heights" {
@@ -61,11 +61,11 @@ test "on these rushes, a cook who serves at once gets five stars by choosing hei
   expect seeds.all(seed => stars(Cook { placement: :on_top }, seed) < 5)
 }
 
-// This records how the game is tuned today, and isn't an aim. See the open question in NOTES.md.
-test "a cook who always uses the top gets five stars by holding dishes, by speed or by luck" {
+// This records how the game is tuned today, and isn't an aim.
+test "a cook who always uses the top gets five stars by speed or by luck, not by holding dishes" {
   set_time_limit(120s)
   holding = Cook { placement: :on_top, serving: :with_its_table }
-  expect seeds.map(seed => stars(holding, seed)) == [5, 5, 4, 5]
+  expect seeds.map(seed => stars(holding, seed)) == [4, 4, 2, 4]
   expect stars(Cook { placement: :on_top, ticks_per_key: 1 }, 4) == 5
   expect stars(Cook { placement: :on_top }, 5) == 5
 }

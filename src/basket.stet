@@ -38,6 +38,9 @@ pub fn Basket.is_soggy(self) -> Bool { @cooked >= @dish.soggy_at() }
 
 pub fn Basket.is_cold(self) -> Bool { @chill * 2 > @dish.warming }
 
+// A cold basket stops being spoiled once it has warmed up, but a soggy one never does.
+pub fn Basket.is_spoiled(self) -> Bool { @is_soggy() or @is_cold() }
+
 // The percentage of the passing steam that it soaks up, which doubles when it's stone cold.
 pub fn Basket.thirst(self) -> Int {
   claim 0 < result < 100

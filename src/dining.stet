@@ -20,7 +20,7 @@ const clearing_ticks = 30
 pub const together_ticks = 50
 pub const no_tip_ticks = 120
 
-pub type Outcome = together | apart | walked_out
+pub type Outcome = together | apart | spoiled | walked_out
 pub data Departure { at: Size, outcome: Outcome, tip: Int }
 
 pub data Party {
@@ -31,6 +31,8 @@ pub data Party {
   awaited: List<Dish>,
   first_served_at: Size? = none,
   bill: Size = 0,
+  // Whether any dish was soggy or cold as it was served, which costs the whole tip.
+  had_spoiled_dish: Bool = false,
   departure: Departure? = none,
 }
 
@@ -65,7 +67,7 @@ pub fn price(basket: Basket) -> Size {
   // No dish is free, or costs more than the menu says.
   claim 0 < result <= basket.dish.price
 
-  if basket.is_soggy() or basket.is_cold() { basket.dish.price / 2 } else { basket.dish.price }
+  if basket.is_spoiled() { basket.dish.price / 2 } else { basket.dish.price }
 }
 
 fn Party.after_serving(self, basket: Basket, now: Size) -> Party {
@@ -74,11 +76,18 @@ fn Party.after_serving(self, basket: Basket, now: Size) -> Party {
   claim result.bill == @bill + price(basket)
   claim result.awaited.size == @awaited.size - 1
 
-  // A party leaves when it has had everything, and tips by the time since its first dish.
+  // A party leaves when it has had everything. It tips by the time since its first dish, unless one
+  // of them was spoiled.
+  claim result.had_spoiled_dish == (@had_spoiled_dish or basket.is_spoiled())
   claim result.first_served_at == some(@first_served_at else now)
   claim (result.departure is not none) == result.awaited.is_empty()
   claim if result.departure is some(departure) {
-    departure.tip == tip(result.bill, now - (@first_served_at else now))
+    departure.tip
+      == if result.had_spoiled_dish {
+        0
+      } else {
+        tip(result.bill, now - (@first_served_at else now))
+      }
   }
 
   claim every dish: Dish {
@@ -89,11 +98,16 @@ fn Party.after_serving(self, basket: Basket, now: Size) -> Party {
   var party = self
   _ = party.awaited.remove(@awaited.find(basket.dish) else panic("the dish is awaited"))
   party.bill += price(basket)
+  if basket.is_spoiled() { party.had_spoiled_dish = true }
   first = @first_served_at else now
   party.first_served_at = first
   if party.awaited.is_empty() {
-    outcome: Outcome = if now - first <= together_ticks { :together } else { :apart }
-    party.departure = Departure { at: now, outcome, tip: tip(party.bill, now - first) }
+    party.departure = if party.had_spoiled_dish {
+      Departure { at: now, outcome: :spoiled, tip: 0 }
+    } else {
+      outcome: Outcome = if now - first <= together_ticks { :together } else { :apart }
+      Departure { at: now, outcome, tip: tip(party.bill, now - first) }
+    }
   }
 
   party

@@ -49,6 +49,36 @@ test "soggy and cold dishes sell at half price" {
   expect price(Basket { ..finished(:lotus_rice), chill: 701 }) == 5
 }
 
+// Just soggy, just cold, and both.
+const spoiled_buns = [
+  Basket { dish: :pork_bun, chill: 0, cooked: 3900 },
+  Basket { dish: :pork_bun, chill: 251, cooked: 2600 },
+  Basket { dish: :pork_bun, chill: 500, cooked: 3900 },
+]
+
+test "one soggy or cold dish costs the whole tip, whether it comes first, last or between" {
+  var baskets: List<Basket> = [finished(:har_gow), finished(:siu_mai)]
+  baskets.insert(each(0..3), each(spoiled_buns))
+  var room = room_with([[:har_gow, :siu_mai, :pork_bun]])
+  for basket in baskets { expect room.serve(basket, 100) == :a }
+  expect room.parties[0].departure == Departure { at: 100, outcome: :spoiled, tip: 0 }
+  expect room.takings() == 13
+}
+
+test "a dish that's nearly soggy and nearly cold earns the full tip" {
+  var room = room_with([[:pork_bun]])
+  _ = room.serve(Basket { dish: :pork_bun, chill: 250, cooked: 3899 }, 100)
+  expect room.parties[0].departure == Departure { at: 100, outcome: :together, tip: 12 }
+}
+
+test "a party that had a spoiled dish keeps its turn, and costs no other party its tip" {
+  var room = room_with([[:har_gow, :pork_bun], [:har_gow, :pork_bun]])
+  expect room.serve(each(spoiled_buns), 10) == :a and room.serve(finished(:har_gow), 11) == :a
+  expect room.serve(finished(:pork_bun), 12) == :b and room.serve(finished(:har_gow), 13) == :b
+  expect room.seat([:pork_bun], 41) and room.serve(finished(:pork_bun), 50) == :a
+  expect room.parties.map(party => party.departure?.tip) == [some(0), some(20), some(12)]
+}
+
 test "a party that runs out of patience pays for what it had, and gets nothing more" {
   var room = room_with([[:har_gow, :siu_mai]])
   _ = room.serve(finished(:siu_mai), 100)

@@ -45,20 +45,20 @@ fn draw_patience(edit frame: Frame, y: Int, party: Party, now: Size) {
   frame.put(3, y, paint.countdown(left).pad_start(4), bold(color, paint.slate))
   frame.put(8, y, "━".repeat((left * 11).ceil_div(dining.patience_ticks)), ink(color, paint.slate))
   if party.first_served_at is some(first) {
-    (text, style) = tip_status(now - first)
+    (text, style) = tip_status(party, now - first)
     frame.put(width - 1 - text.char_count(), y, text, style)
   }
 }
 
 // What has become of the tip, this long after the first dish.
-fn tip_status(spread: Int) -> (Text, Style) {
-  if spread <= dining.together_ticks {
+fn tip_status(party: Party, spread: Int) -> (Text, Style) {
+  if party.had_spoiled_dish or spread >= dining.no_tip_ticks {
+    ("no tip", ink(paint.gray, paint.slate))
+  } else if spread <= dining.together_ticks {
     ("full tip {paint.seconds(dining.together_ticks - spread)}s", bold(paint.gold, paint.slate))
-  } else if spread < dining.no_tip_ticks {
+  } else {
     percent = 100 * dining.tip(100, spread) / dining.tip(100, 0)
     ("tip {percent}%", bold(paint.flame, paint.slate))
-  } else {
-    ("no tip", ink(paint.gray, paint.slate))
   }
 }
 
@@ -66,6 +66,7 @@ fn draw_farewell(edit frame: Frame, y: Int, party: Party, departure: Departure) 
   (text, color) = match departure.outcome {
     :together => ("All together! ${party.bill} + ${departure.tip} tip", paint.gold)
     :apart => ("Bit by bit: ${party.bill} + ${departure.tip} tip", paint.white)
+    :spoiled => ("Soggy or cold: ${party.bill}, no tip", paint.flame)
     :walked_out => ("Walked out!", paint.red)
   }
 

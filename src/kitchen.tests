@@ -70,7 +70,7 @@ test "a basket that's put back has cooled, and has kept its cooking" {
 }
 
 test "a finished dish on the counter goes to the next table that orders it, even if it's cold" {
-  (delay, sales) = each((10, 4), (60, 2))
+  (delay, sales, tips) = each((10, 4, 8), (60, 2, 0))
   var scene = Scene {}
   scene.run([:add(:rice_roll)])
   scene.wait(80)
@@ -79,6 +79,7 @@ test "a finished dish on the counter goes to the next table that orders it, even
   expect scene.room.seat([:rice_roll], scene.now)
   scene.wait(1)
   expect scene.kitchen.counter is none and scene.room.sales() == sales
+  expect scene.room.tips() == tips
 }
 
 test "the counter serves the longest wait, ahead of a dish that's slipped out in the same tick" {

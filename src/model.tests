@@ -158,14 +158,16 @@ fn Model.serve(edit self, basket: Basket) -> Bool {
   is_spoiled = 2 * basket.cooked >= 3 * cooking or 2 * basket.chill > warming
   paid = if is_spoiled { price / 2 } else { price }
   party.bill += paid
+  party.had_spoiled_dish = party.had_spoiled_dish or is_spoiled
   @takings += paid
   party.awaited.retain(dish => dish != basket.dish)
   first = party.first_served_at else @now
   party.first_served_at = first
   if party.awaited.is_empty() {
     spread = @now - first
-    tip = 2 * party.bill * (120 - spread.clamp(50, 120)) / 70
-    outcome: Outcome = if spread <= 50 { :together } else { :apart }
+    var tip = 2 * party.bill * (120 - spread.clamp(50, 120)) / 70
+    var outcome: Outcome = if spread <= 50 { :together } else { :apart }
+    if party.had_spoiled_dish { (tip, outcome) = (0, :spoiled) }
     party.departure = Departure { at: @now, outcome, tip }
     @takings += tip
   }

@@ -14,7 +14,8 @@ const rules = [
   "",
   "A finished dish goes to the table that has waited longest for it. If",
   "a table's dishes all come within {paint.seconds(dining.together_ticks)} seconds of each other, it tips double.",
-  "Pick heights that make the countdowns match. Soggy or cold is half price.",
+  "A soggy or cold dish is half price, and its table leaves no tip at all.",
+  "Pick heights that make the countdowns match.",
 ]
 
 const controls = [
@@ -51,9 +52,10 @@ fn page(title: Str) -> Frame {
 pub fn instructions(title: Str, keys: [(Str, Str)]) -> Frame {
   var frame = page(title)
   for row, line in rules { frame.put(4, 5 + row, line, ink(paint.white)) }
+  top = 6 + rules.size
   for row, (key, action) in controls {
-    frame.put(6, 13 + row, key.pad_start(9), bold(paint.gold))
-    frame.put(17, 13 + row, action, ink(paint.gray))
+    frame.put(6, top + row, key.pad_start(9), bold(paint.gold))
+    frame.put(17, top + row, action, ink(paint.gray))
   }
 
   paint.put_keys(edit frame, height - 2, keys)
@@ -79,6 +81,7 @@ pub fn results(game: Shift, best: Int) -> Frame {
     ("", ""),
     ("Tables served together", "{parties_that_left(game, :together)}"),
     ("Tables served bit by bit", "{parties_that_left(game, :apart)}"),
+    ("Tables served soggy or cold", "{parties_that_left(game, :spoiled)}"),
     ("Tables that walked out", "{parties_that_left(game, :walked_out)}"),
     ("", ""),
     ("Steam from the wok", kitchen.steam_made.with_commas()),
@@ -87,8 +90,8 @@ pub fn results(game: Shift, best: Int) -> Frame {
   ]
 
   for row, (label, value) in lines {
-    frame.put(23, 9 + row, label, ink(paint.gray))
-    frame.put(48, 9 + row, value.pad_start(9), ink(paint.white))
+    frame.put(21, 9 + row, label, ink(paint.gray))
+    frame.put(50, 9 + row, value.pad_start(9), ink(paint.white))
   }
 
   again = "play rush {game.seed} again"

@@ -204,7 +204,9 @@ test "the menu shows what's needed, and how long it would take at the marker" {
 
 test "serving a table's whole order at once earns its bill and the full tip" {
   var player = Player.at_work()
-  order = player.app.shift.room.parties[0].ordered
+
+  // The slower dish goes on the wok, so that the other isn't soggy by the time that it's ready.
+  order = player.app.shift.room.parties[0].ordered.reversed()
   for dish in order { player.press("{paint.digit(dish)}") }
   player.wait(5)
   while not player.app.shift.kitchen.tower.baskets.all(basket => basket.is_finished()) {
@@ -227,11 +229,63 @@ fn Player.cooking_for_a() -> Player {
   player
 }
 
+fn Player.score(edit self) -> Text {
+  @row_with("STEAMER TOWER").words().list().last() else panic("the header has the score")
+}
+
+// The row with table A's patience and tip, or its farewell.
+fn Player.table_a(edit self) -> Text { @screen().lines()[2] }
+
+fn Player.finish_shift(edit self) {
+  while @app.phase is :playing { @app.tick() }
+}
+
+test "dishes that come together and in time earn the full tip" {
+  var player = Player.cooking_for_a()
+  player.press_at(24s, "\r")
+  player.press_at(25s, "\r")
+  expect player.table_a().contains("All together! $14 + $28 tip") and player.score() == "$42"
+}
+
 test "a soggy dish costs the tip, even if the table's dishes come together" {
   var player = Player.cooking_for_a()
   player.press_at(28s, "\r")
+  expect player.table_a().contains("full tip")
   player.press_at(29s, "\r")
-  expect player.row_with("STEAMER TOWER").words().list().last() == "$10"
+  expect player.table_a().contains("Soggy or cold: $10, no tip") and player.score() == "$10"
+  player.finish_shift()
+  expect player.figure("Tips") == "$0" and player.figure("Tables served soggy or cold") == "1"
+  expect player.figure("Tables served together") == "0"
+  expect player.figure("Tables served bit by bit") == "0"
+}
+
+test "a table shows no tip from its soggy dish on, and if it walks out, it's only a walkout" {
+  var player = Player.at_work()
+  player.press("4")
+  player.press_at(25s, "\r")
+  expect player.score() == "$3" and player.table_a().contains("no tip")
+  expect player.app.shift.room.parties[0].awaits(:spareribs)
+  player.wait_until(75s)
+  expect player.table_a().contains("Walked out!")
+  player.finish_shift()
+  expect player.figure("Tables served soggy or cold") == "0"
+  expect player.figure("Tables that walked out") == "{player.app.shift.room.parties.size}"
+}
+
+test "a cold dish costs the tip, unless it has warmed up again" {
+  (time, score, tip) = each((28300ms, "$3", "no tip"), (30s, "$6", "full tip"))
+  var player = Player.at_work()
+  player.press("4")
+  player.press_at(17s, "j ")
+  player.press_at(28s, "k")
+  player.press_at(time, "\r")
+  expect player.score() == score and player.table_a().contains(tip)
+}
+
+test "the rules page says what a soggy or cold dish costs" {
+  var player = Player {}
+  expect player.row_with("soggy or cold")
+    .contains("half price, and its table leaves no tip at all.")
 }
 
 test "the advice names the table that gets a dish, and the news says what it paid" {
@@ -369,7 +423,7 @@ test "the results stay up until the player chooses another shift" {
   player.press("{paint.digit(dish)}")
   while player.app.shift.kitchen.tower.marked()?.is_finished() != true { player.app.tick() }
   player.press("\r")
-  while player.app.phase is :playing { player.app.tick() }
+  player.finish_shift()
   player.press("\r 1")
   expect player.row_with("Dishes sold").contains("${dish.price}")
   expect player.row_with("Best shift").contains("${dish.price}")
@@ -378,7 +432,7 @@ test "the results stay up until the player chooses another shift" {
   player.press("r")
   expect player.screen().contains("Doors close in 3:00")
   expect player.app.shift.seed == 1 and player.app.shift.room.takings() == 0
-  while player.app.phase is :playing { player.app.tick() }
+  player.finish_shift()
   expect player.row_with("Best shift").contains("${dish.price}")
   player.press("n")
   expect player.app.phase is :playing and player.app.shift.now == 0
@@ -395,20 +449,21 @@ test "each figure in the results is the one that its label names" {
   counts = dining.Outcome.all.map(outcome => departures.count(it => it.outcome == outcome))
 
   // The figures differ, so one in another's place would show.
-  expect 0 < tips < sales < 240 <= sales + tips < 360 and Set.of(counts).size == 3
+  expect 0 < tips < sales < 240 <= sales + tips < 360 and Set.of(counts).size == 4
   expect player.figure("Dishes sold") == "${sales}" and player.figure("Tips") == "${tips}"
   expect player.row_with("$").trim() == "${sales + tips}"
   expect player.figure("Best shift so far") == "${sales + tips}"
   expect player.row_with("★").trim() == "★ ★ ☆ ☆ ☆"
   expect player.figure("Tables served together") == "{counts[0]}"
   expect player.figure("Tables served bit by bit") == "{counts[1]}"
-  expect player.figure("Tables that walked out") == "{counts[2]}"
+  expect player.figure("Tables served soggy or cold") == "{counts[2]}"
+  expect player.figure("Tables that walked out") == "{counts[3]}"
 }
 
 test "the results count as soaked up just the heat that the baskets gained" {
   var player = Player.at_work()
   player.press("16")
-  while player.app.phase is :playing { player.app.tick() }
+  player.finish_shift()
 
   // Neither basket has left the steam, so they still hold all that they took.
   game = player.app.shift
