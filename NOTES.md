@@ -30,6 +30,7 @@
 - A dish is soggy once it has had half as much cooking again as it needs.
 - A finished dish on the counter goes to the next table that orders it. If the counter is full, a basket that can't be served stays in the tower.
 - Countdowns suppose that the tower is set back now and left alone. A basket's table supposes that baskets are served in the order that they finish. Of those that are ready together, the marked one goes first, and then the lowest.
+- The advice's warning of no tip goes by the marked dish as it is now, though the dish may turn soggy or warm up during the lift. It takes the place of the news of the last dish served, but waits for any other news.
 - The shift stands still while it's paused, or while the terminal is too small.
 - Alt and a key count as Esc and then that key, since a terminal sends them alike.
 - The best score lasts until the program ends.

@@ -2,13 +2,13 @@
 // news or advice.
 import extra/tui { Frame, Style }
 import ./basket { Basket, Dish }
-import ./dining
+import ./dining { Room, Table }
 import ./dining_view
 import ./forecast
 import ./kitchen { Kitchen, News }
 import ./paint { bold, ink }
 import ./shift { Shift }
-import ./tower { lift_ticks }
+import ./tower { Tower, lift_ticks }
 import ./tower_view
 
 pub const width = 80
@@ -90,9 +90,13 @@ fn draw_menu(edit frame: Frame, y: Int, game: Shift) {
 fn status(game: Shift) -> (Text, Style) {
   tower = game.kitchen.tower
   is_holding = tower.is_lifted and tower.busy_ticks == 0
+  is_warning = next_serving(tower, game.room) is some((basket, _)) and basket.is_spoiled()
+
+  // A table's dishes are served in quick succession, so a warning can't wait for the news of one.
   if game.kitchen.news is some((news, at))
       and game.now - at < news_ticks
-      and is_still_true(news, game.kitchen) {
+      and is_still_true(news, game.kitchen)
+      and not (is_warning and news is :served(_, _)) {
     if not (is_holding and game.now - at >= news_ticks / 2) { return describe(news) }
   }
 
@@ -100,7 +104,14 @@ fn status(game: Shift) -> (Text, Style) {
     return ("They're cooling! Space sets them back.", bold(paint.frost))
   }
 
-  (advice(game.kitchen, game.room), ink(paint.gray))
+  (advice(game.kitchen, game.room), if is_warning { bold(paint.flame) } else { ink(paint.gray) })
+}
+
+// The basket that the advice offers to serve, and the table that would get it.
+fn next_serving(tower: Tower, room: Room) -> (Basket, Table)? {
+  marked = try tower.marked()
+  if tower.is_lifted or not marked.is_finished() { return none }
+  (marked, room.parties[try room.longest_waiting(marked.dish)].table)
 }
 
 fn is_still_true(news: News, kitchen: Kitchen) -> Bool {
@@ -113,14 +124,13 @@ fn is_still_true(news: News, kitchen: Kitchen) -> Bool {
   }
 }
 
-fn advice(kitchen: Kitchen, room: dining.Room) -> Text {
+fn advice(kitchen: Kitchen, room: Room) -> Text {
   tower = kitchen.tower
   above = tower.baskets.size - tower.marker
   if tower.is_lifted { return "Holding up {above.with_noun("basket", "baskets")}…" }
-  if tower.marked() is some(marked)
-      and marked.is_finished()
-      and room.longest_waiting(marked.dish) is some(chosen) {
-    return "Enter serves this {marked.dish.title} to table {room.parties[chosen].table.letter}."
+  if next_serving(tower, room) is some((basket, table)) {
+    warning = if flaw(basket) is some(word) { " It's {word}, so there will be no tip." } else { "" }
+    return "Enter serves this {basket.dish.title} to table {table.letter}.{warning}"
   }
 
   if kitchen.counter is not none {
@@ -133,12 +143,16 @@ fn advice(kitchen: Kitchen, room: dining.Room) -> Text {
   "Lifting {above.with_noun("basket", "baskets")} takes {time.float_seconds().to_fixed(1)}s."
 }
 
+fn flaw(basket: Basket) -> Str? {
+  if basket.is_soggy() { "soggy" } else if basket.is_cold() { "cold" } else { none }
+}
+
 fn describe(news: News) -> (Text, Style) {
   match news {
     :served(basket, table) => {
-      flaw = if basket.is_soggy() { ", soggy" } else if basket.is_cold() { ", cold" } else { "" }
-      text = "{basket.dish.title} to table {table.letter}{flaw}: ${dining.price(basket)}"
-      (text, bold(if flaw.is_empty() { paint.jade } else { paint.flame }))
+      remark = if flaw(basket) is some(word) { ", {word}" } else { "" }
+      text = "{basket.dish.title} to table {table.letter}{remark}: ${dining.price(basket)}"
+      (text, bold(if basket.is_spoiled() { paint.flame } else { paint.jade }))
     }
     :put_on_counter(basket) => {
       reason = if basket.is_finished() { "Nobody wants it" } else { "It isn't finished" }

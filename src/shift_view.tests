@@ -55,3 +55,18 @@ test "the table beside the marked basket is the one that Enter would serve" {
 
   expect offers > 0
 }
+
+test "the advice warns of no tip just when Enter would serve a soggy or cold dish" {
+  var warnings = 0
+  for seed in 1..=8 {
+    each_screen(shift.Seed(seed), screen => {
+      if screen[status_row].contains("Enter serves") {
+        is_ready = screen[marked_row(screen)].contains("READY")
+        expect screen[status_row].contains("there will be no tip.") == not is_ready
+        if not is_ready { warnings += 1 }
+      }
+    })
+  }
+
+  expect warnings > 0
+}

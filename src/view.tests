@@ -243,6 +243,7 @@ fn Player.finish_shift(edit self) {
 test "dishes that come together and in time earn the full tip" {
   var player = Player.cooking_for_a()
   player.press_at(24s, "\r")
+  expect player.screen().contains("Pork bun to table A: $6")
   player.press_at(25s, "\r")
   expect player.table_a().contains("All together! $14 + $28 tip") and player.score() == "$42"
 }
@@ -250,7 +251,13 @@ test "dishes that come together and in time earn the full tip" {
 test "a soggy dish costs the tip, even if the table's dishes come together" {
   var player = Player.cooking_for_a()
   player.press_at(28s, "\r")
-  expect player.table_a().contains("full tip")
+  for _ in 0..10 {
+    expect player.table_a().contains("full tip")
+    expect player.row_with("Enter serves").trim()
+      == "Enter serves this Spareribs to table A. It's soggy, so there will be no tip."
+    player.wait(1)
+  }
+
   player.press_at(29s, "\r")
   expect player.table_a().contains("Soggy or cold: $10, no tip") and player.score() == "$10"
   player.finish_shift()
@@ -278,7 +285,10 @@ test "a cold dish costs the tip, unless it has warmed up again" {
   player.press("4")
   player.press_at(17s, "j ")
   player.press_at(28s, "k")
-  player.press_at(time, "\r")
+  player.wait_until(time)
+  expect player.row_with("Enter serves").contains("It's cold, so there will be no tip.")
+    == (tip == "no tip")
+  player.press("\r")
   expect player.score() == score and player.table_a().contains(tip)
 }
 
