@@ -324,6 +324,14 @@ test "of two finished baskets of one dish, the marked one shows the table that E
   expect player.row_with("▶").contains("READY  A") and player.screen().contains("soggy  -")
 }
 
+test "a basket that will be too late is marked, and so is its dish in the table's order" {
+  (time, mark) = each((66s, "!"), (50s, ""))
+  var player = Player.at_work()
+  player.press_at(time, "5")
+  expect player.row_with("▶").contains("19s{mark.pad_end(1)} A ")
+  expect player.screen().lines()[3].trim_end().ends_with("5 Spareribs 19s{mark}")
+}
+
 test "the header counts down to closing, and counts the parties in line" {
   var player = Player.at_work()
   for _ in 0..555 { player.app.tick() }
