@@ -70,3 +70,72 @@ test "the advice warns of no tip just when Enter would serve a soggy or cold dis
 
   expect warnings > 0
 }
+
+// Leaves the tower alone to see whether the table's party goes before this basket is finished.
+fn turns_out_late(game: Shift, level: Size, table: Table) -> Bool {
+  chosen = game.room.parties.find_last_where(party => party.table == table)
+    else panic("a basket's table has a party")
+  var later = copy game
+  while later.room.parties[chosen].departure is none {
+    if later.kitchen.tower.baskets[level].is_finished() { return false }
+    later.tick()
+  }
+
+  true
+}
+
+// Returns how many baskets are late. The tower has to fit on the screen, with no keys waiting.
+fn expect_true_late_marks(game: Shift) -> Int {
+  rows = draw(game, 24).text().lines()[..counter_row].map(row => row.pad_end(width).char_list())
+  var late_count = 0
+  for level, row in rows.filter(row => row.has('▐')).reversed() {
+    beside = cells(row, table_letter_column - 7, table_letter_column).trim()
+    table = Table.all.first_where(it => it.letter == "{row[table_letter_column]}")
+    is_late = table is some(known) and turns_out_late(game, level, known)
+    expect beside.ends_with("!") == is_late
+    if is_late and table is some(known) {
+      order = rows[3 + 4 * Int(known)..][..2].map(it => cells(it, tower_view.width, width))
+      title = game.kitchen.tower.baskets[level].dish.title
+      expect order.any(line => line.contains("{title} {beside}"))
+      late_count += 1
+    }
+  }
+
+  orders = [3, 4, 7, 8, 11, 12, 15, 16].map(y => cells(rows[y], tower_view.width, width))
+  expect orders.sum(line => line.count("!")) == late_count
+  late_count
+}
+
+fn cells(row: [Char], from: Size, to: Size) -> Text { row[from..to].map(it => "{it}").join("") }
+
+test "a basket and its order are marked late just if the party would leave first" {
+  seed = shift.Seed(each(1..=8))
+  var game = Shift.new(seed), rng = random.new(seed), late_count = 0
+  while not game.is_over() {
+    command: Command = if game.kitchen.tower.baskets.size < 12 {
+      :add(Dish.all[rng.below(Dish.all.size)])
+    } else {
+      :take_out
+    }
+
+    game.command(command)
+    game.command(:bin)
+    for _ in 0..rng.between(10, 60) { game.tick() }
+    late_count += expect_true_late_marks(game)
+  }
+
+  expect late_count > 0
+}
+
+test "a basket is late from the very tick at which it would miss its party" {
+  var game = Shift.new(1), late_counts = Set<Int>()
+  while game.now < 580 {
+    game.tick()
+    if game.now < 550 { continue }
+    var trial = copy game
+    trial.command(:add(:spareribs))
+    late_counts.add(expect_true_late_marks(trial))
+  }
+
+  expect late_counts == Set.of([0, 1])
+}
