@@ -1,7 +1,6 @@
 # Notes
 
 ## Open questions about the spec
-- **Should a basket be shown for a table that may leave before it's ready?** Today it is, even at 32s for a party with 10s left, since serving the baskets below often speeds it up in time. It could be marked as late, or shown for the next table.
 - **Should Backspace cancel the key whose lift has begun?** Today it does, and the section stays up. That key also takes one of the eight places in the queue.
 - **Should an unfinished basket on the counter count toward an order?** Today it doesn't, so the menu says that the dish is still needed.
 - **Is it played against the clock?** The spec speaks of a rush and of baskets that cool, so the game runs in real time.
@@ -30,6 +29,7 @@
 - A dish is soggy once it has had half as much cooking again as it needs.
 - A finished dish on the counter goes to the next table that orders it. If the counter is full, a basket that can't be served stays in the tower.
 - Countdowns suppose that the tower is set back now and left alone. A basket's table supposes that baskets are served in the order that they finish. Of those that are ready together, the marked one goes first, and then the lowest.
+- An unfinished basket is late if its countdown is at least its party's remaining patience, before rounding. So one that shows 99+ is late, unless it has no table.
 - The advice's warning of no tip goes by the marked dish as it is now, though the dish may turn soggy or warm up during the lift. It takes the place of the news of the last dish served, but waits for any other news.
 - The shift stands still while it's paused, or while the terminal is too small.
 - Alt and a key count as Esc and then that key, since a terminal sends them alike.

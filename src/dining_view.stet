@@ -5,7 +5,7 @@ import ./dining { Departure, Party, Room, Table }
 import ./forecast { Prospect }
 import ./paint { bold, ink }
 
-const width = 33
+const width = 34
 const table_height = 4
 const height = table_height * Table.all.size
 
@@ -81,5 +81,9 @@ fn dish_status(party: Party, dish: Dish, prospects: [Prospect]) -> (Text, Style)
   prospect = prospects.first_where(it => it.dish == dish and it.table == party.table)
     else return ("", bold(paint.white))
   if prospect.ready_in == 0 { return ("now", bold(paint.jade)) }
+  if prospect.is_late {
+    return ("{paint.countdown(prospect.ready_in)}!", bold(paint.red))
+  }
+
   (paint.countdown(prospect.ready_in), ink(paint.table_color(party.table)))
 }

@@ -50,3 +50,10 @@ test "a basket's countdown is shown only at the table that will get it" {
   text = shown(room, [Basket.new(:rice_roll)], 1)
   expect text.lines()[1].starts_with("1 Rice roll 8s") and text.lines()[5].trim() == "1 Rice roll"
 }
+
+test "the longest dish still has room for its countdown and the late mark" {
+  var room = Room.new()
+  expect room.seat([:spareribs, :lotus_rice], 0)
+  stack = List.filled(30, Basket.new(:siu_mai)) + [Basket.new(:spareribs), Basket.new(:lotus_rice)]
+  expect shown(room, stack, 0).lines()[1] == "5 Spareribs 99+! 6 Lotus rice 99+!"
+}

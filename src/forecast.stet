@@ -35,8 +35,9 @@ pub fn ready_time_if_added(stack: [Basket], level: Size, dish: Dish) -> Size? {
   ready_times(stack[..level] + [Basket.new(dish)])[level]
 }
 
-// `table` is none if more of this dish is cooking than has been ordered.
-pub data Prospect { dish: Dish, ready_in: Size?, table: Table? = none }
+// `table` is none if more of this dish is cooking than has been ordered. A late basket won't be
+// finished until that table's party has walked out.
+pub data Prospect { dish: Dish, ready_in: Size?, table: Table? = none, is_late: Bool = false }
 
 // A prospect for each basket, from the bottom up. It supposes that baskets are served in the order
 // that they finish, and that nobody comes or goes. Of those that are ready together, the one just
@@ -48,14 +49,20 @@ pub fn prospects(stack: [Basket], room: Room, now: Size, marker: Size = 0) -> Li
   })
 
   var levels = List.filled_by(stack.size, level => level), rehearsal = copy room
-  levels.sort_by(level => (times[level] else horizon + 1, level + 1 != marker))
+  levels.sort_by(level => (wait(times[level]), level + 1 != marker))
   for level in levels {
     dish = stack[level].dish
+    chosen = rehearsal.longest_waiting(dish) else continue
+    patience = rehearsal.parties[chosen].leaves_at() - now
+    result[level].is_late = not stack[level].is_finished() and wait(times[level]) >= patience
     result[level].table = rehearsal.serve(Basket { dish, chill: 0, cooked: dish.cooking }, now)
   }
 
   result
 }
+
+// A basket with no ready time is taken to finish just beyond the horizon.
+fn wait(ready_in: Size?) -> Int { ready_in else horizon + 1 }
 
 // How many more baskets of this dish the seated parties need.
 pub fn shortfall(dish: Dish, stack: [Basket], room: Room) -> Int {

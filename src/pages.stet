@@ -15,7 +15,8 @@ const rules = [
   "A finished dish goes to the table that has waited longest for it. If",
   "a table's dishes all come within {paint.seconds(dining.together_ticks)} seconds of each other, it tips double.",
   "A soggy or cold dish is half price, and its table leaves no tip at all.",
-  "Pick heights that make the countdowns match.",
+  "Pick heights that make the countdowns match. A countdown with ! is late:",
+  "at that pace, its table will walk out before the dish is finished.",
 ]
 
 const controls = [
@@ -58,7 +59,7 @@ pub fn instructions(title: Str, keys: [(Str, Str)]) -> Frame {
     frame.put(17, top + row, action, ink(paint.gray))
   }
 
-  paint.put_keys(edit frame, height - 2, keys)
+  paint.put_keys(edit frame, height - 1, keys)
   frame
 }
 

@@ -7,7 +7,7 @@ import ./paint { bold, ink }
 import ./steam { Flow, wok_output }
 import ./tower { Tower }
 
-pub const width = 47
+pub const width = 46
 const gauge_width = 8
 const basket_column = 14
 const basket_width = 22
@@ -118,6 +118,7 @@ fn draw_prospect(edit frame: Frame, y: Int, basket: Basket, prospect: Prospect) 
 
   column = basket_column + basket_width
   frame.put(column, y, status.pad_start(5), style)
+  if prospect.is_late { frame.put(column + 5, y, "!", bold(paint.red)) }
   if prospect.table is some(table) {
     frame.put(column + 6, y, " {table.letter} ", bold(paint.night, paint.table_color(table)))
   } else {

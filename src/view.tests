@@ -292,8 +292,9 @@ test "a cold dish costs the tip, unless it has warmed up again" {
   expect player.score() == score and player.table_a().contains(tip)
 }
 
-test "the rules page says what a soggy or cold dish costs" {
+test "the rules page says what a soggy or cold dish costs, and what the late mark means" {
   var player = Player {}
+  expect player.screen().contains("A countdown with ! is late:")
   expect player.row_with("soggy or cold")
     .contains("half price, and its table leaves no tip at all.")
 }
@@ -330,6 +331,17 @@ test "a basket that will be too late is marked, and so is its dish in the table'
   player.press_at(time, "5")
   expect player.row_with("▶").contains("19s{mark.pad_end(1)} A ")
   expect player.screen().lines()[3].trim_end().ends_with("5 Spareribs 19s{mark}")
+}
+
+test "the late mark goes as soon as the basket would be in time" {
+  var player = Player.at_work()
+  player.press_at(50s, "65")
+  player.wait(6)  // Until both are in, and the cook is free.
+  expect player.row_with("▶").contains("s! A ") and player.screen().count("!") == 2
+  player.press("j\r")
+  player.wait(4)
+  expect player.row_with("▐ Spareribs").contains("s  A ")
+  expect not player.screen().lines()[3].contains("!")
 }
 
 test "the header counts down to closing, and counts the parties in line" {
