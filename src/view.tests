@@ -155,6 +155,21 @@ test "a lifted basket is shown cooling" {
   expect player.row_with("cooling").contains("Har gow") and player.screen().contains("100 escaping")
 }
 
+// A screen's text has no colors, so it's what a player with NO_COLOR sees.
+test "the text shows that a basket is cold, beside its countdown and on the counter" {
+  var player = Player.at_work()
+  player.press("4")
+  expect player.row_with("▶").contains("cold") and player.row_with("▶").contains(" 16s ")
+  player.wait_until(3s)
+  expect not player.row_with("▶").contains("cold")
+  player.press_at(5s, "\r")
+  player.wait_until(7s)
+  expect player.row_with("Counter").contains("Pork bun")
+  expect not player.row_with("Counter").contains("cold")
+  player.wait_until(11s)
+  expect player.row_with("Counter").contains("cold")
+}
+
 test "a basket counts down, is ready, and then turns soggy" {
   var player = Player.at_work()
   player.press("1")
