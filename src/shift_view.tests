@@ -5,8 +5,12 @@ const counter_row = 18
 const status_row = 22
 const table_letter_column = 43
 
-// Each screen of a shift in which the cook presses keys at random.
 fn each_screen(seed: shift.Seed, check: fn([Str])) {
+  each_moment(seed, game => check(draw(game, 24).text().lines()))
+}
+
+// A shift in which the cook presses keys at random.
+fn each_moment(seed: shift.Seed, check: fn(Shift)) {
   var game = Shift.new(seed), rng = random.new(seed)
   moves: List<Command> = [:up, :down, :lift_or_set_back, :take_out, :put_back, :bin]
   while not game.is_over() {
@@ -18,7 +22,7 @@ fn each_screen(seed: shift.Seed, check: fn([Str])) {
     }
 
     for _ in 0..if rng.below(20) == 0 { 100 } else { rng.below(8) } { game.tick() }
-    check(draw(game, 24).text().lines())
+    check(game)
   }
 }
 
@@ -138,4 +142,29 @@ test "a basket is late from the very tick at which it would miss its party" {
   }
 
   expect late_counts == Set.of([0, 1])
+}
+
+test "wherever a basket is, and however well done, its row says cold just if it is" {
+  var cold_kinds = Set<(Bool, Bool, Bool)>()
+  for seed in 1..=8 {
+    each_moment(shift.Seed(seed), game => {
+      // The tower's from the top down, and then the counter's.
+      screen = draw(game, 24).text().lines()
+      rows = screen[..=counter_row].filter(row => row.contains("▐"))
+      stack = game.kitchen.tower.baskets
+      var baskets = stack.reversed()
+      if game.kitchen.counter is some(basket) { baskets.push(basket) }
+      expect rows.size == baskets.size
+      for index, basket in baskets {
+        is_cold = 2 * basket.chill > basket.dish.warming
+        expect rows[index].contains(basket.dish.title) and rows[index].contains("cold") == is_cold
+        if is_cold {
+          cold_kinds.add((index < stack.size, basket.is_finished(), basket.is_soggy()))
+        }
+      }
+    })
+  }
+
+  // Unfinished, ready and soggy, both in the tower and on the counter.
+  expect cold_kinds.size == 6
 }
