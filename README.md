@@ -19,7 +19,7 @@ It needs a terminal of at least 80 by 24, and looks best in 256 colors. A shift 
 | p, q or Esc | Pauses and shows the rules. Then q quits |
 
 - **Steam.** The wok gives 100 units each tenth of a second. Each basket takes a share of what reaches it, from 8% for a rice roll to 33% for lotus rice, and twice that when it's stone cold. The gauge on the left shows where it goes.
-- **Lifting** takes 0.2 seconds, and 0.2 more for each basket. Lifted baskets get no steam and cool, and have to warm up again before they go on cooking.
+- **Lifting** takes 0.2 seconds, and 0.2 more for each basket. Lifted baskets get no steam and cool, and have to warm up again before they go on cooking. A cold basket says "cold", in the tower or on the counter.
 - **Serving.** A finished dish that you slip out goes to the table that has waited longest for it. Any other basket goes to the counter, which holds one. A dish that's soggy from staying in too long, or has gone cold, sells at half price.
 - **Tips.** A table whose dishes all come within 5 seconds of each other tips twice its bill, and that falls to nothing at 12 seconds. A party that's served any soggy or cold dish leaves no tip, though it waits for the rest and pays its bill. What counts is the dish as it's served, so a cold one that has warmed up again is fine. A party walks out after 75 seconds. Your score is the sales and the tips, and $600 earns five stars.
 - **Planning.** Beside each basket are its countdown and the table that it should go to. The menu shows how long each dish would take at the marker. Pick heights that make a table's countdowns match. A "!", beside the basket and in its table's order, means that it's late: at this pace the party will walk out first. The mark goes if you speed it up enough.

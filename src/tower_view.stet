@@ -72,17 +72,21 @@ pub fn draw_basket(edit frame: Frame, x: Int, y: Int, basket: Basket, underline:
   dish = basket.dish
   wall = if basket.is_cold() { paint.frost } else { paint.bamboo }
   frame.put(x, y, "▐{" ".repeat(basket_width - 2)}▌", ink(wall))
-  label = " {dish.title}".pad_end(basket_width - 2)
+
+  // There may be no color, so a cold basket says so too, in part of its bar's space.
+  state = if basket.is_cold() { "cold" } else { "" }
+  cells = 7 - state.size
+  label = " {dish.title.pad_end(10)} {state}".pad_end(basket_width - 2)
   frame.put(x + 1, y, label, Style { ..ink(paint.night, wall), underline })
 
   // Once the dish is finished, the bar runs down again until it's soggy.
   (progress, color) = if basket.is_finished() {
-    (paint.bar(dish.soggy_at() - basket.cooked, dish.soggy_at() - dish.cooking, 7), paint.jade)
+    (paint.bar(dish.soggy_at() - basket.cooked, dish.soggy_at() - dish.cooking, cells), paint.jade)
   } else {
-    (paint.bar(basket.cooked, dish.cooking, 7), paint.flame)
+    (paint.bar(basket.cooked, dish.cooking, cells), paint.flame)
   }
 
-  frame.put(x + 13, y, progress, ink(color, paint.slate))
+  frame.put(x + 13 + state.size, y, progress, ink(color, paint.slate))
 }
 
 fn draw_rim(edit frame: Frame, y: Int, flow: Flow, level: Size) {

@@ -73,3 +73,10 @@ fn expect_escaping_is_shown(tower: Tower, height: Size) {
   expect text.lines().any(row => row.starts_with(figure))
     == (tower.is_lifted or text.contains("▁▂▃"))
 }
+
+test "a cold basket says so, and still shows its progress and its countdown" {
+  (chill, row) =
+    each((Size(700), "▐ Lotus rice ███▌    ▌  32s"), (Size(701), "▐ Lotus rice cold█▌  ▌  32s"))
+  tower = tower_of([Basket { dish: :lotus_rice, chill, cooked: 3200 }])
+  expect draw(tower, [Prospect { dish: :lotus_rice, ready_in: 320 }], 0, 18).text().contains(row)
+}
