@@ -40,7 +40,8 @@ It needs a terminal of at least 80 by 24, and looks best in 256 colors. A shift 
 - A finished dish that's slipped out, or is on the counter at a tick, goes to the party that has waited longest for it, if any is waiting. A tie goes to the one that was seated first. An unfinished dish is never served.
 - However many dishes a command or a tick serves, each goes to a party that was waiting for it, and nobody who sat down earlier is left waiting for that dish.
 - A party's wait starts when it sits down. Nobody is seated at a table that's in use or after closing, leaves hungry before their patience has run out, or stays once it has. A party that has left gets nothing more, and its bill and tip stand.
-- For the same bill, dishes that come closer together never earn a smaller tip.
+- A party that's served a soggy or cold dish never tips, whatever it gets afterward. Any other party that gets its whole order tips by its own bill and the time from its first dish to its last.
+- For the same dishes in the same state, getting them closer together never earns a smaller tip.
 
 **Where the proofs stop.** Those about baskets cover one command, one pass through the queue of keys that were typed ahead, or one tick of the tower. That every command which leaves the queue has its effect is only tested. The kitchen's tick always ticks the tower and the counter just once, but the heat that they hold at its end is proved only for a tick with no key in the queue. That a tip is timed by the shift's own clock is only tested. Every proof takes the game's numbers as they are, and ends before the keyboard and the screen. They cover calls that return: arithmetic overflow and list indexes that aren't proved safe are checked as the game runs.
 

@@ -39,7 +39,12 @@ pub fn Basket.is_soggy(self) -> Bool { @cooked >= @dish.soggy_at() }
 pub fn Basket.is_cold(self) -> Bool { @chill * 2 > @dish.warming }
 
 // A cold basket stops being spoiled once it has warmed up, but a soggy one never does.
-pub fn Basket.is_spoiled(self) -> Bool { @is_soggy() or @is_cold() }
+pub fn Basket.is_spoiled(self) -> Bool {
+  // The claims about tips rest on this.
+  claim result == (2 * @cooked >= 3 * @dish.cooking or 2 * @chill > @dish.warming)
+
+  @is_soggy() or @is_cold()
+}
 
 // The percentage of the passing steam that it soaks up, which doubles when it's stone cold.
 pub fn Basket.thirst(self) -> Int {

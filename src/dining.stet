@@ -126,6 +126,24 @@ pub type Room { pub readonly parties: List<Party> = [] }
       @parties[index].seated_at == was.seated_at and @parties[index].table == was.table
     }
   }
+  // **A party that had a soggy or cold dish never tips,** whatever it's served afterward.
+  claim every party in @parties {
+    if party.had_spoiled_dish { (party.departure?.tip else 0) == 0 }
+  }
+  claim every method {
+    @parties.size >= (old @parties).size and every index, was in old @parties {
+      if was.had_spoiled_dish { @parties[index].had_spoiled_dish }
+    }
+  }
+  // **Nobody else loses a tip.** Any other party that has had everything tips by its own timing.
+  claim every party in @parties {
+    if not party.had_spoiled_dish
+        and party.departure is some(departure)
+        and departure.outcome is not :walked_out {
+      party.first_served_at is some(first)
+        and departure.tip == tip(party.bill, departure.at - first)
+    }
+  }
   // **No table is given away while its party is still there.**
   claim every later, party in @parties {
     every earlier in 0..later {
@@ -154,6 +172,7 @@ pub fn Room.seat(edit self, order: [Dish], now: Size) -> Bool {
       and party.awaited == order
       and party.first_served_at is none
       and party.bill == 0
+      and not party.had_spoiled_dish
       and party.departure is none
   } else {
     @parties == old @parties
@@ -193,13 +212,15 @@ pub fn Room.longest_waiting(self, dish: Dish) -> Size? {
 // How many of this dish a party has yet to get.
 pub spec fn owed(party: Party, dish: Dish) -> Int { party.awaited.count(it => it == dish) }
 
-// The party at `chosen` got this one basket and was billed for it, and nobody else was affected.
+// The party at `chosen` got this one basket, was billed for it and noted its state, and nobody else
+// was affected.
 pub spec fn got_basket(before: [Party], after: [Party], chosen: Size, basket: Basket) -> Bool {
   chosen < before.size
     and after.size == before.size
     and owed(after[chosen], basket.dish) == owed(before[chosen], basket.dish) - 1
     and after[chosen].awaited.size == before[chosen].awaited.size - 1
     and after[chosen].bill == before[chosen].bill + price(basket)
+    and after[chosen].had_spoiled_dish == (before[chosen].had_spoiled_dish or basket.is_spoiled())
     and every index, party in before { index == chosen or after[index] == party }
 }
 
