@@ -1,11 +1,7 @@
 # Notes
 
 ## Open questions about the spec
-- **Should Backspace cancel the key whose lift has begun?** Today it does, and the section stays up. That key also takes one of the eight places in the queue.
-- **Should an unfinished basket on the counter count toward an order?** Today it doesn't, so the menu says that the dish is still needed.
-- **Is it played against the clock?** The spec speaks of a rush and of baskets that cool, so the game runs in real time.
-- **What does "together" mean?** It's taken to be the time from a table's first dish to its last, which sets the tip.
-- **When does a finished dish leave the stack?** Only when the player slips it out. Until then it goes on soaking up steam.
+None.
 
 ## Rules that must always hold
 1. No steam appears or vanishes: what enters the stack is what the baskets soak up plus what escapes from the top.
@@ -20,17 +16,20 @@
 ## Other rules that a player would notice
 - The doors are open for three minutes. Parties that are still in line then go home, and the shift ends when the last table is cleared.
 - There are four tables, and each takes three seconds to clear. A party's wait starts when it sits down. Of two that sat down at once, the first in line counts as waiting longer.
+- "Together" goes by the time from a table's first dish to its last.
 - A party orders two to four different dishes. One that walks out pays for what it had, with no tip. The results count it only as a walkout, even if it had a soggy or cold dish.
 - Ingredients are free, so binning a basket costs only the steam and the time.
 - The tower has no height limit. It's drawn tighter, and then scrolls, when it doesn't fit. The steam that escapes is shown only while the lid or the gap is in view.
 - Slipping a basket in or out takes 0.3 seconds. Setting baskets back takes no time, and the top of the stack needs no lift.
-- Up to eight keys wait their turn while the cook is busy, and any more are dropped.
+- Up to eight keys wait their turn while the cook is busy, and any more are dropped. A key whose lift has begun is still one of them, so Backspace cancels it, and the section stays up.
 - A hot basket that's off the steam is cold after five seconds and stone cold after ten. Cooking is never undone, and a basket on the stack never cools.
 - A dish is soggy once it has had half as much cooking again as it needs.
+- A finished dish stays in the tower, and goes on soaking up steam, until it's slipped out.
+- An unfinished basket on the counter counts toward no order, so the menu says that the dish is still needed.
 - A finished dish on the counter goes to the next table that orders it. If the counter is full, a basket that can't be served stays in the tower.
 - Countdowns suppose that the tower is set back now and left alone. A basket's table supposes that baskets are served in the order that they finish. Of those that are ready together, the marked one goes first, and then the lowest.
 - An unfinished basket is late if its countdown is at least its party's remaining patience, before rounding. So one that shows 99+ is late, unless it has no table.
 - The advice's warning of no tip goes by the marked dish as it is now, though the dish may turn soggy or warm up during the lift. It takes the place of the news of the last dish served, but waits for any other news.
-- The shift stands still while it's paused, or while the terminal is too small.
+- The shift runs in real time. It stands still while it's paused, or while the terminal is too small.
 - Alt and a key count as Esc and then that key, since a terminal sends them alike.
 - The best score lasts until the program ends.

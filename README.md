@@ -47,9 +47,9 @@ It needs a terminal of at least 80 by 24, and looks best in 256 colors. A shift 
 
 ## What's only tested
 - **Against a plain model** of the rules, src/model.tests, after every command and tick of whole shifts: keys that are typed ahead or canceled, the marker, the numbers for cooking, lifting and tips, the line for tables, prices and the score.
-- **By examples and generated inputs:** each key on each screen, the figures in the results, the parties that a seed gives, the countdowns and the rest of the screen's text. Colors aren't tested.
+- **By examples and generated inputs:** each key on each screen, the figures in the results, the parties that a seed gives, the countdowns, the marks for late and cold baskets, the warning of no tip and the rest of the screen's text. Colors aren't tested.
 
-The balance is tested only by a few scripted cooks, mostly on seeds 1 to 4. For a cook who serves each dish the moment it's ready, choosing heights averages over 10% more than always using the top, and over twice as much as always using the bottom. For one who leaves finished dishes in until the rest of their table's are nearly ready, it beats the top by less than 10%. Five stars don't take a choice of heights: always using the top, that cook earns them on three of the four seeds. Serving at once from the top can earn them too, as it does on seed 5.
+The balance is tested only by a few scripted cooks. test/balance.stet plays seeds 1 to 40 at 0.4 seconds a key, serving at once or holding dishes for their table, with limits of 4 to 16 baskets. No cook who always uses the top earns five stars more than 4 times. The best who chooses heights earns them at least 12 times, and averages at least 10% more than any who always uses the top or the bottom. The top can still earn five stars on a lucky rush, such as seed 5, or with faster keys.
 
 ## The code
 | In src/ | What it has |
