@@ -4,6 +4,8 @@
 None.
 
 ## Rules that must always hold
+Rules 1 to 7 hold on every day.
+
 1. No steam appears or vanishes: what enters the stack is what the baskets soak up plus what escapes from the top.
 2. A basket steals steam only from those above it, and being colder or denser never makes it steal less.
 3. Baskets that I lift come back in the same order, and none is lost or doubled.
@@ -11,13 +13,20 @@ None.
 5. A finished dish goes to the table that has waited longest for that dish, even if it's soggy or cold. Nobody gets raw food, or a dish that they aren't waiting for.
 6. For the same dishes in the same state, a table never tips less for getting them closer together.
 7. A party that was served a soggy or cold dish never tips, and every other party tips by how close together its dishes came.
-8. Five stars take a choice of heights, as far as test/balance.stet measures it.
+8. Five stars take a choice of heights on Wednesday, as far as test/balance.stet measures it. On every day a cook who chooses heights can earn them, and from Tuesday on choosing pays more than always using the top.
+9. A saved best never falls and an open day never locks, even if a game is killed while saving or two games share the file.
+10. Wednesday's rushes play and score exactly as the game's one shift did before it had days. A seed gives the same parties on Wednesday, Thursday and Friday.
+11. Practice never reads or writes a save, and a file that can't be read as a save is never changed.
 
 ## Other rules that a player would notice
-- The doors are open for three minutes. Parties that are still in line then go home, and the shift ends when the last table is cleared.
-- There are four tables, and each takes three seconds to clear. A party's wait starts when it sits down. Of two that sat down at once, the first in line counts as waiting longer.
+- Parties that are still in line when the doors close go home, and the shift ends when the last table is cleared.
+- A table takes three seconds to clear. A party's wait starts when it sits down. Of two that sat down at once, the first in line counts as waiting longer.
 - "Together" goes by the time from a table's first dish to its last.
-- A party orders two to four different dishes. One that walks out pays for what it had, with no tip. The results count it only as a walkout, even if it had a soggy or cold dish.
+- Orders grow as a shift goes on, up to the day's largest. On Saturday, any dish may be the doubled one.
+- A party in a hurry gets no dish ahead of one that has waited longer, and a soggy or cold dish costs its tip too.
+- Of a doubled dish's two entries, the first is the one that's served first.
+- The key of a dish that's off the menu is answered at once, and takes no place among the keys that wait.
+- A party that walks out pays for what it had, with no tip. The results count it only as a walkout, even if it had a soggy or cold dish.
 - Ingredients are free, so binning a basket costs only the steam and the time.
 - The tower has no height limit. It's drawn tighter, and then scrolls, when it doesn't fit. The steam that escapes is shown only while the lid or the gap is in view.
 - Slipping a basket in or out takes 0.3 seconds. Setting baskets back takes no time, and the top of the stack needs no lift.
@@ -32,4 +41,9 @@ None.
 - The advice's warning of no tip goes by the marked dish as it is now, though the dish may turn soggy or warm up during the lift. It takes the place of the news of the last dish served, but waits for any other news.
 - The shift runs in real time. It stands still while it's paused, or while the terminal is too small.
 - Alt and a key count as Esc and then that key, since a terminal sends them alike.
-- The best score lasts until the program ends.
+- In practice, the best score lasts until the program ends, and no day opens.
+- The week page's marker goes to the last open day each time that the page is shown. An open day that hasn't been played shows $0.
+- The dollars that were missing for the next star go by this shift's takings, and not by the day's best.
+- A game learns of another's bests each time that it saves. Its results announce only a day that its own shift opened.
+- A save fails if the file has been damaged since the game started, if its folder is missing, or if another game keeps it busy for two seconds. What was missed is lost if the game ends before a save works.
+- With no HOME and no `--save`, the week doesn't start: the game says so, and exits with 2.
