@@ -69,3 +69,31 @@ test "a cook who always uses the top gets five stars by speed or by luck, not by
   expect stars(Cook { placement: :on_top, ticks_per_key: 1 }, 4) == 5
   expect stars(Cook { placement: :on_top }, 5) == 5
 }
+
+// These figures were recorded before the game had days, and have to stay as they are.
+test "each cook takes what they always have, and finishes at the same tick" {
+  set_time_limit(120s)
+  (seed, on_top, on_the_wok, chooser) = each(
+    (1, (564, 2500), (251, 2306), (615, 2522)),
+    (2, (524, 2350), (216, 2158), (630, 2330)),
+    (3, (489, 2498), (271, 1998), (552, 2486)),
+    (4, (553, 2142), (237, 2278), (677, 2298)),
+    (5, (621, 2422), (241, 2270), (634, 2450)),
+    (6, (564, 2206), (215, 2042), (600, 2230)),
+    (7, (353, 2394), (238, 2174), (398, 2212)),
+    (8, (383, 2426), (199, 2277), (435, 2290)),
+  )
+  games = cooks.Placement.all.map(placement => play(Cook { placement }, Seed(seed)))
+  expect games.map(game => (game.room.takings(), Int(game.now))) == [on_top, on_the_wok, chooser]
+}
+
+// So were these. Each party is the tick at which it sat down, its table and its dishes' numbers.
+test "a seed seats the parties that it always has" {
+  parties = play(Cook { placement: :to_finish_together }, 1).room.parties.map(party => {
+    "{party.seated_at}{party.table.letter}{party.ordered.map(it => "{Int(it) + 1}").join("")}"
+  })
+
+  expect parties.join(" ")
+    == "0A45 90B35 150C36 230D156 320A134 411B35 578C23 806D126 894A234 1063B123 1123C245 "
+      + "1316D1356 1444A1235 1516B356 1742C2456"
+}
