@@ -1,4 +1,5 @@
 // The state of the program, apart from the screen: the shift, and whether it's running.
+import ./day { Day }
 import ./shift { Seed, Shift }
 
 pub type Phase = welcome | playing | paused | results
@@ -10,7 +11,7 @@ pub type App {
   pub readonly best: Int = 0,
 }
 
-pub fn App.new(seed: Seed) -> App { App { shift: Shift.new(seed) } }
+pub fn App.new(day: Day, seed: Seed) -> App { App { shift: Shift.new(day, seed) } }
 
 pub fn App.resume(edit self) {
   if @phase is :welcome | :paused { @phase = :playing }
@@ -20,8 +21,9 @@ pub fn App.pause(edit self) {
   if @phase is :playing { @phase = :paused }
 }
 
+// Plays the same day again.
 pub fn App.start_shift(edit self, seed: Seed) {
-  @shift = Shift.new(seed)
+  @shift = Shift.new(@shift.day, seed)
   @phase = :playing
 }
 

@@ -1,15 +1,17 @@
 // What the game rewards. Each test speaks only for the cooks that it names, on the rushes that it
-// plays.
-import ./cooks { Cook, play }
-import ./pages
+// plays. Those are Wednesday's, unless it names a day.
+import ./cooks { Cook }
+import ./day { Day }
 import ./shift { Seed, Shift }
+
+fn play(cook: Cook, seed: Seed) -> Shift { cooks.play(cook, :wednesday, seed) }
 
 // A finished shift with sales, tips and parties that left in each way.
 pub fn middling_shift() -> Shift { play(Cook { placement: :on_the_wok }, 1) }
 
 const seeds: List<Seed> = [1, 2, 3, 4]
 
-fn stars(cook: Cook, seed: Seed) -> Int { pages.rank(play(cook, seed).room.takings()).0 }
+fn stars(cook: Cook, seed: Seed) -> Int { Day.wednesday.stars(play(cook, seed).room.takings()) }
 
 fn average_takings(cook: Cook) -> Int {
   seeds.sum(seed => play(cook, seed).room.takings()) / seeds.size
@@ -38,10 +40,10 @@ test "piling eight baskets on top and holding them for their table loses to choo
 // This is a sample of test/balance.stet, which plays 40 seeds.
 test "with a pile of any height, the top seldom earns five stars, and choosing takes 10% more" {
   set_time_limit(120s)
-  chooser = cooks.record(Cook { placement: :to_finish_together }, seeds)
+  chooser = cooks.record(Cook { placement: :to_finish_together }, :wednesday, seeds)
   expect chooser.five_stars > 1
   for cook in cooks.all_with(:on_top) {
-    piler = cooks.record(cook, seeds)
+    piler = cooks.record(cook, :wednesday, seeds)
     expect piler.five_stars <= 1 and chooser.takings * 100 >= piler.takings * 110
   }
 }

@@ -1,10 +1,10 @@
 // Scripted cooks, who play whole shifts at a person's pace. They're for the balance tests, and
 // aren't part of the game.
 import ./basket { Basket, Dish }
+import ./day { Day }
 import ./dining { Table }
 import ./forecast { Prospect }
 import ./kitchen { Command }
-import ./pages
 import ./shift { Seed, Shift }
 
 pub type Placement = on_top | on_the_wok | to_finish_together
@@ -21,8 +21,8 @@ pub data Cook {
   ticks_per_key: Int = 4,
 }
 
-pub fn play(cook: Cook, seed: Seed) -> Shift {
-  var game = Shift.new(seed), plan = List<Command>()
+pub fn play(cook: Cook, day: Day, seed: Seed) -> Shift {
+  var game = Shift.new(day, seed), plan = List<Command>()
   while not game.is_over() {
     if game.now % cook.ticks_per_key == 0 and game.kitchen.queued.is_empty() {
       if plan.is_empty() { plan = cook.next_job(game) }
@@ -39,7 +39,7 @@ fn Cook.next_job(self, game: Shift) -> List<Command> {
   tower = game.kitchen.tower
   if game.kitchen.counter is not none { return [:bin] }
 
-  prospects = forecast.prospects(tower.baskets, game.room, game.now)
+  prospects = forecast.prospects(tower.baskets, tower.wok_output, game.room, game.now)
   if prospects.find_last_where(prospect => @would_serve(prospect, prospects)) is some(level) {
     return moves(tower.marker, level + 1) + [Command.take_out]
   }
@@ -82,7 +82,8 @@ fn Cook.level_for(self, dish: Dish, game: Shift) -> Int {
     :on_the_wok => 0
     :to_finish_together => List.filled_by(stack.size + 1, level => level).min_by(level => {
       trial = stack[..level] + [Basket.new(dish)] + stack[level..]
-      total_spread(forecast.prospects(trial, game.room, game.now)) + 10 * (stack.size - level)
+      prospects = forecast.prospects(trial, game.day.wok_output, game.room, game.now)
+      total_spread(prospects) + 10 * (stack.size - level)
     }) else panic("there's always a level")
   }
 }
@@ -104,7 +105,7 @@ pub fn all_with(placement: Placement) -> List<Cook> {
 // How a cook did over several shifts.
 pub data Record { cook: Cook, takings: Int, five_stars: Int }
 
-pub fn record(cook: Cook, seeds: [Seed]) -> Record {
-  takings = seeds.map(seed => play(cook, seed).room.takings())
-  Record { cook, takings: takings.sum(), five_stars: takings.count(it => pages.rank(it).0 == 5) }
+pub fn record(cook: Cook, day: Day, seeds: [Seed]) -> Record {
+  takings = seeds.map(seed => play(cook, day, seed).room.takings())
+  Record { cook, takings: takings.sum(), five_stars: takings.count(it => day.stars(it) == 5) }
 }

@@ -3,7 +3,7 @@ import ./basket { Basket }
 fn finished(dish: Dish) -> Basket { Basket { dish, chill: 0, cooked: dish.cooking } }
 
 fn shown(room: Room, stack: [Basket], now: Size) -> Text {
-  draw(room, forecast.prospects(stack, room, now), now).text()
+  draw(room, forecast.prospects(stack, 100, room, now), now).text()
 }
 
 fn room_with_order() -> Room {

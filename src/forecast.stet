@@ -8,14 +8,14 @@ import ./steam
 const horizon = 990
 
 // The ticks until each basket of a stack is finished, or none if that's beyond the horizon.
-pub fn ready_times(stack: [Basket]) -> List<Size?> {
+pub fn ready_times(stack: [Basket], wok_output: Size) -> List<Size?> {
   var baskets = copy stack
   var times = stack.map(basket => if basket.is_finished() { some(Size(0)) } else { none })
   for tick in 1..=horizon {
     if not times.has(none) { break }
 
     // This runs for every frame, so unlike `steam.flow` it stops where the steam runs out.
-    var rising: Size = steam.wok_output
+    var rising: Size = wok_output
     for level, edit basket in baskets {
       if rising == 0 { break }
       units = steam.share(basket, rising)
@@ -29,10 +29,10 @@ pub fn ready_times(stack: [Basket]) -> List<Size?> {
 }
 
 // The ticks that a fresh basket would take if it went in with `level` baskets below it.
-pub fn ready_time_if_added(stack: [Basket], level: Size, dish: Dish) -> Size? {
+pub fn ready_time_if_added(stack: [Basket], wok_output: Size, level: Size, dish: Dish) -> Size? {
   require level <= stack.size
 
-  ready_times(stack[..level] + [Basket.new(dish)])[level]
+  ready_times(stack[..level] + [Basket.new(dish)], wok_output)[level]
 }
 
 // `table` is none if more of this dish is cooking than has been ordered. A late basket won't be
@@ -42,8 +42,14 @@ pub data Prospect { dish: Dish, ready_in: Size?, table: Table? = none, is_late: 
 // A prospect for each basket, from the bottom up. It supposes that baskets are served in the order
 // that they finish, and that nobody comes or goes. Of those that are ready together, the one just
 // below `marker` goes first, since it's the one that the cook would slip out.
-pub fn prospects(stack: [Basket], room: Room, now: Size, marker: Size = 0) -> List<Prospect> {
-  times = ready_times(stack)
+pub fn prospects(
+  stack: [Basket],
+  wok_output: Size,
+  room: Room,
+  now: Size,
+  marker: Size = 0,
+) -> List<Prospect> {
+  times = ready_times(stack, wok_output)
   var result = List.filled_by(stack.size, level => {
     Prospect { dish: stack[level].dish, ready_in: times[level] }
   })

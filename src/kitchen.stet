@@ -1,7 +1,6 @@
 // What the cook does at the player's commands, with the tower and the counter beside it.
 import ./basket { Basket, Dish }
 import ./dining { Room, Table, got_basket, none_left_hungry, owed, served_in_turn }
-import ./steam
 import ./tower { Tower, lift_ticks, total_heat }
 
 // Without a limit, a key that's held down would keep the cook busy long after it was let go.
@@ -20,7 +19,7 @@ pub type News =
   | nothing_to_lift
 
 pub type Kitchen {
-  pub readonly tower: Tower = Tower.new(),
+  pub readonly tower: Tower,
   // A basket that was slipped out and couldn't be served.
   pub readonly counter: Basket? = none,
   // Commands that wait for the cook's hands, oldest first.
@@ -32,11 +31,12 @@ pub type Kitchen {
   pub readonly steam_escaped: Size = 0,
 }
   claim @steam_escaped <= @steam_made
+  claim every method { @tower.wok_output == old @tower.wok_output }
   claim every method except [tick] {
     @steam_made == old @steam_made and @steam_escaped == old @steam_escaped
   }
 
-pub fn Kitchen.new() -> Kitchen { Kitchen {} }
+pub fn Kitchen.new(wok_output: Size) -> Kitchen { Kitchen { tower: Tower.new(wok_output) } }
 
 pub fn Kitchen.steam_soaked(self) -> Size {
   claim result + @steam_escaped == @steam_made
@@ -67,7 +67,7 @@ pub fn Kitchen.cancel_queued(edit self) {
 pub fn Kitchen.tick(edit self, edit room: Room, now: Size) {
   // **The totals say where the steam really went.**
   spec flow = (old @tower).flow()
-  claim @steam_made == old @steam_made + steam.wok_output
+  claim @steam_made == old @steam_made + @tower.wok_output
   claim @steam_escaped == old @steam_escaped + flow.escaping
   claim @steam_soaked() == (old self).steam_soaked() + flow.soaked.sum()
   spec standing = (old @tower).standing_count()
@@ -93,7 +93,7 @@ pub fn Kitchen.tick(edit self, edit room: Room, now: Size) {
   // With no command to carry out, that's all that happens to the counter and the room.
   claim if (old @queued).is_empty() { counter_was_tended(old @counter, @counter, old room, room) }
 
-  @steam_made += steam.wok_output
+  @steam_made += @tower.wok_output
   @steam_escaped += @tower.tick()
   @tend_counter(edit room, now)
   @work(edit room, now)

@@ -1,4 +1,4 @@
-type Scene { kitchen: Kitchen = Kitchen.new(), room: Room = Room.new(), now: Size = 0 }
+type Scene { kitchen: Kitchen = Kitchen.new(100), room: Room = Room.new(), now: Size = 0 }
 
 fn Scene.wait(edit self, ticks: Int) {
   for _ in 0..ticks {

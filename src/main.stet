@@ -7,15 +7,17 @@ import screen_io { ScreenIo }
 import terminal
 import extra/term_ui as ui
 import ./app { App }
+import ./day { Day }
 import ./shift { Seed }
 import ./view
 
 // Serve a dim sum rush from one towering stack of baskets.
 data Options {
+  day: Day?,    // practice this day
   seed: Seed?,  // play the rush with this number
 }
 
-Options is cli.Cli { seed as "--seed N" }
+Options is cli.Cli { day as "--day DAY", seed as "--seed N" }
 
 // How long the program has to finish after a signal such as SIGTERM.
 const time_to_stop = 5s
@@ -38,7 +40,7 @@ fn run_on_screen(edit app: App) -> ui.Ending {
 
 fn main() -> u8 {
   options = cli.read<Options>("steamer-tower") catch e { return cli.report(e) }
-  var app = App.new(options.seed else view.fresh_seed())
+  var app = App.new(options.day else :wednesday, options.seed else view.fresh_seed())
   ending = run_on_screen(edit app) catch e {
     return io.report(1, "steamer-tower: can't use the terminal: {e}")
   }

@@ -58,3 +58,17 @@ test "a seed that's out of range is refused" {
   Env.arguments = ["--seed", each("-1", "4294967296", "tea")]
   expect main() == 2
 }
+
+test "--day picks the day, and --seed alone plays Wednesday" {
+  run_as_written()
+  (arguments, title) = each(("--day thursday", "Thursday"), ("--seed 1", "Wednesday"))
+  Env.arguments = arguments.words().map(word => Text() + word)
+  Stdin.after(1s, "\r")
+  Stdin.after(2s, "qq")
+  expect main() == 0 and Stdout.out.contains(title)
+}
+
+test "an unknown day is refused" {
+  Env.arguments = ["--day", each("sunday", "", "3")]
+  expect main() == 2
+}

@@ -2,6 +2,7 @@
 // README.md and NOTES.md. It borrows the game's records, but none of its functions or numbers, so
 // that a slip in one of those isn't made here too. When you retune the game, change both.
 import ./basket { Basket, Dish }
+import ./day { Day }
 import ./dining { Departure, Outcome, Party, Table }
 import ./kitchen { Command }
 
@@ -17,6 +18,7 @@ table recipe(dish: Dish) -> Recipe {
 }
 
 pub data Model {
+  day: Day,
   // When each party that hasn't been seated arrives, and what it orders.
   line: List<(Int, List<Dish>)>,
   now: Int = 0,
@@ -30,6 +32,10 @@ pub data Model {
   counter: Basket? = none,
   queued: List<Command> = [],
   steam_soaked: Int = 0,
+}
+
+pub fn Model.wok_output(self) -> Int {
+  if @day is :thursday { 150 } else { 100 }
 }
 
 pub fn Model.command(edit self, command: Command) {
@@ -46,9 +52,9 @@ pub fn Model.tick(edit self) {
   }
 
   @seat()
-  var rising = steam_pile(edit @below, 100)
+  var rising = steam_pile(edit @below, @wok_output())
   if @is_lifted { @above = @above.map(cooled) } else { rising = steam_pile(edit @above, rising) }
-  @steam_soaked += 100 - rising
+  @steam_soaked += @wok_output() - rising
   @counter = @counter.map(cooled)
   if @counter is some(basket) and @serve(basket) { @counter = none }
   @work()

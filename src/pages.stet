@@ -29,15 +29,15 @@ const controls = [
   ("p", "pause"),
 ]
 
-// The stars and the title that a shift earns.
-pub table rank(takings: Int) -> (Size, Str) {
-  0..=99    => (0, "The tea was nice")
-  100..=239 => (1, "Basket washer")
-  240..=359 => (2, "Apprentice")
-  360..=479 => (3, "Steamer cook")
-  480..=599 => (4, "Dim sum chef")
-  else      => (5, "Master of the tower")
-}
+// The title that goes with each number of stars, from none to five.
+const ranks = [
+  "The tea was nice",
+  "Basket washer",
+  "Apprentice",
+  "Steamer cook",
+  "Dim sum chef",
+  "Master of the tower",
+]
 
 fn page(title: Str) -> Frame {
   var frame = paint.blank(width, height)
@@ -66,7 +66,7 @@ pub fn instructions(title: Str, keys: [(Str, Str)]) -> Frame {
 pub fn results(game: Shift, best: Int) -> Frame {
   var frame = page("THE SHIFT IS OVER")
   (room, kitchen) = (game.room, game.kitchen)
-  (stars, title) = rank(room.takings())
+  stars = game.day.stars(room.takings())
   put_centered(edit frame, 5, "${room.takings()}", bold(paint.gold))
   put_centered(
     edit frame,
@@ -74,7 +74,7 @@ pub fn results(game: Shift, best: Int) -> Frame {
     "{"★ ".repeat(stars)}{"☆ ".repeat(5 - stars)}".trim(),
     ink(paint.gold),
   )
-  put_centered(edit frame, 7, title, bold(paint.white))
+  put_centered(edit frame, 7, ranks[stars], bold(paint.white))
   lines: List<(Text, Text)> = [
     ("Dishes sold", "${room.sales()}"),
     ("Tips", "${room.tips()}"),
@@ -102,12 +102,4 @@ pub fn results(game: Shift, best: Int) -> Frame {
 
 fn parties_that_left(game: Shift, outcome: Outcome) -> Int {
   game.room.parties.count(party => party.departure?.outcome == outcome)
-}
-
-expect rank(0).0 == 0 and rank(479).0 == 3 and rank(480).0 == 4 and rank(900).0 == 5
-
-test "each star is earned at its own figure" {
-  for stars, takings in [100, 240, 360, 480, 600] {
-    expect rank(takings - 1).0 == stars and rank(takings).0 == stars + 1
-  }
 }

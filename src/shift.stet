@@ -1,10 +1,10 @@
 // One shift, from opening the doors until the last table is cleared. It moves in ticks, and the
-// same seed and commands always give the same shift.
+// same day, seed and commands always give the same shift.
 import random
 import ./basket { Dish }
+import ./day { Day }
 import ./dining { Room, served_in_turn }
 import ./kitchen { Command, Kitchen }
-import ./steam
 
 pub const ticks_per_second = 10
 
@@ -35,16 +35,18 @@ fn plan_rush(seed: Seed) -> List<Arrival> {
 }
 
 pub type Shift {
+  pub readonly day: Day,
   pub readonly seed: Seed,
   pub readonly now: Size = 0,
-  pub readonly kitchen: Kitchen = Kitchen.new(),
+  pub readonly kitchen: Kitchen,
   pub readonly room: Room = Room.new(),
   // The parties that haven't been seated, in the order that they arrive.
   unseated: List<Arrival>,
 }
-  // The wok's steam is counted once for each tick.
+  // The wok gives the day's steam, which is counted once for each tick.
+  claim @kitchen.tower.wok_output == @day.wok_output
   claim every method {
-    @kitchen.steam_made - old @kitchen.steam_made == (@now - old @now) * steam.wok_output
+    @kitchen.steam_made - old @kitchen.steam_made == (@now - old @now) * @day.wok_output
   }
   // Nobody is seated after the doors close, or stays once their patience has run out.
   claim every party in @room.parties {
@@ -60,8 +62,8 @@ pub type Shift {
     seated.size <= @room.parties.size and served_in_turn(seated, @room.parties[..seated.size])
   }
 
-pub fn Shift.new(seed: Seed) -> Shift {
-  var shift = Shift { seed, unseated: plan_rush(seed) }
+pub fn Shift.new(day: Day, seed: Seed) -> Shift {
+  var shift = Shift { day, seed, kitchen: Kitchen.new(day.wok_output), unseated: plan_rush(seed) }
   shift.seat_arrivals()
   shift
 }

@@ -11,12 +11,12 @@ test "a seed always gives the same rush, and another seed gives another" {
   expect plan_rush(7) == plan_rush(7) and plan_rush(7) != plan_rush(8)
 }
 
-test "the first party is seated as the doors open" (seed: Seed) {
-  expect Shift.new(seed).room.parties.size == 1
+test "the first party is seated as the doors open" (day: Day, seed: Seed) {
+  expect Shift.new(day, seed).room.parties.size == 1
 }
 
 test "with no cook, every party walks out and the shift still ends" {
-  var shift = Shift.new(Seed(each(1..4)))
+  var shift = Shift.new(each(Day.all), Seed(each(1..4)))
   while not shift.is_over() {
     shift.tick()
     if shift.now == closing_time - 1 { expect shift.queue_size() > 0 }
@@ -30,7 +30,7 @@ test "with no cook, every party walks out and the shift still ends" {
 }
 
 test "parties are seated in the order that they arrive, and never early" {
-  var shift = Shift.new(5)
+  var shift = Shift.new(each(Day.all), 5)
   while not shift.is_over() { shift.tick() }
   rush = plan_rush(5)
   for index, party in shift.room.parties {
@@ -41,7 +41,7 @@ test "parties are seated in the order that they arrive, and never early" {
 // This watches the room from outside, while a cook who has no plan presses keys.
 test "under any commands, each dish that's served goes to the longest wait for it" {
   seed = Seed(each(1..9))
-  var shift = Shift.new(seed), rng = random.new(seed), served = 0
+  var shift = Shift.new(each(Day.all), seed), rng = random.new(seed), served = 0
   while not shift.is_over() {
     before = shift.room.parties
     moves: List<Command> = [:up, :down, :down, :lift_or_set_back, :take_out, :put_back, :bin]
@@ -73,10 +73,14 @@ test "under any commands, each dish that's served goes to the longest wait for i
 // The real shift and the model take each step together, and have to agree after it.
 type Twins { shift: Shift, model: Model }
 
-fn Twins.new(seed: Seed) -> Twins {
-  var model = Model { line: plan_rush(seed).map(arrival => (Int(arrival.at), copy arrival.order)) }
+fn Twins.new(day: Day, seed: Seed) -> Twins {
+  var model = Model {
+    day,
+    line: plan_rush(seed).map(arrival => (Int(arrival.at), copy arrival.order)),
+  }
+
   model.seat()
-  Twins { shift: Shift.new(seed), model }
+  Twins { shift: Shift.new(day, seed), model }
 }
 
 fn Twins.command(edit self, command: Command) {
@@ -105,15 +109,16 @@ fn Twins.compare(self) {
   expect tower.marker == @model.below.size and tower.is_lifted == @model.is_lifted
   expect tower.busy_ticks == max(@model.hands_free_at - @model.now, 0)
   expect kitchen.counter == @model.counter and kitchen.queued == @model.queued
-  expect kitchen.steam_made == 100 * @model.now and kitchen.steam_soaked() == @model.steam_soaked
+  expect kitchen.steam_made == @model.wok_output() * @model.now
+  expect kitchen.steam_soaked() == @model.steam_soaked
   expect @shift.room.parties == @model.parties and @shift.room.takings() == @model.takings
   expect @shift.queue_size() == @model.waiting() and @shift.is_over() == @model.is_over()
 }
 
 type Step = press(Command) | cancel | wait(u8)
 
-test "any keys and waits do what they do in the model" (seed: Seed, steps: List<Step>) {
-  var twins = Twins.new(seed)
+test "any keys and waits do what they do in the model" (day: Day, seed: Seed, steps: List<Step>) {
+  var twins = Twins.new(day, seed)
   for step in steps {
     match step {
       :press(command) => twins.command(command)
@@ -124,7 +129,7 @@ test "any keys and waits do what they do in the model" (seed: Seed, steps: List<
 }
 
 test "canceling in the middle of a lift leaves the baskets up and the counter as it was" {
-  var twins = Twins.new(1)
+  var twins = Twins.new(:wednesday, 1)
   commands: List<Command> = [:add(:har_gow), :add(:siu_mai), :take_out, :down, :put_back]
   for command in commands { twins.command(command) }
   twins.wait(10)
@@ -151,9 +156,10 @@ fn clumsy_command(shift: Shift, edit rng: random.Rng) -> Command? {
 }
 
 test "a clumsy cook's whole shifts go as they do in the model" {
+  day = each(Day.all)
   var outcomes = Set<dining.Outcome?>()
   for seed in 1..=12 {
-    var twins = Twins.new(Seed(seed)), rng = random.new(Seed(seed))
+    var twins = Twins.new(day, Seed(seed)), rng = random.new(Seed(seed))
     while not twins.shift.is_over() {
       if twins.shift.kitchen.queued.is_empty()
           and clumsy_command(twins.shift, edit rng) is some(command) {

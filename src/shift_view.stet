@@ -30,7 +30,7 @@ pub fn draw(game: Shift, height: Size) -> Frame {
   var frame = paint.blank(width, height)
   footer = height - footer_height
   tower = game.kitchen.tower
-  prospects = forecast.prospects(tower.baskets, game.room, game.now, tower.marker)
+  prospects = forecast.prospects(tower.baskets, tower.wok_output, game.room, game.now, tower.marker)
   draw_header(edit frame, game)
   frame.put_frame(0, 1, tower_view.draw(tower, prospects, game.now, footer - 1))
   tables = dining_view.draw(game.room, prospects, game.now)
@@ -45,6 +45,7 @@ pub fn draw(game: Shift, height: Size) -> Frame {
 
 fn draw_header(edit frame: Frame, game: Shift) {
   frame.put(0, 0, " THE STEAMER TOWER".pad_end(width), bold(paint.gold, paint.lacquer))
+  frame.put(20, 0, game.day.title, bold(paint.white, paint.lacquer))
   left = paint.seconds(shift.closing_time - game.now)
   doors = if game.is_closed() {
     "Doors closed: feed the last tables"
@@ -52,10 +53,10 @@ fn draw_header(edit frame: Frame, game: Shift) {
     "Doors close in {left / 60}:{(left % 60).zero_pad(2)}"
   }
 
-  frame.put(24, 0, doors, ink(paint.white, paint.lacquer))
+  frame.put(32, 0, doors, ink(paint.white, paint.lacquer))
   if game.queue_size() > 0 {
     queue = "{game.queue_size().with_noun("party", "parties")} in line"
-    frame.put(tower_view.width, 0, queue, ink(paint.white, paint.lacquer))
+    frame.put(53, 0, queue, ink(paint.white, paint.lacquer))
   }
 
   frame.put(width - 8, 0, "${game.room.takings()}".pad_start(7), bold(paint.gold, paint.lacquer))
@@ -80,7 +81,7 @@ fn draw_menu(edit frame: Frame, y: Int, game: Shift) {
     color = if needed > 0 { paint.white } else { paint.gray }
     frame.put(x, y + 1, "{paint.digit(dish)}", bold(paint.gold))
     frame.put(x + 2, y + 1, dish.title, Style { ..ink(color), bold: needed > 0 })
-    time = forecast.ready_time_if_added(tower.baskets, tower.marker, dish)
+    time = forecast.ready_time_if_added(tower.baskets, tower.wok_output, tower.marker, dish)
     frame.put(x + 2, y + 2, paint.countdown(time), ink(color))
     if needed > 0 { frame.put(x + 6, y + 2, "need {needed}", ink(paint.flame)) }
   }

@@ -1,17 +1,18 @@
 import random
+import ./day { Day }
 import ./kitchen { Command }
 
 const counter_row = 18
 const status_row = 22
 const table_letter_column = 43
 
-fn each_screen(seed: shift.Seed, check: fn([Str])) {
-  each_moment(seed, game => check(draw(game, 24).text().lines()))
+fn each_screen(day: Day, seed: shift.Seed, check: fn([Str])) {
+  each_moment(day, seed, game => check(draw(game, 24).text().lines()))
 }
 
 // A shift in which the cook presses keys at random.
-fn each_moment(seed: shift.Seed, check: fn(Shift)) {
-  var game = Shift.new(seed), rng = random.new(seed)
+fn each_moment(day: Day, seed: shift.Seed, check: fn(Shift)) {
+  var game = Shift.new(day, seed), rng = random.new(seed)
   moves: List<Command> = [:up, :down, :lift_or_set_back, :take_out, :put_back, :bin]
   while not game.is_over() {
     if rng.below(8) >= 4 + game.kitchen.tower.baskets.size {
@@ -31,7 +32,7 @@ fn marked_row(screen: [Str]) -> Size {
 }
 
 test "the news never contradicts the counter or the tower above it" {
-  each_screen(shift.Seed(each(1..=8)), screen => {
+  each_screen(each(Day.all), shift.Seed(each(1..=8)), screen => {
     news = screen[status_row]
     if news.contains("x bins it") { expect not screen[counter_row].contains("Counter  empty") }
     if news.contains("nothing on the counter") {
@@ -46,9 +47,10 @@ test "the news never contradicts the counter or the tower above it" {
 }
 
 test "the table beside the marked basket is the one that Enter would serve" {
+  day = each(Day.all)
   var offers = 0
   for seed in 1..=8 {
-    each_screen(shift.Seed(seed), screen => {
+    each_screen(day, shift.Seed(seed), screen => {
       if screen[status_row].contains("Enter serves") {
         letter = screen[marked_row(screen)].char_list()[table_letter_column]
         expect screen[status_row].contains("to table {letter}.")
@@ -61,9 +63,10 @@ test "the table beside the marked basket is the one that Enter would serve" {
 }
 
 test "the advice warns of no tip just when Enter would serve a soggy or cold dish" {
+  day = each(Day.all)
   var warnings = 0
   for seed in 1..=8 {
-    each_screen(shift.Seed(seed), screen => {
+    each_screen(day, shift.Seed(seed), screen => {
       if screen[status_row].contains("Enter serves") {
         is_ready = screen[marked_row(screen)].contains("READY")
         expect screen[status_row].contains("there will be no tip.") == not is_ready
@@ -114,7 +117,7 @@ fn cells(row: [Char], from: Size, to: Size) -> Text { row[from..to].map(it => "{
 
 test "a basket and its order are marked late just if the party would leave first" {
   seed = shift.Seed(each(1..=8))
-  var game = Shift.new(seed), rng = random.new(seed), late_count = 0
+  var game = Shift.new(each(Day.all), seed), rng = random.new(seed), late_count = 0
   while not game.is_over() {
     command: Command = if game.kitchen.tower.baskets.size < 12 {
       :add(Dish.all[rng.below(Dish.all.size)])
@@ -132,7 +135,7 @@ test "a basket and its order are marked late just if the party would leave first
 }
 
 test "a basket is late from the very tick at which it would miss its party" {
-  var game = Shift.new(1), late_counts = Set<Int>()
+  var game = Shift.new(:wednesday, 1), late_counts = Set<Int>()
   while game.now < 580 {
     game.tick()
     if game.now < 550 { continue }
@@ -147,7 +150,7 @@ test "a basket is late from the very tick at which it would miss its party" {
 test "wherever a basket is, and however well done, its row says cold just if it is" {
   var cold_kinds = Set<(Bool, Bool, Bool)>()
   for seed in 1..=8 {
-    each_moment(shift.Seed(seed), game => {
+    each_moment(:wednesday, shift.Seed(seed), game => {
       // The tower's from the top down, and then the counter's.
       screen = draw(game, 24).text().lines()
       rows = screen[..=counter_row].filter(row => row.contains("▐"))

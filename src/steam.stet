@@ -1,9 +1,6 @@
 // How the wok's steam is shared out as it rises through a stack.
 import ./basket { Basket }
 
-// The units of steam that enter the stack in each tick.
-pub const wok_output = 100
-
 // What a basket takes from the steam that reaches it. Rounding up means that any steam at all
 // cooks it in the end.
 pub fn share(basket: Basket, reaching: Size) -> Size {
@@ -24,8 +21,8 @@ pub proof fn colder_or_denser_never_steals_less(mild: Basket, greedy: Basket, re
 // Where one tick's steam goes. `soaked` has an entry for each basket, from the bottom up.
 pub data Flow { soaked: List<Size>, escaping: Size }
 
-// The stack is listed from the bottom up.
-pub fn flow(stack: [Basket]) -> Flow {
+// The stack is listed from the bottom up, and `wok_output` units enter it.
+pub fn flow(stack: [Basket], wok_output: Size) -> Flow {
   claim result.soaked.size == stack.size
 
   // **No steam appears or vanishes.**

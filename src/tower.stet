@@ -1,13 +1,15 @@
 // The stack of baskets on the wok, and the cook's hands, which lift part of it and slip baskets in
 // and out at the gap.
 import ./basket { Basket, heat }
-import ./steam { Flow, wok_output }
+import ./steam { Flow }
 
 const grip_ticks = 2
 const ticks_per_lifted_basket = 2
 const slip_ticks = 3
 
 pub type Tower {
+  // The units of steam that enter the stack in each tick.
+  pub readonly wok_output: Size,
   // From the bottom up, including any that are lifted.
   pub readonly baskets: List<Basket> = [],
   // How many baskets are below the place where the cook works. So 0 is right on the wok.
@@ -19,8 +21,9 @@ pub type Tower {
 }
   claim @marker <= @baskets.size
   claim if @is_lifted { @marker < @baskets.size }
+  claim every method { @wok_output == old @wok_output }
 
-pub fn Tower.new() -> Tower { Tower {} }
+pub fn Tower.new(wok_output: Size) -> Tower { Tower { wok_output } }
 
 // How many baskets are on the steam.
 pub fn Tower.standing_count(self) -> Size {
@@ -38,7 +41,7 @@ pub fn Tower.has_gap(self) -> Bool { @standing_count() == @marker }
 
 pub fn Tower.can_slip(self) -> Bool { @has_gap() and @busy_ticks == 0 }
 
-pub fn Tower.flow(self) -> Flow { steam.flow(@baskets[..@standing_count()]) }
+pub fn Tower.flow(self) -> Flow { steam.flow(@baskets[..@standing_count()], @wok_output) }
 
 pub fn lift_ticks(count: Size) -> Int { grip_ticks + ticks_per_lifted_basket * count }
 
@@ -107,7 +110,7 @@ pub fn Tower.tick(edit self) -> Size {
 
   // **No steam appears or vanishes,** going by the heat that the baskets really gain.
   claim total_heat(@baskets[..@standing_count()]) + result
-    == total_heat((old @baskets)[..@standing_count()]) + wok_output
+    == total_heat((old @baskets)[..@standing_count()]) + @wok_output
 
   // **Each share goes to its own basket.**
   spec shares = (old self).flow().soaked
@@ -122,7 +125,7 @@ pub fn Tower.tick(edit self) -> Size {
   claim every level in 0..@standing_count() {
     was = (old @baskets)[level]
     stolen = total_heat(@baskets[..level]) - total_heat((old @baskets)[..level])
-    heat(@baskets[level]) - heat(was) == ((wok_output - stolen) * was.thirst()).ceil_div(100)
+    heat(@baskets[level]) - heat(was) == ((@wok_output - stolen) * was.thirst()).ceil_div(100)
   }
 
   // **Lifted baskets get no steam, and cool.**

@@ -9,7 +9,7 @@ fn Tower.dishes(self) -> List<Dish> { @baskets.map(basket => basket.dish) }
 fn hot_tower(dishes: [Dish], marker: Size) -> Tower {
   require marker <= dishes.size
 
-  Tower { baskets: dishes.map(dish => Basket { dish, chill: 0 }), marker }
+  Tower { wok_output: 100, baskets: dishes.map(dish => Basket { dish, chill: 0 }), marker }
 }
 
 test "a basket is slipped in under a lifted section, which keeps its order" {

@@ -4,7 +4,7 @@ import extra/tui { Frame, Style }
 import ./basket { Basket }
 import ./forecast { Prospect }
 import ./paint { bold, ink }
-import ./steam { Flow, wok_output }
+import ./steam { Flow }
 import ./tower { Tower }
 
 pub const width = 46
@@ -59,7 +59,7 @@ pub fn draw(tower: Tower, prospects: [Prospect], now: Size, height: Size) -> Fra
   if hidden_below > 0 {
     frame.put(basket_column, room, "▼ {hidden_below} more below", ink(paint.gray))
   } else {
-    draw_wok(edit frame, room, now)
+    draw_wok(edit frame, room, tower.wok_output, now)
     if tower.marker == 0 { draw_marker(edit frame, room) }
   }
 
@@ -91,21 +91,26 @@ pub fn draw_basket(edit frame: Frame, x: Int, y: Int, basket: Basket, underline:
 
 fn draw_rim(edit frame: Frame, y: Int, flow: Flow, level: Size) {
   frame.put(basket_column, y, "══╪═══╪═══╪╪═══╪═══╪══", ink(paint.brown, paint.dark_bamboo))
-  if level < flow.soaked.size { draw_steam(edit frame, y, reaching(flow, level + 1), 0) }
+  if level < flow.soaked.size {
+    draw_steam(edit frame, y, flow, reaching(flow, level + 1), 0)
+  }
 }
 
-fn reaching(flow: Flow, level: Size) -> Int { wok_output - flow.soaked[..level].sum() }
+fn reaching(flow: Flow, level: Size) -> Int { flow.soaked[level..].sum() + flow.escaping }
+
+// How much of `full` these units come to, if all of the wok's steam would fill it.
+fn scaled(units: Int, flow: Flow, full: Int) -> Int { (units * full).ceil_div(reaching(flow, 0)) }
 
 fn draw_gauge(edit frame: Frame, y: Int, flow: Flow, level: Size) {
   soaked = flow.soaked.get(level) else return frame.put(1, y, "cooling", ink(paint.frost))
-  draw_steam(edit frame, y, reaching(flow, level), soaked)
+  draw_steam(edit frame, y, flow, reaching(flow, level), soaked)
   frame.put(gauge_width + 1, y, "{soaked}".pad_start(2), ink(paint.flame))
 }
 
 // A column that narrows as it rises. The part that's soaked up at this row is darker.
-fn draw_steam(edit frame: Frame, y: Int, units: Int, soaked: Int) {
-  frame.put(0, y, "▓".repeat((units * gauge_width).ceil_div(wok_output)), ink(paint.flame))
-  passing = ((units - soaked) * gauge_width).ceil_div(wok_output)
+fn draw_steam(edit frame: Frame, y: Int, flow: Flow, units: Int, soaked: Int) {
+  frame.put(0, y, "▓".repeat(scaled(units, flow, gauge_width)), ink(paint.flame))
+  passing = scaled(units - soaked, flow, gauge_width)
   frame.put(0, y, "░".repeat(passing), ink(paint.white))
 }
 
@@ -131,7 +136,7 @@ fn draw_prospect(edit frame: Frame, y: Int, basket: Basket, prospect: Prospect) 
 }
 
 fn draw_gap(edit frame: Frame, y: Int, tower: Tower, flow: Flow, now: Size) {
-  draw_wisps(edit frame, y, flow.escaping, now)
+  draw_wisps(edit frame, y, flow, flow.escaping, now)
   draw_escaping(edit frame, y, flow)
   if tower.busy_ticks > 0 {
     frame.put(
@@ -145,7 +150,7 @@ fn draw_gap(edit frame: Frame, y: Int, tower: Tower, flow: Flow, now: Size) {
 
 fn draw_plume(edit frame: Frame, y: Int, flow: Flow, now: Size) {
   for rise in 0..3 {
-    draw_wisps(edit frame, y - rise, flow.escaping / (rise + 1), now - 3 * rise)
+    draw_wisps(edit frame, y - rise, flow, flow.escaping / (rise + 1), now - 3 * rise)
   }
 
   // If the lid is on the top row, the figure goes beside it.
@@ -156,16 +161,16 @@ fn draw_escaping(edit frame: Frame, y: Int, flow: Flow) {
   frame.put(0, y, "{flow.escaping} escaping", ink(paint.gray))
 }
 
-// There's a wisp for each ten units of steam, and they sway.
-fn draw_wisps(edit frame: Frame, y: Int, units: Int, now: Int) {
-  count = units.ceil_div(10)
+// There's a wisp for each tenth of the wok's steam, and they sway.
+fn draw_wisps(edit frame: Frame, y: Int, flow: Flow, units: Int, now: Int) {
+  count = scaled(units, flow, 10)
   for wisp in 0..count {
     shape = ["(", "(", ")", ")", "'"][(now.floor_div(3) + wisp * 2).floor_mod(5)]
     frame.put(basket_column + basket_width / 2 - count + 2 * wisp, y, shape, ink(paint.gray))
   }
 }
 
-fn draw_wok(edit frame: Frame, y: Int, now: Size) {
+fn draw_wok(edit frame: Frame, y: Int, wok_output: Size, now: Size) {
   frame.put(basket_column - 1, y, "▀▜████████████████████▛▀▀▀▀▀", ink(paint.gray))
   frame.put(0, y, "{wok_output} steam", ink(paint.gray))
   for tongue in 0..9 {

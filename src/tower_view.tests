@@ -3,8 +3,8 @@ import ./dining { Room }
 
 fn hot(dish: Dish) -> Basket { Basket { dish, chill: 0 } }
 
-fn tower_of(stack: [Basket]) -> Tower {
-  var tower = Tower.new()
+fn tower_of(stack: [Basket], wok_output: Size = 100) -> Tower {
+  var tower = Tower.new(wok_output)
   for basket in stack {
     while not tower.can_slip() { _ = tower.tick() }
     tower.slip_in(basket)
@@ -43,7 +43,7 @@ test "each basket is drawn at its height, beside its own steam, countdown and ta
 }
 
 fn shown(tower: Tower, height: Size) -> Text {
-  draw(tower, forecast.prospects(tower.baskets, Room.new(), 0), 0, height).text()
+  draw(tower, forecast.prospects(tower.baskets, tower.wok_output, Room.new(), 0), 0, height).text()
 }
 
 test "a tower whose lid is on the top row still shows what escapes" {
@@ -79,4 +79,10 @@ test "a cold basket says so, and still shows its progress and its countdown" {
     each((Size(700), "▐ Lotus rice ███▌    ▌  32s"), (Size(701), "▐ Lotus rice cold█▌  ▌  32s"))
   tower = tower_of([Basket { dish: :lotus_rice, chill, cooked: 3200 }])
   expect draw(tower, [Prospect { dish: :lotus_rice, ready_in: 320 }], 0, 18).text().contains(row)
+}
+
+test "the gauge is full at the wok, whatever the wok gives" {
+  text = shown(tower_of([hot(:lotus_rice)], 150), 18)
+  expect text.contains("░░░░░░▓▓ 50 ▶") and text.contains("150 steam")
+  expect text.contains("100 escaping") and shown(tower_of([], 150), 18).contains("150 escaping  ")
 }

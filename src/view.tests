@@ -2,19 +2,20 @@
 
 import ./app { Phase }
 import ./balance
+import ./day { Day }
 import ./dining
 
 const up = "\x1b[A"
 const down = "\x1b[B"
 
-type Player { app: App = App.new(1), session: ui.Session = ui.Session.new((80, 24)) }
+type Player { app: App = App.new(:wednesday, 1), session: ui.Session = ui.Session.new((80, 24)) }
 
 fn Player.screen(edit self) -> Text {
   @session.render((edit provider) => with ui.View = edit provider { show(edit @app) }).text()
 }
 
-fn Player.at_work() -> Player {
-  var player = Player {}
+fn Player.at_work(day: Day = :wednesday, seed: Seed = 1) -> Player {
+  var player = Player { app: App.new(day, seed) }
   player.press("\r")
   player
 }
@@ -544,4 +545,26 @@ test "a tower of hundreds of baskets can still be drawn and lifted" {
   player.wait(10)
   expect player.dishes().size == 667 and player.screen().contains("more below")
   expect player.row_with("cooling").contains("Rice roll")
+}
+
+test "the header names the day, and n and r play that day again" {
+  day = each(Day.all)
+  var player = Player.at_work(day)
+  expect player.row_with("STEAMER TOWER").contains(" {day.title} ")
+  player.finish_shift()
+  player.press(each("n", "r"))
+  expect player.row_with("STEAMER TOWER").contains(" {day.title} ")
+}
+
+test "Thursday's wok gives 150 units a tick" {
+  var player = Player.at_work(:thursday)
+  times = player.screen().lines()[21].words().filter(word => word.ends_with("s"))
+  expect times.join(" ") == "5s 7s 9s 11s 13s 15s"
+  player.press("4")
+  player.wait_until(5s)
+  expect player.row_with("▶").contains("29 ▶") and player.screen().contains("121 escaping")
+
+  player = Player.at_work(:thursday)
+  player.finish_shift()
+  expect player.figure("Steam from the wok") == "385,500" and player.figure("escaped") == "385,500"
 }

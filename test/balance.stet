@@ -1,5 +1,5 @@
 // Checks that height pays, however tall a pile the cook who uses the top is allowed. Every scripted
-// cook plays seeds 1 to 40. To see how each did, use `stet run test/balance.stet`.
+// cook plays Wednesday's seeds 1 to 40. To see how each did, use `stet run test/balance.stet`.
 import /src/cooks { Placement, Record }
 import /src/shift { Seed }
 
@@ -7,7 +7,7 @@ const seeds = List.filled_by(40, index => Seed(index + 1))
 
 fn play_all(placement: Placement) -> List<Record> {
   cooks.all_with(placement).map(cook => {
-    record = cooks.record(cook, seeds)
+    record = cooks.record(cook, :wednesday, seeds)
     name = "{placement.name}, {cook.serving.name}, {cook.max_height} baskets"
     Console.print("{name}: ${record.takings / seeds.size}, {record.five_stars} with five stars")
     record
