@@ -1,15 +1,35 @@
 // The days of the week: how each one's shift differs, and what earns its stars.
+import ./basket { Dish }
+import ./dining { Table }
 
+// - `table_count` and `dish_count` count from table A and from dish 1.
+// - `open_seconds` is how long the doors are open.
 // - `wok_output` is the units of steam that enter the stack in each tick.
-// - `five_stars` is the takings that earn five stars, in dollars.
-pub table Day | title: Str  | wok_output: Size | five_stars: Int {
-  wednesday   | "Wednesday" | 100              | 600
-  thursday    | "Thursday"  | 150              | 840
+pub table Day | table_count: Size | dish_count: Size | open_seconds: Size | wok_output: Size {
+  monday      | 2                 | 3                | 90                 | 100
+  tuesday     | 3                 | 5                | 120                | 100
+  wednesday   | 4                 | 6                | 180                | 100
+  thursday    | 4                 | 6                | 180                | 150
+}
+
+pub fn Day.title(self) -> Text { @name[..1].upper_ascii() + @name[1..] }
+
+pub fn Day.tables(self) -> List<Table> { copy Table.all[..@table_count] }
+
+pub fn Day.menu(self) -> List<Dish> { copy Dish.all[..@dish_count] }
+
+// The takings that earn five stars, in dollars.
+table five_star_figure(day: Day) -> Int {
+  :monday    => 270
+  :tuesday   => 450
+  :wednesday => 600
+  :thursday  => 840
 }
 
 // The takings that earn each star, from the first to the fifth.
 fn Day.star_figures(self) -> [Int; 5] {
-  [@five_stars / 6, @five_stars * 2 / 5, @five_stars * 3 / 5, @five_stars * 4 / 5, @five_stars]
+  most = five_star_figure(self)
+  [most / 6, most * 2 / 5, most * 3 / 5, most * 4 / 5, most]
 }
 
 pub fn Day.stars(self, takings: Int) -> Size { @star_figures().count(figure => takings >= figure) }

@@ -113,8 +113,14 @@ fn Party.after_serving(self, basket: Basket, now: Size) -> Party {
   party
 }
 
-// Every party of the shift so far, including those that have left.
-pub type Room { pub readonly parties: List<Party> = [] }
+pub type Room {
+  // The tables that are laid for this shift.
+  pub readonly tables: List<Table>,
+  // Every party of the shift so far, including those that have left.
+  pub readonly parties: List<Party> = [],
+}
+  claim every method { @tables == old @tables }
+  claim every party in @parties { @tables.has(party.table) }
   // **A party that has left is settled.** It gets no more dishes, and its bill and tip stand.
   claim every method {
     @parties.size >= (old @parties).size
@@ -151,7 +157,7 @@ pub type Room { pub readonly parties: List<Party> = [] }
     }
   }
 
-pub fn Room.new() -> Room { Room {} }
+pub fn Room.new(tables: [Table] = Table.all) -> Room { Room { tables: copy tables } }
 
 // The party that's at this table, or that left it too recently for it to be cleared.
 pub fn Room.party_at(self, table: Table, now: Size) -> Party? {
@@ -162,7 +168,7 @@ pub fn Room.party_at(self, table: Table, now: Size) -> Party? {
 
 // Returns false if no table is free.
 pub fn Room.seat(edit self, order: [Dish], now: Size) -> Bool {
-  claim result == Table.all.any(table => (old self).party_at(table, now) is none)
+  claim result == @tables.any(table => (old self).party_at(table, now) is none)
 
   // A party's wait starts now, for all that it ordered.
   claim if result {
@@ -178,7 +184,7 @@ pub fn Room.seat(edit self, order: [Dish], now: Size) -> Bool {
     @parties == old @parties
   }
 
-  table = Table.all.first_where(table => @party_at(table, now) is none) else return false
+  table = @tables.first_where(table => @party_at(table, now) is none) else return false
   @parties.push(Party { table, seated_at: now, ordered: copy order, awaited: copy order })
   true
 }
@@ -292,7 +298,7 @@ pub fn Room.lose_impatient(edit self, now: Size) {
 }
 
 pub fn Room.is_empty(self, now: Size) -> Bool {
-  Table.all.all(table => @party_at(table, now) is none)
+  @tables.all(table => @party_at(table, now) is none)
 }
 
 pub fn Room.sales(self) -> Int { @parties.sum(party => party.bill) }

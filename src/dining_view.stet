@@ -14,7 +14,7 @@ const warning_ticks = 150
 
 pub fn draw(room: Room, prospects: [Prospect], now: Size) -> Frame {
   var frame = paint.blank(width, height)
-  for index, table in Table.all {
+  for index, table in room.tables {
     y = index * table_height
     party = room.party_at(table, now) else {
       frame.put(0, y, " {table.letter}  free".pad_end(width), ink(paint.gray, paint.slate))

@@ -17,6 +17,7 @@ pub type News =
   | counter_is_empty
   | nothing_marked
   | nothing_to_lift
+  | off_the_menu(Dish)
 
 pub type Kitchen {
   pub readonly tower: Tower,
@@ -57,6 +58,9 @@ pub fn Kitchen.command(edit self, command: Command, edit room: Room, now: Size) 
   if @queued.size < max_queued { @queued.push(command) }
   @work(edit room, now)
 }
+
+// Says that the dish is off the menu, however busy the cook is.
+pub fn Kitchen.refuse(edit self, dish: Dish, now: Size) { @news = (:off_the_menu(dish), now) }
 
 pub fn Kitchen.cancel_queued(edit self) {
   claim self == Kitchen { ..old self, queued: [] }

@@ -38,7 +38,26 @@ pub fn Model.wok_output(self) -> Int {
   if @day is :thursday { 150 } else { 100 }
 }
 
+pub table closing(day: Day) -> Int {
+  :monday  => 900
+  :tuesday => 1200
+  else     => 1800
+}
+
+table is_laid(day: Day, table: Table) -> Bool {
+  :monday  | :c or :d => false
+  :tuesday | :d       => false
+  _        | _        => true
+}
+
+pub table is_on_menu(day: Day, dish: Dish) -> Bool {
+  :monday  | :pork_bun or :spareribs or :lotus_rice => false
+  :tuesday | :lotus_rice                            => false
+  _        | _                                      => true
+}
+
 pub fn Model.command(edit self, command: Command) {
+  if command is :add(dish) and not is_on_menu(@day, dish) { return }
   if @queued.size < 8 { @queued.push(command) }
   @work()
 }
@@ -62,16 +81,18 @@ pub fn Model.tick(edit self) {
 
 pub fn Model.seat(edit self) {
   for table in Table.all {
-    if @waiting() > 0 and @is_free(table) {
+    if @waiting() > 0 and is_laid(@day, table) and @is_free(table) {
       (_, order) = @line.remove(0)
       @parties.push(Party { table, seated_at: @now, ordered: order, awaited: order })
     }
   }
 }
 
-pub fn Model.waiting(self) -> Int { @line.count(((at, _)) => at <= @now < 1800) }
+pub fn Model.waiting(self) -> Int { @line.count(((at, _)) => at <= @now < closing(@day)) }
 
-pub fn Model.is_over(self) -> Bool { @now >= 1800 and Table.all.all(table => @is_free(table)) }
+pub fn Model.is_over(self) -> Bool {
+  @now >= closing(@day) and Table.all.all(table => @is_free(table))
+}
 
 fn Model.is_free(self, table: Table) -> Bool {
   @parties.all(party => {

@@ -1,5 +1,6 @@
 // The screens around a shift: how to play, and how it went.
 import extra/tui { Frame }
+import ./day { Day }
 import ./dining { Outcome }
 import ./paint { bold, ink, put_centered }
 import ./shift { Shift }
@@ -19,15 +20,17 @@ const rules = [
   "at that pace, its table will walk out before the dish is finished.",
 ]
 
-const controls = [
-  ("↑ ↓", "move the marker ▶ up and down the tower (or k and j)"),
-  ("1 - 6", "lift what's above ▶, and slip that dish in"),
-  ("Enter", "lift what's above ▶, and slip the marked basket out"),
-  ("Space", "set the lifted baskets back, or just lift them"),
-  ("c  x", "put the counter's basket back in, or bin it"),
-  ("Backspace", "cancel the keys that you typed ahead"),
-  ("p", "pause"),
-]
+fn controls(day: Day) -> List<(Text, Text)> {
+  [
+    ("↑ ↓", "move the marker ▶ up and down the tower (or k and j)"),
+    ("1 - {day.dish_count}", "lift what's above ▶, and slip that dish in"),
+    ("Enter", "lift what's above ▶, and slip the marked basket out"),
+    ("Space", "set the lifted baskets back, or just lift them"),
+    ("c  x", "put the counter's basket back in, or bin it"),
+    ("Backspace", "cancel the keys that you typed ahead"),
+    ("p", "pause"),
+  ]
+}
 
 // The title that goes with each number of stars, from none to five.
 const ranks = [
@@ -50,11 +53,11 @@ fn page(title: Str) -> Frame {
   frame
 }
 
-pub fn instructions(title: Str, keys: [(Str, Str)]) -> Frame {
+pub fn instructions(title: Str, day: Day, keys: [(Str, Str)]) -> Frame {
   var frame = page(title)
   for row, line in rules { frame.put(4, 5 + row, line, ink(paint.white)) }
   top = 6 + rules.size
-  for row, (key, action) in controls {
+  for row, (key, action) in controls(day) {
     frame.put(6, top + row, key.pad_start(9), bold(paint.gold))
     frame.put(17, top + row, action, ink(paint.gray))
   }

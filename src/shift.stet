@@ -9,7 +9,7 @@ import ./kitchen { Command, Kitchen }
 pub const ticks_per_second = 10
 
 // Nobody is seated from this tick on.
-pub const closing_time = 180 * ticks_per_second
+pub fn closing_time(day: Day) -> Int { day.open_seconds * ticks_per_second }
 
 // Picks a shift's parties and their orders.
 pub type Seed = u32
@@ -17,16 +17,16 @@ pub type Seed = u32
 data Arrival { at: Size, order: List<Dish> }
 
 // Parties come faster than one wok can feed them, and their orders grow as the shift goes on.
-fn plan_rush(seed: Seed) -> List<Arrival> {
+fn plan_rush(day: Day, seed: Seed) -> List<Arrival> {
   var rng = random.new(seed), arrivals = List<Arrival>(), at: Size = 0
-  while at < closing_time {
-    size = match at * 3 / closing_time {
+  while at < closing_time(day) {
+    size = match at * 3 / closing_time(day) {
       0 => if arrivals.size < 2 { 2 } else { rng.between(2, 3) }
       1 => rng.between(2, 4)
       else => rng.between(3, 4)
     }
 
-    order = rng.sample(Dish.all, size).sorted_by(dish => Int(dish))
+    order = draw_order(day, size, edit rng).sorted_by(dish => Int(dish))
     arrivals.push(Arrival { at, order })
     at += rng.between(5, 11) * ticks_per_second
   }
@@ -34,12 +34,21 @@ fn plan_rush(seed: Seed) -> List<Arrival> {
   arrivals
 }
 
+// Chooses an order of `size` dishes, or as near to that as the day allows.
+fn draw_order(day: Day, size: Size, edit rng: random.Rng) -> List<Dish> {
+  match day {
+    :monday => rng.sample(day.menu(), 2)
+    :tuesday => rng.sample(day.menu(), min(size, 3))
+    :wednesday | :thursday => rng.sample(day.menu(), size)
+  }
+}
+
 pub type Shift {
   pub readonly day: Day,
   pub readonly seed: Seed,
   pub readonly now: Size = 0,
   pub readonly kitchen: Kitchen,
-  pub readonly room: Room = Room.new(),
+  pub readonly room: Room,
   // The parties that haven't been seated, in the order that they arrive.
   unseated: List<Arrival>,
 }
@@ -50,7 +59,8 @@ pub type Shift {
   }
   // Nobody is seated after the doors close, or stays once their patience has run out.
   claim every party in @room.parties {
-    party.seated_at < closing_time and (party.departure is not none or @now < party.leaves_at())
+    party.seated_at < closing_time(@day)
+      and (party.departure is not none or @now < party.leaves_at())
   }
   // Nobody leaves hungry before then.
   claim every party in @room.parties {
@@ -63,12 +73,19 @@ pub type Shift {
   }
 
 pub fn Shift.new(day: Day, seed: Seed) -> Shift {
-  var shift = Shift { day, seed, kitchen: Kitchen.new(day.wok_output), unseated: plan_rush(seed) }
+  var shift = Shift {
+    day,
+    seed,
+    kitchen: Kitchen.new(day.wok_output),
+    room: Room.new(day.tables()),
+    unseated: plan_rush(day, seed),
+  }
+
   shift.seat_arrivals()
   shift
 }
 
-pub fn Shift.is_closed(self) -> Bool { @now >= closing_time }
+pub fn Shift.is_closed(self) -> Bool { @now >= closing_time(@day) }
 
 pub fn Shift.is_over(self) -> Bool { @is_closed() and @room.is_empty(@now) }
 
@@ -77,7 +94,15 @@ pub fn Shift.queue_size(self) -> Size {
   if @is_closed() { 0 } else { @unseated.count(arrival => arrival.at <= @now) }
 }
 
-pub fn Shift.command(edit self, command: Command) { @kitchen.command(command, edit @room, @now) }
+pub fn Shift.command(edit self, command: Command) {
+  // A dish that's off the menu lifts nothing, now or later.
+  claim if command is :add(dish) and Int(dish) >= @day.dish_count {
+    @kitchen.tower == old @kitchen.tower and @kitchen.queued == old @kitchen.queued
+  }
+
+  if command is :add(dish) and not @day.menu().has(dish) { return @kitchen.refuse(dish, @now) }
+  @kitchen.command(command, edit @room, @now)
+}
 
 pub fn Shift.cancel_queued(edit self) { @kitchen.cancel_queued() }
 

@@ -1,14 +1,27 @@
 import ./forecast
 import ./model { Model }
 
-test "every order has two to four different dishes" (seed: Seed) {
-  for arrival in plan_rush(seed) {
-    expect 2 <= arrival.order.size <= 4 and Set.of(arrival.order).size == arrival.order.size
+test "every order has from two to the day's most different dishes, all on its menu" (seed: Seed) {
+  (day, most) = each((Day.monday, 2), (Day.tuesday, 3), (Day.wednesday, 4))
+  for arrival in plan_rush(day, seed) {
+    expect 2 <= arrival.order.size <= most and Set.of(arrival.order).size == arrival.order.size
+    expect arrival.order.all(dish => model.is_on_menu(day, dish))
   }
 }
 
 test "a seed always gives the same rush, and another seed gives another" {
-  expect plan_rush(7) == plan_rush(7) and plan_rush(7) != plan_rush(8)
+  day = each(Day.all)
+  expect plan_rush(day, 7) == plan_rush(day, 7) and plan_rush(day, 7) != plan_rush(day, 8)
+}
+
+test "Tuesday's orders come in both sizes, and have every dish on its menu" {
+  orders = plan_rush(:tuesday, 1).map(arrival => copy arrival.order)
+  expect Set.of(orders.map(order => Int(order.size))) == Set.of([2, 3])
+  expect Set.of(orders.flat_map(order => copy order)).size == 5
+}
+
+test "a seed gives Thursday the same parties as Wednesday" (seed: Seed) {
+  expect plan_rush(:thursday, seed) == plan_rush(:wednesday, seed)
 }
 
 test "the first party is seated as the doors open" (day: Day, seed: Seed) {
@@ -19,12 +32,12 @@ test "with no cook, every party walks out and the shift still ends" {
   var shift = Shift.new(each(Day.all), Seed(each(1..4)))
   while not shift.is_over() {
     shift.tick()
-    if shift.now == closing_time - 1 { expect shift.queue_size() > 0 }
+    if shift.now == model.closing(shift.day) - 1 { expect shift.queue_size() > 0 }
   }
 
-  expect shift.now <= closing_time + dining.patience_ticks + 30
+  expect shift.now <= model.closing(shift.day) + dining.patience_ticks + 30
   expect shift.room.parties.all(party => party.departure?.outcome == :walked_out)
-  expect shift.room.parties.all(party => party.seated_at < closing_time)
+  expect shift.room.parties.all(party => party.seated_at < model.closing(shift.day))
   expect shift.room.takings() == 0 and shift.queue_size() == 0
   expect shift.kitchen.steam_escaped == shift.kitchen.steam_made
 }
@@ -32,7 +45,7 @@ test "with no cook, every party walks out and the shift still ends" {
 test "parties are seated in the order that they arrive, and never early" {
   var shift = Shift.new(each(Day.all), 5)
   while not shift.is_over() { shift.tick() }
-  rush = plan_rush(5)
+  rush = plan_rush(shift.day, 5)
   for index, party in shift.room.parties {
     expect party.ordered == rush[index].order and party.seated_at >= rush[index].at
   }
@@ -76,7 +89,7 @@ type Twins { shift: Shift, model: Model }
 fn Twins.new(day: Day, seed: Seed) -> Twins {
   var model = Model {
     day,
-    line: plan_rush(seed).map(arrival => (Int(arrival.at), copy arrival.order)),
+    line: plan_rush(day, seed).map(arrival => (Int(arrival.at), copy arrival.order)),
   }
 
   model.seat()

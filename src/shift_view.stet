@@ -1,7 +1,8 @@
 // Draws a shift in progress: the clock, the tower, the tables, the counter, the menu and a line of
 // news or advice.
 import extra/tui { Frame, Style }
-import ./basket { Basket, Dish }
+import ./basket { Basket }
+import ./day { Day }
 import ./dining { Room, Table }
 import ./dining_view
 import ./forecast
@@ -18,14 +19,6 @@ const footer_height = 5
 const menu_item_width = 13
 const news_ticks = 25
 
-const key_help = [
-  ("↑↓", "height"),
-  ("1-6", "slip in"),
-  ("Enter", "slip out"),
-  ("Space", "lift/set back"),
-  ("p", "pause"),
-]
-
 pub fn draw(game: Shift, height: Size) -> Frame {
   var frame = paint.blank(width, height)
   footer = height - footer_height
@@ -39,14 +32,25 @@ pub fn draw(game: Shift, height: Size) -> Frame {
   draw_menu(edit frame, footer, game)
   (message, style) = status(game)
   paint.put_centered(edit frame, footer + 3, message, style)
-  paint.put_keys(edit frame, footer + 4, key_help)
+  draw_key_help(edit frame, footer + 4, game.day)
   frame
+}
+
+fn draw_key_help(edit frame: Frame, y: Int, day: Day) {
+  digits = "1-{day.dish_count}"
+  paint.put_keys(edit frame, y, [
+    ("↑↓", "height"),
+    (digits[..], "slip in"),
+    ("Enter", "slip out"),
+    ("Space", "lift/set back"),
+    ("p", "pause"),
+  ])
 }
 
 fn draw_header(edit frame: Frame, game: Shift) {
   frame.put(0, 0, " THE STEAMER TOWER".pad_end(width), bold(paint.gold, paint.lacquer))
-  frame.put(20, 0, game.day.title, bold(paint.white, paint.lacquer))
-  left = paint.seconds(shift.closing_time - game.now)
+  frame.put(20, 0, game.day.title(), bold(paint.white, paint.lacquer))
+  left = paint.seconds(shift.closing_time(game.day) - game.now)
   doors = if game.is_closed() {
     "Doors closed: feed the last tables"
   } else {
@@ -75,7 +79,7 @@ fn draw_menu(edit frame: Frame, y: Int, game: Shift) {
   tower = game.kitchen.tower
   frame.put(0, y, "─".repeat(width), ink(paint.slate))
   frame.put(1, y, " Time to cook if it goes in just above ▶ ", ink(paint.gray))
-  for index, dish in Dish.all {
+  for index, dish in game.day.menu() {
     x = 1 + index * menu_item_width
     needed = forecast.shortfall(dish, tower.baskets, game.room)
     color = if needed > 0 { paint.white } else { paint.gray }
@@ -117,7 +121,7 @@ fn next_serving(tower: Tower, room: Room) -> (Basket, Table)? {
 
 fn is_still_true(news: News, kitchen: Kitchen) -> Bool {
   match news {
-    :served(_, _) | :binned(_) => true
+    :served(_, _) | :binned(_) | :off_the_menu(_) => true
     :put_on_counter(_) | :counter_is_full => kitchen.counter is not none
     :counter_is_empty => kitchen.counter is none
     :nothing_marked => kitchen.tower.marked() is none
@@ -164,5 +168,6 @@ fn describe(news: News) -> (Text, Style) {
     :counter_is_empty => ("There's nothing on the counter.", bold(paint.red))
     :nothing_marked => ("There's no basket at ▶.", bold(paint.red))
     :nothing_to_lift => ("There's nothing above ▶ to lift.", ink(paint.white))
+    :off_the_menu(dish) => ("Dish {paint.digit(dish)} is off the menu today.", bold(paint.red))
   }
 }

@@ -1,4 +1,5 @@
 import random
+import ./basket { Dish }
 import ./day { Day }
 import ./kitchen { Command }
 
@@ -115,12 +116,12 @@ fn expect_true_late_marks(game: Shift) -> Int {
 
 fn cells(row: [Char], from: Size, to: Size) -> Text { row[from..to].map(it => "{it}").join("") }
 
-test "a basket and its order are marked late just if the party would leave first" {
-  seed = shift.Seed(each(1..=8))
-  var game = Shift.new(each(Day.all), seed), rng = random.new(seed), late_count = 0
+// Checks the marks all through a shift with a tall tower, and returns how many were late.
+fn late_marks_in_shift(day: Day, seed: shift.Seed) -> Int {
+  var game = Shift.new(day, seed), rng = random.new(seed), late_count = 0
   while not game.is_over() {
     command: Command = if game.kitchen.tower.baskets.size < 12 {
-      :add(Dish.all[rng.below(Dish.all.size)])
+      :add(Dish.all[rng.below(game.day.dish_count)])
     } else {
       :take_out
     }
@@ -131,7 +132,17 @@ test "a basket and its order are marked late just if the party would leave first
     late_count += expect_true_late_marks(game)
   }
 
-  expect late_count > 0
+  late_count
+}
+
+test "a basket and its order are marked late just if the party would leave first" {
+  expect late_marks_in_shift(:wednesday, shift.Seed(each(1..=8))) > 0
+}
+
+// Monday's dishes are so quick that some of its rushes have no late basket.
+test "the late marks are true on every day" {
+  day = each(Day.all)
+  expect [1, 2, 3, 4].sum(seed => late_marks_in_shift(day, shift.Seed(seed))) > 0
 }
 
 test "a basket is late from the very tick at which it would miss its party" {

@@ -82,11 +82,12 @@ fn is_any_pressed(keys: [Key]) -> Bool { keys.any(key => ui.is_pressed(key)) }
 pub fn fresh_seed() -> Seed { Seed(Random.below(100_000)) }
 
 fn draw_stage(app: App, height: Size) -> Frame {
+  day = app.shift.day
   match app.phase {
     :welcome =>
-      pages.instructions("THE STEAMER TOWER", [("Enter", "open the doors"), ("q", "quit")])
+      pages.instructions("THE STEAMER TOWER", day, [("Enter", "open the doors"), ("q", "quit")])
     :playing => shift_view.draw(app.shift, height)
-    :paused => pages.instructions("PAUSED", [("Enter", "carry on"), ("q", "quit")])
+    :paused => pages.instructions("PAUSED", day, [("Enter", "carry on"), ("q", "quit")])
     :results => pages.results(app.shift, app.best)
   }
 }

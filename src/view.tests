@@ -550,10 +550,10 @@ test "a tower of hundreds of baskets can still be drawn and lifted" {
 test "the header names the day, and n and r play that day again" {
   day = each(Day.all)
   var player = Player.at_work(day)
-  expect player.row_with("STEAMER TOWER").contains(" {day.title} ")
+  expect player.row_with("STEAMER TOWER").contains(" {day.title()} ")
   player.finish_shift()
   player.press(each("n", "r"))
-  expect player.row_with("STEAMER TOWER").contains(" {day.title} ")
+  expect player.row_with("STEAMER TOWER").contains(" {day.title()} ")
 }
 
 test "Thursday's wok gives 150 units a tick" {
@@ -567,4 +567,28 @@ test "Thursday's wok gives 150 units a tick" {
   player = Player.at_work(:thursday)
   player.finish_shift()
   expect player.figure("Steam from the wok") == "385,500" and player.figure("escaped") == "385,500"
+}
+
+test "a day shows only its own tables and dishes, and when its doors close" {
+  (day, tables, dishes, time) =
+    each((Day.monday, 2, 3, "1:30"), (Day.tuesday, 3, 5, "2:00"), (Day.wednesday, 4, 6, "3:00"))
+  var player = Player { app: App.new(day, Seed(each(1..=5))) }
+  expect player.screen().contains("1 - {dishes}")
+  player.press("\r")
+  screen = player.screen()
+  expect screen.contains("Doors close in {time}") and screen.contains("1-{dishes} slip in")
+  expect screen.contains(" A  75s") and screen.count("  free") == tables - 1
+  for index, dish in Dish.all { expect screen.contains(dish.title) == (index < dishes) }
+}
+
+test "the key of a dish that's off the menu says so, and lifts nothing" {
+  (day, key) = each((Day.monday, "4"), (Day.monday, "6"), (Day.tuesday, "6"))
+  var player = Player.at_work(day)
+  player.press("12j")
+  player.wait(each(0, 10))  // The cook is busy, or free.
+  before = player.app.shift.kitchen
+  player.press(key)
+  after = player.app.shift.kitchen
+  expect player.screen().contains("Dish {key} is off the menu today.")
+  expect after.tower == before.tower and after.queued == before.queued
 }
