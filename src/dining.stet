@@ -9,14 +9,18 @@ pub table Table | letter: Str {
   d             | "D"
 }
 
-// A party walks out if it hasn't had everything this long after it sat down.
-pub const patience_ticks = 750
+// - A party walks out if it hasn't had everything `patience_ticks` after it sat down.
+// - Its full tip is its bill times `tip_multiple`.
+pub table Mood | patience_ticks: Int | tip_multiple: Int {
+  relaxed      | 750                 | 2
+  hurried      | 450                 | 4
+}
 
 // A table is free this long after its party leaves.
 const clearing_ticks = 30
 
-// The tip is twice the bill if the last dish comes this soon after the first, and falls to nothing
-// at `no_tip_ticks`.
+// The tip is full if the last dish comes this soon after the first, and falls to nothing at
+// `no_tip_ticks`.
 pub const together_ticks = 50
 pub const no_tip_ticks = 120
 
@@ -26,6 +30,7 @@ pub data Departure { at: Size, outcome: Outcome, tip: Int }
 pub data Party {
   table: Table,
   seated_at: Size,
+  mood: Mood,
   ordered: List<Dish>,
   // The part of the order that hasn't been served.
   awaited: List<Dish>,
@@ -43,23 +48,25 @@ pub fn Party.awaits(self, dish: Dish) -> Bool {
   @departure is none and @awaited.has(dish)
 }
 
-pub fn Party.leaves_at(self) -> Int { @seated_at + patience_ticks }
+pub fn Party.leaves_at(self) -> Int { @seated_at + @mood.patience_ticks }
 
 // The tip for a bill whose first and last dishes came `spread` ticks apart.
-pub fn tip(bill: Size, spread: Int) -> Int {
-  claim 0 <= result <= 2 * bill
-  claim if spread <= together_ticks { result == 2 * bill }
+pub fn tip(mood: Mood, bill: Size, spread: Int) -> Int {
+  spec most = if mood is :hurried { 4 * bill } else { 2 * bill }
+  claim 0 <= result <= most
+  claim if spread <= together_ticks { result == most }
   claim if spread >= no_tip_ticks { result == 0 }
 
-  if spread <= together_ticks { return 2 * bill }
+  full = mood.tip_multiple * bill
+  if spread <= together_ticks { return full }
   if spread >= no_tip_ticks { return 0 }
-  Int(i128(2 * bill) * (no_tip_ticks - spread) / (no_tip_ticks - together_ticks))
+  Int(i128(full) * (no_tip_ticks - spread) / (no_tip_ticks - together_ticks))
 }
 
 // **Together pays.**
-pub proof fn closer_never_tips_less(bill: Size, closer: Int, further: Int) {
+pub proof fn closer_never_tips_less(mood: Mood, bill: Size, closer: Int, further: Int) {
   require closer <= further
-  claim tip(bill, closer) >= tip(bill, further)
+  claim tip(mood, bill, closer) >= tip(mood, bill, further)
 }
 
 // A dish that's soggy or has gone cold sells at half price.
@@ -72,7 +79,7 @@ pub fn price(basket: Basket) -> Size {
 
 fn Party.after_serving(self, basket: Basket, now: Size) -> Party {
   proved require @awaits(basket.dish)
-  claim result.table == @table and result.seated_at == @seated_at
+  claim result.table == @table and result.seated_at == @seated_at and result.mood == @mood
   claim result.bill == @bill + price(basket)
   claim result.awaited.size == @awaited.size - 1
 
@@ -86,7 +93,7 @@ fn Party.after_serving(self, basket: Basket, now: Size) -> Party {
       == if result.had_spoiled_dish {
         0
       } else {
-        tip(result.bill, now - (@first_served_at else now))
+        tip(@mood, result.bill, now - (@first_served_at else now))
       }
   }
 
@@ -106,7 +113,7 @@ fn Party.after_serving(self, basket: Basket, now: Size) -> Party {
       Departure { at: now, outcome: :spoiled, tip: 0 }
     } else {
       outcome: Outcome = if now - first <= together_ticks { :together } else { :apart }
-      Departure { at: now, outcome, tip: tip(party.bill, now - first) }
+      Departure { at: now, outcome, tip: tip(@mood, party.bill, now - first) }
     }
   }
 
@@ -129,7 +136,9 @@ pub type Room {
   // **Nobody loses their place.** Who has waited longest is judged by `seated_at`.
   claim every method {
     @parties.size >= (old @parties).size and every index, was in old @parties {
-      @parties[index].seated_at == was.seated_at and @parties[index].table == was.table
+      @parties[index].seated_at == was.seated_at
+        and @parties[index].table == was.table
+        and @parties[index].mood == was.mood
     }
   }
   // **A party that had a soggy or cold dish never tips,** whatever it's served afterward.
@@ -147,7 +156,7 @@ pub type Room {
         and party.departure is some(departure)
         and departure.outcome is not :walked_out {
       party.first_served_at is some(first)
-        and departure.tip == tip(party.bill, departure.at - first)
+        and departure.tip == tip(party.mood, party.bill, departure.at - first)
     }
   }
   // **No table is given away while its party is still there.**
@@ -167,7 +176,7 @@ pub fn Room.party_at(self, table: Table, now: Size) -> Party? {
 }
 
 // Returns false if no table is free.
-pub fn Room.seat(edit self, order: [Dish], now: Size) -> Bool {
+pub fn Room.seat(edit self, order: [Dish], now: Size, mood: Mood = :relaxed) -> Bool {
   claim result == @tables.any(table => (old self).party_at(table, now) is none)
 
   // A party's wait starts now, for all that it ordered.
@@ -175,6 +184,7 @@ pub fn Room.seat(edit self, order: [Dish], now: Size) -> Bool {
     @parties.last() is some(party)
       and @parties == old @parties + [party]
       and party.seated_at == now
+      and party.mood == mood
       and party.awaited == order
       and party.first_served_at is none
       and party.bill == 0
@@ -185,7 +195,7 @@ pub fn Room.seat(edit self, order: [Dish], now: Size) -> Bool {
   }
 
   table = @tables.first_where(table => @party_at(table, now) is none) else return false
-  @parties.push(Party { table, seated_at: now, ordered: copy order, awaited: copy order })
+  @parties.push(Party { table, seated_at: now, mood, ordered: copy order, awaited: copy order })
   true
 }
 
@@ -236,6 +246,7 @@ pub spec fn served_in_turn(before: [Party], after: [Party]) -> Bool {
   after.size == before.size and every index, was in before {
     party = after[index]
     party.seated_at == was.seated_at
+      and party.mood == was.mood
       and (was.departure is none or party == was)
       and every dish: Dish {
         owed(party, dish) <= owed(was, dish)
@@ -283,7 +294,7 @@ pub fn Room.lose_impatient(edit self, now: Size) {
   claim @parties.size == (old @parties).size
   claim every index, was in old @parties {
     @parties[index]
-      == if was.departure is none and now - was.seated_at >= patience_ticks {
+      == if was.departure is none and now - was.seated_at >= was.mood.patience_ticks {
         Party { ..was, departure: Departure { at: now, outcome: :walked_out, tip: 0 } }
       } else {
         was

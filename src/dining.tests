@@ -96,3 +96,19 @@ test "a full room seats nobody until a table has been cleared" {
   expect not room.seat([:pork_bun], 129)
   expect room.seat([:pork_bun], 130) and room.party_at(:b, 130)?.seated_at == 130
 }
+
+test "a party in a hurry tips four times its bill, which is rounded down only once" {
+  (spread, tip) = each((50, 64), (51, 63), (70, 45), (119, 0))
+  var room = Room.new()
+  expect room.seat([:siu_mai, :lotus_rice], 0, :hurried)
+  _ = room.serve(finished(:siu_mai), 300)
+  _ = room.serve(finished(:lotus_rice), 300 + spread)
+  expect room.tips() == tip
+}
+
+test "a party in a hurry waits its turn, and doesn't tip for a spoiled dish" {
+  var room = room_with([[:pork_bun]])
+  expect room.seat([:pork_bun], 1, :hurried)
+  expect room.serve(finished(:pork_bun), 10) == :a and room.serve(each(spoiled_buns), 11) == :b
+  expect room.parties[1].departure == Departure { at: 11, outcome: :spoiled, tip: 0 }
+}

@@ -28,6 +28,8 @@ pub fn draw(room: Room, prospects: [Prospect], now: Size) -> Frame {
       draw_patience(edit frame, y, party, now)
     }
 
+    // Its two dishes leave the order's second row free.
+    if party.mood is :hurried { frame.put(0, y + 2, "In a hurry", bold(paint.flame)) }
     for place, dish in party.ordered {
       (x, row) = (place % 2 * 17, y + 1 + place / 2)
       (status, style) = dish_status(party, dish, prospects)
@@ -43,7 +45,12 @@ fn draw_patience(edit frame: Frame, y: Int, party: Party, now: Size) {
   color = if left <= warning_ticks { paint.red } else { paint.gray }
   frame.put(3, y, " ".repeat(width - 3), ink(color, paint.slate))
   frame.put(3, y, paint.countdown(left).pad_start(4), bold(color, paint.slate))
-  frame.put(8, y, "━".repeat((left * 11).ceil_div(dining.patience_ticks)), ink(color, paint.slate))
+  frame.put(
+    8,
+    y,
+    "━".repeat((left * 11).ceil_div(party.mood.patience_ticks)),
+    ink(color, paint.slate),
+  )
   if party.first_served_at is some(first) {
     (text, style) = tip_status(party, now - first)
     frame.put(width - 1 - text.char_count(), y, text, style)
@@ -57,7 +64,7 @@ fn tip_status(party: Party, spread: Int) -> (Text, Style) {
   } else if spread <= dining.together_ticks {
     ("full tip {paint.seconds(dining.together_ticks - spread)}s", bold(paint.gold, paint.slate))
   } else {
-    percent = 100 * dining.tip(100, spread) / dining.tip(100, 0)
+    percent = 100 * dining.tip(party.mood, 100, spread) / dining.tip(party.mood, 100, 0)
     ("tip {percent}%", bold(paint.flame, paint.slate))
   }
 }

@@ -57,3 +57,11 @@ test "the longest dish still has room for its countdown and the late mark" {
   stack = List.filled(30, Basket.new(:siu_mai)) + [Basket.new(:spareribs), Basket.new(:lotus_rice)]
   expect shown(room, stack, 0).lines()[1] == "5 Spareribs 99+! 6 Lotus rice 99+!"
 }
+
+test "a party in a hurry says so, and its patience bar runs down from full in 45 seconds" {
+  var room = Room.new()
+  expect room.seat([:siu_mai, :lotus_rice], 0, :hurried)
+  (now, patience) = each((0, " A  45s ━━━━━━━━━━━"), (300, " A  15s ━━━━"))
+  lines = shown(room, [], now).lines()
+  expect lines[0].trim_end() == patience and lines[2].trim_end() == "In a hurry"
+}

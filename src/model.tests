@@ -3,7 +3,7 @@
 // that a slip in one of those isn't made here too. When you retune the game, change both.
 import ./basket { Basket, Dish }
 import ./day { Day }
-import ./dining { Departure, Outcome, Party, Table }
+import ./dining { Departure, Mood, Outcome, Party, Table }
 import ./kitchen { Command }
 
 data Recipe { density: Int, warming: Int, cooking: Int, price: Int }
@@ -19,7 +19,7 @@ table recipe(dish: Dish) -> Recipe {
 
 pub data Model {
   day: Day,
-  // When each party that hasn't been seated arrives, and what it orders.
+  // When each party that hasn't been seated arrives, and what it orders if it isn't in a hurry.
   line: List<(Int, List<Dish>)>,
   now: Int = 0,
   parties: List<Party> = [],
@@ -65,7 +65,8 @@ pub fn Model.command(edit self, command: Command) {
 pub fn Model.tick(edit self) {
   @now += 1
   for edit party in @parties {
-    if party.departure is none and @now - party.seated_at == 750 {
+    if party.departure is none
+        and @now - party.seated_at == if party.mood is :hurried { 450 } else { 750 } {
       party.departure = Departure { at: @now, outcome: :walked_out, tip: 0 }
     }
   }
@@ -82,8 +83,14 @@ pub fn Model.tick(edit self) {
 pub fn Model.seat(edit self) {
   for table in Table.all {
     if @waiting() > 0 and is_laid(@day, table) and @is_free(table) {
-      (_, order) = @line.remove(0)
-      @parties.push(Party { table, seated_at: @now, ordered: order, awaited: order })
+      var order = @line.remove(0).1, mood: Mood = :relaxed
+      if @day is :friday and (@parties.size + 1) % 3 == 0 {
+        mood = :hurried
+        order.sort_by(dish => Int(dish))
+        order.truncate(2)
+      }
+
+      @parties.push(Party { table, seated_at: @now, mood, ordered: order, awaited: order })
     }
   }
 }
@@ -192,7 +199,8 @@ fn Model.serve(edit self, basket: Basket) -> Bool {
   party.first_served_at = first
   if party.awaited.is_empty() {
     spread = @now - first
-    var tip = 2 * party.bill * (120 - spread.clamp(50, 120)) / 70
+    multiple = if party.mood is :hurried { 4 } else { 2 }
+    var tip = multiple * party.bill * (120 - spread.clamp(50, 120)) / 70
     var outcome: Outcome = if spread <= 50 { :together } else { :apart }
     if party.had_spoiled_dish { (tip, outcome) = (0, :spoiled) }
     party.departure = Departure { at: @now, outcome, tip }

@@ -3,7 +3,7 @@
 import random
 import ./basket { Dish }
 import ./day { Day }
-import ./dining { Room, served_in_turn }
+import ./dining { Mood, Room, served_in_turn }
 import ./kitchen { Command, Kitchen }
 
 pub const ticks_per_second = 10
@@ -14,7 +14,10 @@ pub fn closing_time(day: Day) -> Int { day.open_seconds * ticks_per_second }
 // Picks a shift's parties and their orders.
 pub type Seed = u32
 
-data Arrival { at: Size, order: List<Dish> }
+data Arrival { at: Size, order: List<Dish>, mood: Mood = :relaxed }
+
+// A party in a hurry keeps only the two lowest-numbered dishes of its order.
+fn Arrival.hurried(self) -> Arrival { Arrival { at: @at, order: copy @order[..2], mood: :hurried } }
 
 // Parties come faster than one wok can feed them, and their orders grow as the shift goes on.
 fn plan_rush(day: Day, seed: Seed) -> List<Arrival> {
@@ -27,7 +30,11 @@ fn plan_rush(day: Day, seed: Seed) -> List<Arrival> {
     }
 
     order = draw_order(day, size, edit rng).sorted_by(dish => Int(dish))
-    arrivals.push(Arrival { at, order })
+    arrival = Arrival { at, order }
+
+    // Parties sit down in the order that they arrive.
+    is_hurried = day is :friday and arrivals.size % 3 == 2
+    arrivals.push(if is_hurried { arrival.hurried() } else { arrival })
     at += rng.between(5, 11) * ticks_per_second
   }
 
@@ -39,7 +46,7 @@ fn draw_order(day: Day, size: Size, edit rng: random.Rng) -> List<Dish> {
   match day {
     :monday => rng.sample(day.menu(), 2)
     :tuesday => rng.sample(day.menu(), min(size, 3))
-    :wednesday | :thursday => rng.sample(day.menu(), size)
+    :wednesday | :thursday | :friday => rng.sample(day.menu(), size)
   }
 }
 
@@ -119,5 +126,7 @@ pub fn Shift.tick(edit self) {
 }
 
 fn Shift.seat_arrivals(edit self) {
-  while @queue_size() > 0 and @room.seat(@unseated[0].order, @now) { _ = @unseated.remove(0) }
+  while @queue_size() > 0 and @room.seat(@unseated[0].order, @now, @unseated[0].mood) {
+    _ = @unseated.remove(0)
+  }
 }

@@ -24,6 +24,16 @@ test "a seed gives Thursday the same parties as Wednesday" (seed: Seed) {
   expect plan_rush(:thursday, seed) == plan_rush(:wednesday, seed)
 }
 
+test "a seed gives Friday the same parties too, but every third is in a hurry" (seed: Seed) {
+  (friday, wednesday) = (plan_rush(:friday, seed), plan_rush(:wednesday, seed))
+  expect friday.size == wednesday.size and wednesday.all(arrival => arrival.mood is :relaxed)
+  for index, usual in wednesday {
+    lowest = Dish.all.filter(dish => usual.order.has(dish))[..2]
+    hurried = Arrival { at: usual.at, order: copy lowest, mood: :hurried }
+    expect friday[index] == if (index + 1) % 3 == 0 { hurried } else { usual }
+  }
+}
+
 test "the first party is seated as the doors open" (day: Day, seed: Seed) {
   expect Shift.new(day, seed).room.parties.size == 1
 }
@@ -35,7 +45,7 @@ test "with no cook, every party walks out and the shift still ends" {
     if shift.now == model.closing(shift.day) - 1 { expect shift.queue_size() > 0 }
   }
 
-  expect shift.now <= model.closing(shift.day) + dining.patience_ticks + 30
+  expect shift.now <= model.closing(shift.day) + 750 + 30
   expect shift.room.parties.all(party => party.departure?.outcome == :walked_out)
   expect shift.room.parties.all(party => party.seated_at < model.closing(shift.day))
   expect shift.room.takings() == 0 and shift.queue_size() == 0
@@ -87,10 +97,9 @@ test "under any commands, each dish that's served goes to the longest wait for i
 type Twins { shift: Shift, model: Model }
 
 fn Twins.new(day: Day, seed: Seed) -> Twins {
-  var model = Model {
-    day,
-    line: plan_rush(day, seed).map(arrival => (Int(arrival.at), copy arrival.order)),
-  }
+  // The model works out for itself who's in a hurry, and what they keep of their order.
+  rush = plan_rush(if day is :friday { :wednesday } else { day }, seed)
+  var model = Model { day, line: rush.map(arrival => (Int(arrival.at), copy arrival.order)) }
 
   model.seat()
   Twins { shift: Shift.new(day, seed), model }

@@ -592,3 +592,39 @@ test "the key of a dish that's off the menu says so, and lifts nothing" {
   expect player.screen().contains("Dish {key} is off the menu today.")
   expect after.tower == before.tower and after.queued == before.queued
 }
+
+// A table's rows, without the tower beside them.
+fn Player.table(edit self, table: dining.Table) -> Text {
+  rows = @screen().lines()[2 + 4 * Int(table)..][..3]
+  rows.map(row => row.pad_end(80).char_list()[46..].map(it => "{it}").join("")).join("\n")
+}
+
+test "on Friday the third party is in a hurry, and walks out after 45 seconds" {
+  var player = Player.at_work(:friday)
+  player.wait_until(14900ms)
+  expect player.table(:c).contains("free") and not player.screen().contains("hurry")
+  player.wait_until(15s)
+  expect ["hurry", " 45s ", "Siu mai", "Lotus rice"].all(text => player.table(:c).contains(text))
+  player.press_at(40s, "6")
+  expect player.row_with("▶").contains("23s! C ")
+  player.wait_until(59900ms)
+  expect player.table(:c).starts_with(" C   1s ")
+  player.wait_until(60s)
+  expect player.table(:c).contains("Walked out!")
+  player.wait_until(63s)
+  expect player.table(:c).starts_with(" C  75s ") and not player.table(:c).contains("hurry")
+}
+
+test "a party in a hurry tips four times its bill, and less if its dishes come apart" {
+  (first, last, farewell) =
+    each((54s, 55s, "All together! $16 + $64 tip"), (52s, 59s, "Bit by bit: $16 + $45 tip"))
+  var player = Player.at_work(:friday)
+  player.press_at(15s, "3")
+  player.press_at(30s, "\r")
+  expect player.screen().contains("Siu mai to table B")
+  player.press_at(31s, "6")
+  player.press_at(31400ms, "3")
+  player.press_at(first, "\r")
+  player.press_at(last, "\r")
+  expect player.table(:c).contains(farewell)
+}
