@@ -63,12 +63,12 @@ fn moves(from: Int, to: Int) -> List<Command> {
   List.filled((to - from).abs(), if to > from { Command.up } else { Command.down })
 }
 
-// The slowest dish that isn't cooking yet, for the party that has waited longest.
+// The slowest dish that has a basket still to be started, for the party that has waited longest.
 fn next_dish(game: Shift, prospects: [Prospect]) -> Dish? {
   for party in game.room.parties {
     for dish in party.awaited.reversed() {
-      is_cooking = prospects.any(it => it.dish == dish and it.table == party.table)
-      if party.awaits(dish) and not is_cooking { return dish }
+      cooking = forecast.meant_for(prospects, party.table, dish)
+      if party.needs(dish) > cooking.size { return dish }
     }
   }
 

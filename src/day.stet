@@ -11,6 +11,7 @@ pub table Day | table_count: Size | dish_count: Size | open_seconds: Size | wok_
   wednesday   | 4                 | 6                | 180                | 100
   thursday    | 4                 | 6                | 180                | 150
   friday      | 4                 | 6                | 180                | 100
+  saturday    | 4                 | 6                | 180                | 100
 }
 
 pub fn Day.title(self) -> Text { @name[..1].upper_ascii() + @name[1..] }
@@ -26,6 +27,7 @@ table five_star_figure(day: Day) -> Int {
   :wednesday => 600
   :thursday  => 840
   :friday    => 600
+  :saturday  => 480
 }
 
 // The takings that earn each star, from the first to the fifth.

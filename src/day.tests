@@ -5,6 +5,7 @@ test "each star is earned at its own figure" {
     (Day.wednesday, [100, 240, 360, 480, 600]),
     (Day.thursday, [140, 336, 504, 672, 840]),
     (Day.friday, [100, 240, 360, 480, 600]),
+    (Day.saturday, [80, 192, 288, 384, 480]),
   )
   for stars, takings in figures {
     expect day.stars(takings - 1) == stars and day.stars(takings) == stars + 1

@@ -31,6 +31,7 @@ pub data Party {
   table: Table,
   seated_at: Size,
   mood: Mood,
+  // A doubled dish is listed twice.
   ordered: List<Dish>,
   // The part of the order that hasn't been served.
   awaited: List<Dish>,
@@ -46,6 +47,11 @@ pub fn Party.awaits(self, dish: Dish) -> Bool {
   claim result == (@departure is none and any wanted in @awaited { wanted == dish })
 
   @departure is none and @awaited.has(dish)
+}
+
+// How many baskets of this dish the party is waiting for.
+pub fn Party.needs(self, dish: Dish) -> Size {
+  if @departure is none { @awaited.count(it => it == dish) } else { 0 }
 }
 
 pub fn Party.leaves_at(self) -> Int { @seated_at + @mood.patience_ticks }

@@ -112,3 +112,11 @@ test "a party in a hurry waits its turn, and doesn't tip for a spoiled dish" {
   expect room.serve(finished(:pork_bun), 10) == :a and room.serve(each(spoiled_buns), 11) == :b
   expect room.parties[1].departure == Departure { at: 11, outcome: :spoiled, tip: 0 }
 }
+
+test "a party keeps its turn for a doubled dish until it has both, and pays for both" {
+  var room = room_with([[:har_gow, :har_gow, :siu_mai], [:har_gow]])
+  expect room.serve(finished(:har_gow), 10) == :a and room.serve(finished(:siu_mai), 11) == :a
+  expect room.parties[0].departure is none
+  expect room.serve(finished(:har_gow), 12) == :a and room.serve(finished(:har_gow), 13) == :b
+  expect room.parties[0].departure == Departure { at: 12, outcome: :together, tip: 28 }
+}

@@ -1,6 +1,5 @@
 // Draws the tables: what each party ordered, when it will be ready, and how long they'll wait.
 import extra/tui { Frame, Style }
-import ./basket { Dish }
 import ./dining { Departure, Party, Room, Table }
 import ./forecast { Prospect }
 import ./paint { bold, ink }
@@ -32,7 +31,7 @@ pub fn draw(room: Room, prospects: [Prospect], now: Size) -> Frame {
     if party.mood is :hurried { frame.put(0, y + 2, "In a hurry", bold(paint.flame)) }
     for place, dish in party.ordered {
       (x, row) = (place % 2 * 17, y + 1 + place / 2)
-      (status, style) = dish_status(party, dish, prospects)
+      (status, style) = dish_status(party, place, prospects)
       frame.put(x, row, "{paint.digit(dish)} {dish.title} {status}", style)
     }
   }
@@ -81,12 +80,15 @@ fn draw_farewell(edit frame: Frame, y: Int, party: Party, departure: Departure) 
 }
 
 // A dish that nobody has started is the brightest, since it's the player's next job.
-fn dish_status(party: Party, dish: Dish, prospects: [Prospect]) -> (Text, Style) {
-  if not party.awaited.has(dish) { return ("✓", ink(paint.gray)) }
+fn dish_status(party: Party, place: Size, prospects: [Prospect]) -> (Text, Style) {
+  // A doubled dish's entries are served in order, so those that are still awaited are the last.
+  dish = party.ordered[place]
+  turn = party.awaited.count(it => it == dish) - party.ordered[place..].count(it => it == dish)
+  if turn < 0 { return ("✓", ink(paint.gray)) }
   if party.departure is not none { return ("✗", ink(paint.red)) }
 
-  prospect = prospects.first_where(it => it.dish == dish and it.table == party.table)
-    else return ("", bold(paint.white))
+  prospect =
+    forecast.meant_for(prospects, party.table, dish).get(turn) else return ("", bold(paint.white))
   if prospect.ready_in == 0 { return ("now", bold(paint.jade)) }
   if prospect.is_late {
     return ("{paint.countdown(prospect.ready_in)}!", bold(paint.red))

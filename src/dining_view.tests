@@ -1,4 +1,4 @@
-import ./basket { Basket }
+import ./basket { Basket, Dish }
 
 fn finished(dish: Dish) -> Basket { Basket { dish, chill: 0, cooked: dish.cooking } }
 
@@ -64,4 +64,33 @@ test "a party in a hurry says so, and its patience bar runs down from full in 45
   (now, patience) = each((0, " A  45s ━━━━━━━━━━━"), (300, " A  15s ━━━━"))
   lines = shown(room, [], now).lines()
   expect lines[0].trim_end() == patience and lines[2].trim_end() == "In a hurry"
+}
+
+fn room_with_doubled_dish() -> Room {
+  var room = Room.new()
+  expect room.seat([:rice_roll, :rice_roll, :har_gow], 0)
+  room
+}
+
+test "each entry of a doubled dish has its own countdown or late mark, the soonest first" {
+  (fresh, ready) = (Basket.new(:rice_roll), finished(:rice_roll))
+  started = Basket { dish: :rice_roll, chill: 0, cooked: 260 }
+  cases: List<(List<Basket>, Size, Str)> = [
+    ([fresh], 0, "1 Rice roll 8s   1 Rice roll"),
+    ([started, fresh], 0, "1 Rice roll 3s   1 Rice roll 8s"),
+    ([started, fresh], 700, "1 Rice roll 3s   1 Rice roll 8s!"),
+    ([fresh, ready], 0, "1 Rice roll now  1 Rice roll 8s"),
+  ]
+  for (stack, now, entries) in cases {
+    expect shown(room_with_doubled_dish(), stack, now).lines()[1].trim_end() == entries
+  }
+}
+
+test "one basket of a doubled dish checks off only one entry" {
+  var room = room_with_doubled_dish()
+  _ = room.serve(finished(:rice_roll), 100)
+  expect shown(room, [], 100).lines()[1].trim_end() == "1 Rice roll ✓    1 Rice roll"
+  expect shown(room, [Basket.new(:rice_roll)], 100).contains("1 Rice roll ✓    1 Rice roll 8s")
+  room.lose_impatient(750)
+  expect shown(room, [], 750).contains("1 Rice roll ✓    1 Rice roll ✗")
 }

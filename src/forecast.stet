@@ -67,10 +67,15 @@ pub fn prospects(
   result
 }
 
+// The baskets of this dish that should go to this table, the soonest first.
+pub fn meant_for(prospects: [Prospect], table: Table, dish: Dish) -> List<Prospect> {
+  prospects.filter(it => it.dish == dish and it.table == table).sorted_by(it => wait(it.ready_in))
+}
+
 // A basket with no ready time is taken to finish just beyond the horizon.
 fn wait(ready_in: Size?) -> Int { ready_in else horizon + 1 }
 
 // How many more baskets of this dish the seated parties need.
 pub fn shortfall(dish: Dish, stack: [Basket], room: Room) -> Int {
-  max(room.parties.count(party => party.awaits(dish)) - stack.count(it => it.dish == dish), 0)
+  max(room.parties.sum(party => party.needs(dish)) - stack.count(it => it.dish == dish), 0)
 }

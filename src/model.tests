@@ -194,7 +194,9 @@ fn Model.serve(edit self, basket: Basket) -> Bool {
   party.bill += paid
   party.had_spoiled_dish = party.had_spoiled_dish or is_spoiled
   @takings += paid
-  party.awaited.retain(dish => dish != basket.dish)
+  _ = party.awaited.remove(
+    party.awaited.find_last_where(it => it == basket.dish) else panic("it's awaited")
+  )
   first = party.first_served_at else @now
   party.first_served_at = first
   if party.awaited.is_empty() {

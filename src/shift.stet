@@ -47,6 +47,10 @@ fn draw_order(day: Day, size: Size, edit rng: random.Rng) -> List<Dish> {
     :monday => rng.sample(day.menu(), 2)
     :tuesday => rng.sample(day.menu(), min(size, 3))
     :wednesday | :thursday | :friday => rng.sample(day.menu(), size)
+    :saturday => {
+      dishes = rng.sample(day.menu(), 2)
+      [dishes[0], dishes[0], dishes[1]]
+    }
   }
 }
 

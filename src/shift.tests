@@ -9,6 +9,17 @@ test "every order has from two to the day's most different dishes, all on its me
   }
 }
 
+test "every order on Saturday is two of one dish and one of another" (seed: Seed) {
+  for arrival in plan_rush(:saturday, seed) {
+    expect arrival.order.size == 3 and Set.of(arrival.order).size == 2
+  }
+}
+
+test "any dish may be the doubled one" {
+  // An order is sorted, so its middle dish is one of the pair.
+  expect Set.of(plan_rush(:saturday, 1).map(arrival => arrival.order[1])) == Set.of(Dish.all)
+}
+
 test "a seed always gives the same rush, and another seed gives another" {
   day = each(Day.all)
   expect plan_rush(day, 7) == plan_rush(day, 7) and plan_rush(day, 7) != plan_rush(day, 8)
@@ -78,7 +89,8 @@ test "under any commands, each dish that's served goes to the longest wait for i
 
     for index, was in before {
       for dish in was.awaited {
-        if shift.room.parties[index].awaited.has(dish) { continue }
+        still_awaited = shift.room.parties[index].awaited.count(it => it == dish)
+        if still_awaited == was.awaited.count(it => it == dish) { continue }
         served += 1
         expect was.departure is none
         for other in shift.room.parties {

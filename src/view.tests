@@ -628,3 +628,36 @@ test "a party in a hurry tips four times its bill, and less if its dishes come a
   player.press_at(last, "\r")
   expect player.table(:c).contains(farewell)
 }
+
+// What the menu says under this dish.
+fn Player.menu_note(edit self, dish: Dish) -> Text {
+  @screen().lines()[21].pad_end(80)[1 + 13 * Int(dish)..][..13]
+}
+
+fn Player.wait_for_marked(edit self) {
+  while @app.shift.kitchen.tower.marked()?.is_finished() != true { @app.tick() }
+}
+
+test "on Saturday, both baskets of a doubled dish go to the table that has waited longest" {
+  var contests = 0
+  for seed in 1..=12 {
+    var player = Player.at_work(:saturday, Seed(seed))
+    dish = player.app.shift.room.parties[0].ordered[1]
+    expect player.table(:a).count(dish.title) == 2 and player.menu_note(dish).contains("need 2")
+    player.press("{paint.digit(dish)}")
+    expect player.menu_note(dish).contains("need 1")
+    words = player.table(:a).lines()[1..].join(" ").words().map(word => Text() + word)
+    expect words.count(word => word.ends_with("s") and word[0].is_digit()) == 1
+
+    player.wait_for_marked()
+    player.press("\r")
+    expect player.table(:a).count("✓") == 1
+    player.press("{paint.digit(dish)}")
+    player.wait_for_marked()
+    if player.app.shift.room.parties[1].awaits(dish) { contests += 1 }
+    player.press("\r")
+    expect player.table(:a).count("{dish.title} ✓") == 2
+  }
+
+  expect contests > 0
+}
