@@ -99,3 +99,21 @@ test "a seed seats the parties that it always has" {
     == "0A45 90B35 150C36 230D156 320A134 411B35 578C23 806D126 894A234 1063B123 1123C245 "
       + "1316D1356 1444A1235 1516B356 1742C2456"
 }
+
+// This is a sample of slow/week_balance.stet, which plays 40 seeds.
+test "on every day a choice of heights can earn five stars, and from Tuesday it beats the top" {
+  set_time_limit(120s)
+  (day, cook) = each(
+    (Day.monday, Cook { placement: :to_finish_together, max_height: 4 }),
+    (Day.tuesday, Cook { placement: :to_finish_together, serving: :with_its_table, max_height: 4 }),
+    (Day.thursday, Cook { placement: :to_finish_together, max_height: 4 }),
+    (Day.friday, Cook { placement: :to_finish_together }),
+    (Day.saturday, Cook { placement: :to_finish_together, max_height: 4 }),
+  )
+  chooser = cooks.record(cook, day, seeds)
+  expect chooser.five_stars > 0
+  if day is :monday { return }
+  for piler in cooks.all_with(:on_top) {
+    expect chooser.takings > cooks.record(piler, day, seeds).takings
+  }
+}
