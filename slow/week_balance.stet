@@ -23,9 +23,11 @@ fn check(day: Day) -> Bool {
   Console.print(
     "{if is_met { "ok" } else { "FAILED" }}: {day.name}: the best who chooses heights averages "
       + "${best.takings / seeds.size}, {best.five_stars} with five stars, "
-      + "and the best on top ${on_top / seeds.size}",
+      + "and the best on top ${on_top / seeds.size}"
   )
   is_met
 }
 
-fn main() -> u8 { if Day.all.count(check) == Day.all.size { 0 } else { 1 } }
+fn main() -> u8 {
+  if Day.all.count(check) == Day.all.size { 0 } else { 1 }
+}

@@ -37,3 +37,8 @@ fn Day.star_figures(self) -> [Int; 5] {
 }
 
 pub fn Day.stars(self, takings: Int) -> Size { @star_figures().count(figure => takings >= figure) }
+
+// The dollars that these takings lack for another star, or none if they earn all five.
+pub fn Day.missing_for_next_star(self, takings: Int) -> Int? {
+  @star_figures().first_where(figure => takings < figure).map(figure => figure - takings)
+}

@@ -9,6 +9,8 @@ test "each star is earned at its own figure" {
   )
   for stars, takings in figures {
     expect day.stars(takings - 1) == stars and day.stars(takings) == stars + 1
+    expect day.missing_for_next_star(takings - 1) == 1
+    expect day.missing_for_next_star(takings) == figures.get(stars + 1).map(next => next - takings)
   }
 
   expect day.stars(0) == 0 and day.stars(900) == 5

@@ -71,17 +71,16 @@ pub fn results(game: Shift, best: Int) -> Frame {
   (room, kitchen) = (game.room, game.kitchen)
   stars = game.day.stars(room.takings())
   put_centered(edit frame, 5, "${room.takings()}", bold(paint.gold))
-  put_centered(
-    edit frame,
-    6,
-    "{"★ ".repeat(stars)}{"☆ ".repeat(5 - stars)}".trim(),
-    ink(paint.gold),
-  )
+  put_centered(edit frame, 6, star_row(stars), ink(paint.gold))
   put_centered(edit frame, 7, ranks[stars], bold(paint.white))
+  if game.day.missing_for_next_star(room.takings()) is some(missing) {
+    put_centered(edit frame, 8, "${missing} was missing for the next star.", ink(paint.white))
+  }
+
   lines: List<(Text, Text)> = [
     ("Dishes sold", "${room.sales()}"),
     ("Tips", "${room.tips()}"),
-    ("Best shift so far", "${best}"),
+    ("Best {game.day.title()} so far", "${best}"),
     ("", ""),
     ("Tables served together", "{parties_that_left(game, :together)}"),
     ("Tables served bit by bit", "{parties_that_left(game, :apart)}"),
@@ -94,14 +93,16 @@ pub fn results(game: Shift, best: Int) -> Frame {
   ]
 
   for row, (label, value) in lines {
-    frame.put(21, 9 + row, label, ink(paint.gray))
-    frame.put(50, 9 + row, value.pad_start(9), ink(paint.white))
+    frame.put(21, 10 + row, label, ink(paint.gray))
+    frame.put(50, 10 + row, value.pad_start(9), ink(paint.white))
   }
 
   again = "play rush {game.seed} again"
-  paint.put_keys(edit frame, height - 2, [("n", "new rush"), ("r", again[..]), ("q", "quit")])
+  paint.put_keys(edit frame, height - 1, [("n", "new rush"), ("r", again[..]), ("q", "quit")])
   frame
 }
+
+fn star_row(stars: Size) -> Text { "{"★ ".repeat(stars)}{"☆ ".repeat(5 - stars)}".trim() }
 
 fn parties_that_left(game: Shift, outcome: Outcome) -> Int {
   game.room.parties.count(party => party.departure?.outcome == outcome)

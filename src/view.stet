@@ -88,6 +88,6 @@ fn draw_stage(app: App, height: Size) -> Frame {
       pages.instructions("THE STEAMER TOWER", day, [("Enter", "open the doors"), ("q", "quit")])
     :playing => shift_view.draw(app.shift, height)
     :paused => pages.instructions("PAUSED", day, [("Enter", "carry on"), ("q", "quit")])
-    :results => pages.results(app.shift, app.best)
+    :results => pages.results(app.shift, app.week.best(day))
   }
 }

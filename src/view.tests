@@ -2,6 +2,7 @@
 
 import ./app { Phase }
 import ./balance
+import ./cooks { Cook }
 import ./day { Day }
 import ./dining
 
@@ -472,14 +473,14 @@ test "the results stay up until the player chooses another shift" {
   player.finish_shift()
   player.press("\r 1")
   expect player.row_with("Dishes sold").contains("${dish.price}")
-  expect player.row_with("Best shift").contains("${dish.price}")
+  expect player.row_with("Best Wednesday").contains("${dish.price}")
   expect player.screen().contains("play rush 1 again")
 
   player.press("r")
   expect player.screen().contains("Doors close in 3:00")
   expect player.app.shift.seed == 1 and player.app.shift.room.takings() == 0
   player.finish_shift()
-  expect player.row_with("Best shift").contains("${dish.price}")
+  expect player.row_with("Best Wednesday").contains("${dish.price}")
   player.press("n")
   expect player.app.phase is :playing and player.app.shift.now == 0
   expect player.app.shift.seed != 1
@@ -498,8 +499,9 @@ test "each figure in the results is the one that its label names" {
   expect 0 < tips < sales < 240 <= sales + tips < 360 and Set.of(counts).size == 4
   expect player.figure("Dishes sold") == "${sales}" and player.figure("Tips") == "${tips}"
   expect player.row_with("$").trim() == "${sales + tips}"
-  expect player.figure("Best shift so far") == "${sales + tips}"
+  expect player.figure("Best Wednesday so far") == "${sales + tips}"
   expect player.row_with("★").trim() == "★ ★ ☆ ☆ ☆"
+  expect player.row_with("missing").trim() == "${360 - sales - tips} was missing for the next star."
   expect player.figure("Tables served together") == "{counts[0]}"
   expect player.figure("Tables served bit by bit") == "{counts[1]}"
   expect player.figure("Tables served soggy or cold") == "{counts[2]}"
@@ -660,4 +662,11 @@ test "on Saturday, both baskets of a doubled dish go to the table that has waite
   }
 
   expect contests > 0
+}
+
+test "with five stars, nothing is missing" {
+  var player = Player.at_work()
+  player.app.shift = cooks.play(Cook { placement: :to_finish_together }, :wednesday, 1)
+  player.wait(1)
+  expect player.row_with("★").trim() == "★ ★ ★ ★ ★" and not player.screen().contains("missing")
 }
