@@ -1,18 +1,57 @@
-// The state of the program, apart from the screen: the shift, and whether it's running.
+// The state of the program, apart from the screen: the week, the shift, and whether it's running.
 import ./day { Day }
 import ./shift { Seed, Shift }
 import ./week { Week, keeps_progress }
 
-pub type Phase = welcome | playing | paused | results
+pub type Phase = choosing_day | welcome | playing | paused | results
 
 pub type App {
   pub shift: Shift,
   pub readonly phase: Phase = :welcome,
   pub readonly week: Week = Week.new(),
+  // Practice stays on one day, which may be a locked one.
+  pub readonly is_practice: Bool,
+  // The day that's marked on the week page.
+  pub readonly marked_day: Day = :monday,
+  // The day that the last finished shift opened.
+  pub readonly opened_day: Day? = none,
 }
+  claim @week.is_open(@marked_day)
   claim every method { keeps_progress(old @week, @week) }
 
-pub fn App.new(day: Day, seed: Seed) -> App { App { shift: Shift.new(day, seed) } }
+pub fn App.practice(day: Day, seed: Seed) -> App {
+  App { shift: Shift.new(day, seed), is_practice: true }
+}
+
+pub fn App.for_week(week: Week) -> App {
+  // This shift is never played, since choosing a day replaces it.
+  var app = App { shift: Shift.new(:monday, 0), week, is_practice: false }
+  app.show_week()
+  app
+}
+
+// Gives up any shift that's under way.
+pub fn App.show_week(edit self) {
+  if @is_practice { return }
+  @phase = :choosing_day
+  @marked_day = @week.last_open_day()
+}
+
+pub fn App.mark_earlier_day(edit self) {
+  @marked_day = Day.all[..Int(@marked_day)].last_where(day => @week.is_open(day)) else return
+}
+
+pub fn App.mark_later_day(edit self) {
+  @marked_day = Day.all[Int(@marked_day) + 1..].first_where(day => @week.is_open(day)) else return
+}
+
+pub fn App.choose_marked_day(edit self, seed: Seed) {
+  // The week page never starts a locked day.
+  claim @week.is_open(@shift.day)
+
+  @shift = Shift.new(@marked_day, seed)
+  @phase = :welcome
+}
 
 pub fn App.resume(edit self) {
   if @phase is :welcome | :paused { @phase = :playing }
@@ -43,6 +82,7 @@ pub fn App.tick(edit self) {
   @shift.tick()
   if @shift.is_over() {
     @phase = :results
-    _ = @week.record(@shift.day, @shift.room.takings())
+    opened = @week.record(@shift.day, @shift.room.takings())
+    if not @is_practice { @opened_day = opened }
   }
 }

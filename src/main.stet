@@ -10,11 +10,12 @@ import ./app { App }
 import ./day { Day }
 import ./shift { Seed }
 import ./view
+import ./week { Week }
 
 // Serve a dim sum rush from one towering stack of baskets.
 data Options {
-  day: Day?,    // practice this day
-  seed: Seed?,  // play the rush with this number
+  day: Day?,    // practice this day, even if it's locked
+  seed: Seed?,  // practice the rush with this number
 }
 
 Options is cli.Cli { day as "--day DAY", seed as "--seed N" }
@@ -38,9 +39,14 @@ fn run_on_screen(edit app: App) -> ui.Ending {
   ending
 }
 
+fn start(options: Options) -> App {
+  if options.day is none and options.seed is none { return App.for_week(Week.new()) }
+  App.practice(options.day else :wednesday, options.seed else view.fresh_seed())
+}
+
 fn main() -> u8 {
   options = cli.read<Options>("steamer-tower") catch e { return cli.report(e) }
-  var app = App.new(options.day else :wednesday, options.seed else view.fresh_seed())
+  var app = start(options)
   ending = run_on_screen(edit app) catch e {
     return io.report(1, "steamer-tower: can't use the terminal: {e}")
   }

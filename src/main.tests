@@ -13,7 +13,7 @@ with Env = FakeEnv.new(),
 test "q quits, and the terminal is put back" {
   // If the q were lost, the program would rightly keep running.
   run_as_written()
-  Stdin.after(1s, "\r1")
+  Stdin.after(1s, "\r\r1")
   Stdin.after(2s, "qq")
   expect main() == 0 and Terminal.mode is :normal
   expect Stdout.out.contains("Rice roll")
@@ -22,7 +22,7 @@ test "q quits, and the terminal is put back" {
 // A terminal sends Alt and a key as Esc and that key.
 test "Esc pauses even if another key follows at once" {
   run_as_written()
-  Stdin.after(1s, "\r")
+  Stdin.after(1s, "\r\r")
   Stdin.after(2s, "\x1b" + each("1", "j", "c", "\x7f", "\x1b[A"))
   Stdin.after(3s, "\x03")
   expect main() == 130 and Stdout.out.contains("PAUSED")

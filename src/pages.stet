@@ -1,9 +1,10 @@
-// The screens around a shift: how to play, and how it went.
+// The screens around a shift: the week, how to play, and how it went.
 import extra/tui { Frame }
 import ./day { Day }
 import ./dining { Outcome }
 import ./paint { bold, ink, put_centered }
 import ./shift { Shift }
+import ./week { Week }
 
 const width = 80
 const height = 24
@@ -19,6 +20,15 @@ const rules = [
   "Pick heights that make the countdowns match. A countdown with ! is late:",
   "at that pace, its table will walk out before the dish is finished.",
 ]
+
+table summary(day: Day) -> Str {
+  :monday    => "Two tables, three dishes, 90 seconds"
+  :tuesday   => "Three tables, five dishes, two minutes"
+  :wednesday => "The usual rush: all tables and dishes"
+  :thursday  => "A fierce wok: 150 steam instead of 100"
+  :friday    => "Every third party is in a hurry: 45s, 4× tip"
+  :saturday  => "Orders are two of one dish, one of another"
+}
 
 fn controls(day: Day) -> List<(Text, Text)> {
   [
@@ -53,8 +63,31 @@ fn page(title: Str) -> Frame {
   frame
 }
 
+pub fn week_page(progress: Week, marked: Day) -> Frame {
+  var frame = page("A WEEK AT THE TEAHOUSE")
+  for index, day in Day.all {
+    y = 6 + 2 * index
+    is_open = progress.is_open(day)
+    if day == marked { frame.put(1, y, "▶", bold(paint.gold)) }
+    frame.put(3, y, day.title(), if is_open { bold(paint.white) } else { ink(paint.gray) })
+    frame.put(14, y, summary(day), ink(paint.gray))
+    if is_open {
+      best = progress.best(day)
+      frame.put(59, y, "${best}".pad_start(7), ink(paint.white))
+      frame.put(69, y, star_row(day.stars(best)), ink(paint.gold))
+    } else {
+      frame.put(69, y, "locked", ink(paint.gray))
+    }
+  }
+
+  put_centered(edit frame, 19, "Two stars open the next day.", ink(paint.gray))
+  paint.put_keys(edit frame, height - 1, [("↑↓", "choose a day"), ("Enter", "play"), ("q", "quit")])
+  frame
+}
+
 pub fn instructions(title: Str, day: Day, keys: [(Str, Str)]) -> Frame {
   var frame = page(title)
+  put_centered(edit frame, 4, "{day.title()} · {summary(day)}", bold(paint.gold))
   for row, line in rules { frame.put(4, 5 + row, line, ink(paint.white)) }
   top = 6 + rules.size
   for row, (key, action) in controls(day) {
@@ -66,17 +99,14 @@ pub fn instructions(title: Str, day: Day, keys: [(Str, Str)]) -> Frame {
   frame
 }
 
-pub fn results(game: Shift, best: Int) -> Frame {
+pub fn results(game: Shift, best: Int, opened: Day?, exits: [(Str, Str)]) -> Frame {
   var frame = page("THE SHIFT IS OVER")
   (room, kitchen) = (game.room, game.kitchen)
   stars = game.day.stars(room.takings())
   put_centered(edit frame, 5, "${room.takings()}", bold(paint.gold))
   put_centered(edit frame, 6, star_row(stars), ink(paint.gold))
   put_centered(edit frame, 7, ranks[stars], bold(paint.white))
-  if game.day.missing_for_next_star(room.takings()) is some(missing) {
-    put_centered(edit frame, 8, "${missing} was missing for the next star.", ink(paint.white))
-  }
-
+  put_centered(edit frame, 8, progress_note(game, opened), ink(paint.white))
   lines: List<(Text, Text)> = [
     ("Dishes sold", "${room.sales()}"),
     ("Tips", "${room.tips()}"),
@@ -98,8 +128,18 @@ pub fn results(game: Shift, best: Int) -> Frame {
   }
 
   again = "play rush {game.seed} again"
-  paint.put_keys(edit frame, height - 1, [("n", "new rush"), ("r", again[..]), ("q", "quit")])
+  paint.put_keys(edit frame, height - 1, [("n", "new rush"), ("r", again[..])] + exits)
   frame
+}
+
+fn progress_note(game: Shift, opened: Day?) -> Text {
+  var sentences = List<Text>()
+  if opened is some(day) { sentences.push("{day.title()} has opened!") }
+  if game.day.missing_for_next_star(game.room.takings()) is some(missing) {
+    sentences.push("${missing} was missing for the next star.")
+  }
+
+  sentences.join(" ")
 }
 
 fn star_row(stars: Size) -> Text { "{"★ ".repeat(stars)}{"☆ ".repeat(5 - stars)}".trim() }

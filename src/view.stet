@@ -47,15 +47,23 @@ pub fn show(edit app: App) {
 
 fn handle_events(edit app: App) {
   match app.phase {
+    :choosing_day => {
+      if is_any_pressed(command_keys(:up)) { app.mark_earlier_day() }
+      if is_any_pressed(command_keys(:down)) { app.mark_later_day() }
+      if ui.is_pressed(:enter) { app.choose_marked_day(fresh_seed()) }
+      if ui.is_pressed(:char('q')) { ui.quit() }
+    }
     :playing => handle_play(edit app)
     :welcome | :paused => {
       if is_any_pressed([:enter, :char(' '), :char('p')]) { app.resume() }
+      if ui.is_pressed(:char('w')) { app.show_week() }
       if ui.is_pressed(:char('q')) { ui.quit() }
     }
     // Enter and Space do nothing here, since the player may still be pressing them.
     :results => {
       if ui.is_pressed(:char('n')) { app.start_shift(fresh_seed()) }
       if ui.is_pressed(:char('r')) { app.start_shift(app.shift.seed) }
+      if ui.is_pressed(:char('w')) { app.show_week() }
       if ui.is_pressed(:char('q')) { ui.quit() }
     }
   }
@@ -83,11 +91,17 @@ pub fn fresh_seed() -> Seed { Seed(Random.below(100_000)) }
 
 fn draw_stage(app: App, height: Size) -> Frame {
   day = app.shift.day
+  exits: List<(Str, Str)> = if app.is_practice {
+    [("q", "quit")]
+  } else {
+    [("w", "the week"), ("q", "quit")]
+  }
+
   match app.phase {
-    :welcome =>
-      pages.instructions("THE STEAMER TOWER", day, [("Enter", "open the doors"), ("q", "quit")])
+    :choosing_day => pages.week_page(app.week, app.marked_day)
+    :welcome => pages.instructions("THE STEAMER TOWER", day, [("Enter", "open the doors")] + exits)
     :playing => shift_view.draw(app.shift, height)
-    :paused => pages.instructions("PAUSED", day, [("Enter", "carry on"), ("q", "quit")])
-    :results => pages.results(app.shift, app.week.best(day))
+    :paused => pages.instructions("PAUSED", day, [("Enter", "carry on")] + exits)
+    :results => pages.results(app.shift, app.week.best(day), app.opened_day, exits)
   }
 }

@@ -5,20 +5,31 @@ import ./balance
 import ./cooks { Cook }
 import ./day { Day }
 import ./dining
+import ./week { Week }
 
 const up = "\x1b[A"
 const down = "\x1b[B"
 
-type Player { app: App = App.new(:wednesday, 1), session: ui.Session = ui.Session.new((80, 24)) }
+type Player {
+  app: App = App.practice(:wednesday, 1),
+  session: ui.Session = ui.Session.new((80, 24)),
+}
 
 fn Player.screen(edit self) -> Text {
   @session.render((edit provider) => with ui.View = edit provider { show(edit @app) }).text()
 }
 
 fn Player.at_work(day: Day = :wednesday, seed: Seed = 1) -> Player {
-  var player = Player { app: App.new(day, seed) }
+  var player = Player { app: App.practice(day, seed) }
   player.press("\r")
   player
+}
+
+// On the week page, with these bests from Monday on.
+fn Player.with_bests(bests: [Int]) -> Player {
+  var progress = Week.new()
+  for index, best in bests { _ = progress.record(Day.all[index], best) }
+  Player { app: App.for_week(progress) }
 }
 
 fn Player.press(edit self, keys: Str) {
@@ -67,9 +78,13 @@ test "the digits add dishes, and the arrows choose the height" {
 // command does something, and no two do the same.
 fn Player.with_every_choice() -> Player {
   var player = Player.at_work()
-  player.press("123\r{down}")
-  player.wait(12)
+  player.set_up_every_choice()
   player
+}
+
+fn Player.set_up_every_choice(edit self) {
+  @press("123\r{down}")
+  @wait(12)
 }
 
 // These are README.md's keys. They're written out so as not to share a slip with `command_keys`.
@@ -109,9 +124,19 @@ test "a key does the same in either form that terminals send" {
   expect player.app != start and twin.app == player.app
 }
 
-fn Player.in_phase(phase: Phase) -> Player {
-  if phase is :welcome { return Player {} }
-  var player = Player.with_every_choice()
+// On Wednesday, with an open day on each side of it unless this is practice.
+fn Player.in_phase(phase: Phase, is_practice: Bool) -> Player {
+  var player = Player {}
+  if not is_practice {
+    player = Player.with_bests([270, 450, 600])
+    player.press(up)
+    if phase is :choosing_day { return player }
+    player.press("\r")
+  }
+
+  if phase is :welcome { return player }
+  player.press("\r")
+  player.set_up_every_choice()
   if phase is :paused { player.app.pause() }
   while player.app.phase != phase { player.app.tick() }
   player
@@ -119,15 +144,20 @@ fn Player.in_phase(phase: Phase) -> Player {
 
 // Where a key leads, or none if it quits.
 table phase_after(phase: Phase, key: Key) -> Phase? {
-  :playing            | :char('p') or :char('q') or :escape => :paused
-  _                   | :char('q')                          => none
-  :welcome or :paused | :enter or :char(' ') or :char('p')  => :playing
-  :results            | :char('n') or :char('r')            => :playing
-  _                   | _                                   => phase
+  :playing                        | :char('p') or :char('q') or :escape => :paused
+  _                               | :char('q')                          => none
+  :choosing_day                   | :enter                              => :welcome
+  :welcome or :paused or :results | :char('w')                          => :choosing_day
+  :welcome or :paused             | :enter or :char(' ') or :char('p')  => :playing
+  :results                        | :char('n') or :char('r')            => :playing
+  _                               | _                                   => phase
 }
 
 test "on each screen, only its own keys do anything" {
-  start = Player.in_phase(each(Phase.all)).app
+  (start_phase, is_practice) = (each(Phase.all), each(false, true))
+  if is_practice and start_phase is :choosing_day { return }  // Practice has no week page, or w.
+  start = Player.in_phase(start_phase, is_practice).app
+  marker_keys: List<Key> = [:up, :down, :char('k'), :char('j')]
   play_keys = "123456jkcx ".char_list().map(c => Key.char(c)) + [Key.up, :down, :enter]
   keys = List.filled_by(95, index => Key.char(Char(' ' + u8(index))))
     + [Key.up, :down, :left, :right, :enter, :escape, :tab, :backspace, :delete]
@@ -136,9 +166,14 @@ test "on each screen, only its own keys do anything" {
     player.session.send_event(:key(key, :plain))
     _ = player.screen()
     phase = if player.session.has_quit() { none } else { some(player.app.phase) }
-    expect phase == phase_after(start.phase, key)
+    is_ignored = is_practice and key == :char('w')
+    expect phase == if is_ignored { some(start.phase) } else { phase_after(start.phase, key) }
     if phase == start.phase {
-      expect (player.app != start) == (start.phase is :playing and play_keys.has(key))
+      expect (player.app != start) == match start.phase {
+        :playing => play_keys.has(key)
+        :choosing_day => marker_keys.has(key)
+        else => false
+      }
     }
   }
 }
@@ -524,7 +559,8 @@ test "the results count as soaked up just the heat that the baskets gained" {
 }
 
 test "any keys can be pressed on a screen of any size" (columns: u8, rows: u8, choices: List<u8>) {
-  var player = Player.at_work()
+  var player = if each(false, true) { Player.with_bests([900; 5]) } else { Player.at_work() }
+  _ = player.screen()
   for choice in choices.first_items(30) {
     events = player.session.active_events()
     player.session.send_event(events[choice % events.size])
@@ -574,7 +610,7 @@ test "Thursday's wok gives 150 units a tick" {
 test "a day shows only its own tables and dishes, and when its doors close" {
   (day, tables, dishes, time) =
     each((Day.monday, 2, 3, "1:30"), (Day.tuesday, 3, 5, "2:00"), (Day.wednesday, 4, 6, "3:00"))
-  var player = Player { app: App.new(day, Seed(each(1..=5))) }
+  var player = Player { app: App.practice(day, Seed(each(1..=5))) }
   expect player.screen().contains("1 - {dishes}")
   player.press("\r")
   screen = player.screen()
@@ -669,4 +705,88 @@ test "with five stars, nothing is missing" {
   player.app.shift = cooks.play(Cook { placement: :to_finish_together }, :wednesday, 1)
   player.wait(1)
   expect player.row_with("★").trim() == "★ ★ ★ ★ ★" and not player.screen().contains("missing")
+}
+
+// The end of a day's row on the week page, with single spaces.
+fn Player.standing(edit self, day: Day) -> Text {
+  cells = @row_with(day.title()).char_list()[59..]
+  cells.map(it => "{it}").join("").words().list().join(" ")
+}
+
+// Ends the shift that's under way as a scripted cook did, who took just these dollars.
+fn Player.finish_with(edit self, takings: Int) {
+  expect @app.phase is :playing
+  @app.shift = balance.shift_that_took(@app.shift.day, takings)
+  @wait(1)
+}
+
+test "the week page lists what's different about each day, and its best or that it's locked" {
+  var player = Player.with_bests([270, 200])
+  expect Day.all.map(day => player.standing(day))
+    == ["$270 ★ ★ ★ ★ ★", "$200 ★ ★ ☆ ☆ ☆", "$0 ☆ ☆ ☆ ☆ ☆", "locked", "locked", "locked"]
+  for index, words in ["Two tables", "Three tables", "usual", "150 steam", "hurry", "two of one"] {
+    expect player.row_with(Day.all[index].title()).contains(words)
+  }
+}
+
+test "the marker starts on the last open day, and moves only among the open ones" {
+  (earlier, later) = each((up, down), ("k", "j"))
+  var player = Player.with_bests([270, 0, 600])
+  expect player.row_with("▶").contains("Thursday")
+  moves = [
+    (later, "Thursday"),
+    (earlier, "Tuesday"),
+    (earlier, "Monday"),
+    (earlier, "Monday"),
+    (later, "Tuesday"),
+    (later, "Thursday"),
+  ]
+  for (key, title) in moves {
+    player.press(key)
+    expect player.row_with("▶").contains(title)
+  }
+}
+
+test "Enter shows the marked day's rules, and Enter again opens its doors" {
+  var player = Player.with_bests([900; 5])
+  player.press("k\r")
+  expect player.row_with("Friday").contains("in a hurry") and player.screen().contains("w the week")
+  player.press("\r")
+  expect player.row_with("Doors close in 3:00").contains("Friday")
+  player.press("pw")
+  expect player.row_with("▶").contains("Saturday")
+}
+
+test "two stars open the next day, and a worse or unfinished shift changes nothing" {
+  var player = Player.with_bests([])
+  expect player.screen().count("locked") == 5 and player.row_with("▶").contains("Monday")
+  player.press("\r\r")
+  player.finish_with(107)
+  expect player.row_with("missing").trim() == "$1 was missing for the next star."
+  player.press("w")
+  expect player.standing(:monday) == "$107 ★ ☆ ☆ ☆ ☆" and player.standing(:tuesday) == "locked"
+
+  player.press("\r\r")
+  player.finish_with(108)
+  expect player.row_with("missing").trim()
+    == "Tuesday has opened! $54 was missing for the next star."
+  player.press("n")
+  player.finish_with(60)
+  expect player.figure("Best Monday so far") == "$108"
+  expect player.row_with("missing").trim() == "$48 was missing for the next star."
+
+  // The pause comes before the tick that would end this shift.
+  player.press("r")
+  player.app.shift = balance.shift_that_took(:monday, 200)
+  expect player.score() == "$200"
+  player.press("pw")
+  player.wait(5)
+  expect player.standing(:monday) == "$108 ★ ★ ☆ ☆ ☆" and player.row_with("▶").contains("Tuesday")
+}
+
+test "practice opens no day, and doesn't offer the week" {
+  var player = Player.at_work(:monday)
+  player.finish_with(108)
+  expect player.figure("Best Monday so far") == "$108"
+  expect not player.screen().contains("opened") and not player.screen().contains("week")
 }

@@ -35,6 +35,12 @@ pub fn Week.is_open(self, day: Day) -> Bool {
   day_before.stars(@best(day_before)) >= stars_to_open_next
 }
 
+pub fn Week.last_open_day(self) -> Day {
+  claim @is_open(result) and every day: Day { Int(day) <= Int(result) or not @is_open(day) }
+
+  Day.all.last_where(day => @is_open(day)) else panic("Monday is always open")
+}
+
 // Counts a finished shift, and returns the day that it opened, if any.
 pub fn Week.record(edit self, day: Day, takings: Int) -> Day? {
   claim @best(day) == max((old self).best(day), takings)

@@ -29,11 +29,13 @@ fn main() {
   :started(child) = exec.start(program, options) else panic("it didn't start")
   terminal = Exec.stream(child, :input) else panic("it has no terminal")
   var screen = tui.Pane.new(80, 24, 0)
+  wait_for(terminal, edit screen, "▶ Monday")
+  terminal.add("\r".bytes)
   wait_for(terminal, edit screen, "open the doors")
   terminal.add("\r".bytes)
   wait_for(terminal, edit screen, "100 escaping")
-  terminal.add("6".bytes)
-  wait_for(terminal, edit screen, "▐ Lotus rice")
+  terminal.add("3".bytes)
+  wait_for(terminal, edit screen, "▐ Siu mai")
   terminal.add("q".bytes)
   wait_for(terminal, edit screen, "PAUSED")
   terminal.add("q".bytes)
