@@ -1,4 +1,5 @@
 // The player's progress: each day's best takings, and the days that those have opened.
+import json { Json }
 import ./day { Day }
 
 const stars_to_open_next = 2
@@ -8,6 +9,8 @@ type Dollars = Int where it >= 0
 // `bests` runs from Monday to Saturday, with 0 for a day that hasn't been played.
 pub type Week { bests: [Dollars; 6] }
   claim every method { keeps_progress(old self, self) }
+
+pub Week is Json { is_saved = true }
 
 // **A best never falls, and an open day never locks.**
 pub spec fn keeps_progress(before: Week, after: Week) -> Bool {
@@ -52,4 +55,11 @@ pub fn Week.record(edit self, day: Day, takings: Int) -> Day? {
   locked = Day.all.filter(it => not @is_open(it))
   @bests[Int(day)] = max(@best(day), takings)
   locked.first_where(it => @is_open(it))
+}
+
+// Takes the better of each day's two bests.
+pub fn Week.merge(edit self, other: Week) {
+  claim every day: Day { @best(day) == max((old self).best(day), other.best(day)) }
+
+  for index, best in other.bests { @bests[index] = max(@bests[index], best) }
 }
