@@ -15,6 +15,8 @@ pub type App {
   pub readonly marked_day: Day = :monday,
   // The day that the last finished shift opened.
   pub readonly opened_day: Day? = none,
+  // Whether the last try at saving failed.
+  pub readonly is_unsaved: Bool = false,
 }
   claim @week.is_open(@marked_day)
   claim every method { keeps_progress(old @week, @week) }
@@ -85,4 +87,10 @@ pub fn App.tick(edit self) {
     opened = @week.record(@shift.day, @shift.room.takings())
     if not @is_practice { @opened_day = opened }
   }
+}
+
+// `saved` is the week that's now in the file, with other games' bests, or none if saving failed.
+pub fn App.note_save(edit self, saved: Week?) {
+  @is_unsaved = saved is none
+  if saved is some(latest) { @week.merge(latest) }
 }

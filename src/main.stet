@@ -3,22 +3,27 @@
 // A game in which you serve a dim sum rush from one stack of steamer baskets.
 import cli
 import io
+import json
 import screen_io { ScreenIo }
+import settings
 import terminal
 import extra/term_ui as ui
 import ./app { App }
 import ./day { Day }
+import ./save
 import ./shift { Seed }
 import ./view
-import ./week { Week }
 
 // Serve a dim sum rush from one towering stack of baskets.
 data Options {
-  day: Day?,    // practice this day, even if it's locked
-  seed: Seed?,  // practice the rush with this number
-}
+  day: Day?,        // practice this day, even if it's locked
+  seed: Seed?,      // practice the rush with this number
+  save: cli.File?,  // keep the week in this file, and not in ~/.steamer-tower.json
+} where save is none or (day is none and seed is none), "--save can't be used with --day or --seed"
 
-Options is cli.Cli { day as "--day DAY", seed as "--seed N" }
+Options is cli.Cli {
+  day as "--day DAY", seed as "--seed N", save as "--save FILE"
+}
 
 // How long the program has to finish after a signal such as SIGTERM.
 const time_to_stop = 5s
@@ -27,10 +32,10 @@ const time_to_stop = 5s
 const ui_options = ui.Options { uses_alt: false }
 
 // Takes over the terminal, runs the view until it ends, and then puts the terminal back.
-fn run_on_screen(edit app: App) -> ui.Ending {
+fn run_on_screen(edit app: App, save_file: Path?) -> ui.Ending {
   (ending, received) = terminal.full_screen(time_to_stop, screen => with ScreenIo = screen.io() {
     ui.run(edit app, ui_options, (edit draft, edit provider) => with ui.View = edit provider {
-      view.show(edit draft)
+      view.show(edit draft, save_file)
     })
   })
 
@@ -39,15 +44,36 @@ fn run_on_screen(edit app: App) -> ui.Ending {
   ending
 }
 
-fn start(options: Options) -> App {
-  if options.day is none and options.seed is none { return App.for_week(Week.new()) }
-  App.practice(options.day else :wednesday, options.seed else view.fresh_seed())
+// Practice has none.
+fn choose_save_file(options: Options) -> Path? {
+  claim if succeeds {
+    (result is none) == (options.day is not none or options.seed is not none)
+  }
+
+  if options.day is not none or options.seed is not none { return none }
+  if options.save is some(file) { return file.path() }
+  in_home = settings.path("HOME/.steamer-tower.json")
+    else fail settings.invalid("HOME", "it isn't set, so name a save with --save FILE")
+  in_home
 }
 
 fn main() -> u8 {
   options = cli.read<Options>("steamer-tower") catch e { return cli.report(e) }
-  var app = start(options)
-  ending = run_on_screen(edit app) catch e {
+  save_file = choose_save_file(options) catch e { return io.report(2, "steamer-tower: {e}") }
+  var app = if save_file is some(file) {
+    progress = save.load(file) catch e {
+      return match e {
+        io.Error(error) => io.report(1, "steamer-tower: can't read the save: {error}")
+        json.Error(_) => io.report(1, "steamer-tower: {file} isn't a save that this game can read")
+      }
+    }
+
+    App.for_week(progress)
+  } else {
+    App.practice(options.day else :wednesday, options.seed else view.fresh_seed())
+  }
+
+  ending = run_on_screen(edit app, save_file) catch e {
     return io.report(1, "steamer-tower: can't use the terminal: {e}")
   }
 

@@ -1,9 +1,18 @@
 // These tests run the real main on a fake terminal. Time is simulated, so waiting takes no time.
 import sockets { FakeSignals }
-import system { FakeEnv, FakeLog, FakeStdin, FakeStdout }
+import system { FakeDisk, FakeEnv, FakeLog, FakeStdin, FakeStdout }
 import unix { FakeTerminal }
 
-with Env = FakeEnv.new(),
+const home_save = "/home/cook/.steamer-tower.json"
+
+fn disk_with_home() -> FakeDisk {
+  var disk = FakeDisk.new()
+  disk.folders["/home/cook"] = true
+  disk
+}
+
+with Env = FakeEnv { vars: Map.of_pairs([("HOME", "/home/cook")]) },
+  Fs, Disk, FileInfo, FileControl = disk_with_home(),
   Log = FakeLog.new(),
   Signals = FakeSignals.new(),
   Stdin = FakeStdin { input: [], stays_open: true },
@@ -71,4 +80,44 @@ test "--day picks the day, and --seed alone plays Wednesday" {
 test "an unknown day is refused" {
   Env.arguments = ["--day", each("sunday", "", "3")]
   expect main() == 2
+}
+
+test "a shift is saved as it ends, in the home or in the file that --save names" {
+  run_as_written()
+  has_option = each(false, true)
+  if has_option { Env.arguments = ["--save", "/home/cook/other"] }
+  Stdin.after(1s, "\r\r")
+  Stdin.after(4m, "\x03")
+  expect main() == 130
+  expect Fs.files.keys() == [if has_option { "/home/cook/other" } else { home_save }]
+}
+
+test "a save that can't be read is named and left as it is, and the screen isn't taken over" {
+  run_as_written()
+  Fs.files[home_save] = copy "hello".bytes
+  if each(false, true) { Fs.denied = [home_save] }
+  expect main() == 1 and Log.lines.any(line => line.contains(home_save))
+  expect Fs.files[home_save] == "hello".bytes and Stdout.out.is_empty()
+}
+
+test "practice takes no notice of a damaged save" {
+  run_as_written()
+  Fs.files[home_save] = copy "hello".bytes
+  Env.arguments = if each(true, false) { ["--seed", "1"] } else { ["--day", "monday"] }
+  Stdin.after(1s, "\r")
+  Stdin.after(5m, "q")
+  expect main() == 0 and Stdout.out.contains("THE SHIFT IS OVER")
+  expect Fs.files[home_save] == "hello".bytes and not Stdout.out.contains("Not saved")
+}
+
+test "--save is refused in practice" {
+  (option, value) = each(("--seed", "1"), ("--day", "monday"))
+  Env.arguments = ["--save", "week", option, value]
+  expect main() == 2 and Fs.files.is_empty()
+}
+
+test "with no home, the week needs --save" {
+  run_as_written()
+  Env.vars.clear()
+  expect main() == 2 and Log.lines.any(line => line.contains("--save FILE"))
 }

@@ -1,5 +1,6 @@
 // The screens around a shift: the week, how to play, and how it went.
 import extra/tui { Frame }
+import ./app { App }
 import ./day { Day }
 import ./dining { Outcome }
 import ./paint { bold, ink, put_centered }
@@ -99,18 +100,19 @@ pub fn instructions(title: Str, day: Day, keys: [(Str, Str)]) -> Frame {
   frame
 }
 
-pub fn results(game: Shift, best: Int, opened: Day?, exits: [(Str, Str)]) -> Frame {
+pub fn results(app: App, exits: [(Str, Str)]) -> Frame {
   var frame = page("THE SHIFT IS OVER")
+  game = app.shift
   (room, kitchen) = (game.room, game.kitchen)
   stars = game.day.stars(room.takings())
   put_centered(edit frame, 5, "${room.takings()}", bold(paint.gold))
   put_centered(edit frame, 6, star_row(stars), ink(paint.gold))
   put_centered(edit frame, 7, ranks[stars], bold(paint.white))
-  put_centered(edit frame, 8, progress_note(game, opened), ink(paint.white))
+  put_centered(edit frame, 8, progress_note(game, app.opened_day), ink(paint.white))
   lines: List<(Text, Text)> = [
     ("Dishes sold", "${room.sales()}"),
     ("Tips", "${room.tips()}"),
-    ("Best {game.day.title()} so far", "${best}"),
+    ("Best {game.day.title()} so far", "${app.week.best(game.day)}"),
     ("", ""),
     ("Tables served together", "{parties_that_left(game, :together)}"),
     ("Tables served bit by bit", "{parties_that_left(game, :apart)}"),
@@ -127,6 +129,7 @@ pub fn results(game: Shift, best: Int, opened: Day?, exits: [(Str, Str)]) -> Fra
     frame.put(50, 10 + row, value.pad_start(9), ink(paint.white))
   }
 
+  if app.is_unsaved { frame.put(61, 12, "Not saved", bold(paint.red)) }  // Beside the best.
   again = "play rush {game.seed} again"
   paint.put_keys(edit frame, height - 1, [("n", "new rush"), ("r", again[..])] + exits)
   frame

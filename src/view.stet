@@ -6,6 +6,7 @@ import ./basket { Dish }
 import ./kitchen { Command }
 import ./pages
 import ./paint
+import ./save
 import ./shift { Seed, ticks_per_second }
 import ./shift_view
 
@@ -26,8 +27,9 @@ table command_keys(command: Command) -> List<Key> {
 const commands: List<Command> = Dish.all.map(dish => Command.add(dish))
   + [Command.up, :down, :lift_or_set_back, :take_out, :put_back, :bin]
 
-// This runs again after every key or timer, so the state changes only inside a handler.
-pub fn show(edit app: App) {
+// This runs again after every key or timer, so the state changes only inside a handler. Practice
+// has no `save_file`.
+pub fn show(edit app: App, save_file: Path?) {
   ui.with_size((columns, rows) => {
     if columns < shift_view.width or rows < min_stage_height {
       // No timer runs here, so the shift waits until the player can see it.
@@ -36,7 +38,7 @@ pub fn show(edit app: App) {
       return
     }
 
-    handle_events(edit app)
+    handle_events(edit app, save_file)
     ui.canvas((edit frame) => {
       stage = draw_stage(app, rows.clamp(min_stage_height, max_stage_height))
       frame = paint.blank(columns, rows)
@@ -45,7 +47,7 @@ pub fn show(edit app: App) {
   })
 }
 
-fn handle_events(edit app: App) {
+fn handle_events(edit app: App, save_file: Path?) {
   match app.phase {
     :choosing_day => {
       if is_any_pressed(command_keys(:up)) { app.mark_earlier_day() }
@@ -53,7 +55,7 @@ fn handle_events(edit app: App) {
       if ui.is_pressed(:enter) { app.choose_marked_day(fresh_seed()) }
       if ui.is_pressed(:char('q')) { ui.quit() }
     }
-    :playing => handle_play(edit app)
+    :playing => handle_play(edit app, save_file)
     :welcome | :paused => {
       if is_any_pressed([:enter, :char(' '), :char('p')]) { app.resume() }
       if ui.is_pressed(:char('w')) { app.show_week() }
@@ -69,8 +71,16 @@ fn handle_events(edit app: App) {
   }
 }
 
-fn handle_play(edit app: App) {
-  if ui.every("tick", 1s / ticks_per_second) { app.tick() }
+fn handle_play(edit app: App, save_file: Path?) {
+  if ui.every("tick", 1s / ticks_per_second) {
+    app.tick()
+
+    // Saving the whole week makes up for any save that failed.
+    if app.phase is :results and save_file is some(file) {
+      app.note_save(save.store(file, app.week) catch _ { none })
+    }
+  }
+
   for command in commands {
     if is_any_pressed(command_keys(command)) { app.shift.command(command) }
   }
@@ -102,6 +112,6 @@ fn draw_stage(app: App, height: Size) -> Frame {
     :welcome => pages.instructions("THE STEAMER TOWER", day, [("Enter", "open the doors")] + exits)
     :playing => shift_view.draw(app.shift, height)
     :paused => pages.instructions("PAUSED", day, [("Enter", "carry on")] + exits)
-    :results => pages.results(app.shift, app.week.best(day), app.opened_day, exits)
+    :results => pages.results(app, exits)
   }
 }

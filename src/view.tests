@@ -1,11 +1,16 @@
 // A Session runs the view with no terminal.
 
+import io
+import system { FakeDisk }
 import ./app { Phase }
 import ./balance
 import ./cooks { Cook }
 import ./day { Day }
 import ./dining
+import ./save
 import ./week { Week }
+
+with Fs, Disk, FileInfo, FileControl = FakeDisk.new()
 
 const up = "\x1b[A"
 const down = "\x1b[B"
@@ -16,7 +21,10 @@ type Player {
 }
 
 fn Player.screen(edit self) -> Text {
-  @session.render((edit provider) => with ui.View = edit provider { show(edit @app) }).text()
+  save_file: Path? = if @app.is_practice { none } else { "week" }
+  @session
+    .render((edit provider) => with ui.View = edit provider { show(edit @app, save_file) })
+    .text()
 }
 
 fn Player.at_work(day: Day = :wednesday, seed: Seed = 1) -> Player {
@@ -29,8 +37,11 @@ fn Player.at_work(day: Day = :wednesday, seed: Seed = 1) -> Player {
 fn Player.with_bests(bests: [Int]) -> Player {
   var progress = Week.new()
   for index, best in bests { _ = progress.record(Day.all[index], best) }
-  Player { app: App.for_week(progress) }
+  _ = save.store("week", progress)
+  Player.from_save()
 }
+
+fn Player.from_save() -> Player { Player { app: App.for_week(save.load("week")) } }
 
 fn Player.press(edit self, keys: Str) {
   @session.send_keys(keys)
@@ -758,7 +769,7 @@ test "Enter shows the marked day's rules, and Enter again opens its doors" {
 }
 
 test "two stars open the next day, and a worse or unfinished shift changes nothing" {
-  var player = Player.with_bests([])
+  var player = Player.from_save()
   expect player.screen().count("locked") == 5 and player.row_with("▶").contains("Monday")
   player.press("\r\r")
   player.finish_with(107)
@@ -782,6 +793,8 @@ test "two stars open the next day, and a worse or unfinished shift changes nothi
   player.press("pw")
   player.wait(5)
   expect player.standing(:monday) == "$108 ★ ★ ☆ ☆ ☆" and player.row_with("▶").contains("Tuesday")
+  player = Player.from_save()
+  expect player.standing(:monday) == "$108 ★ ★ ☆ ☆ ☆" and player.row_with("▶").contains("Tuesday")
 }
 
 test "practice opens no day, and doesn't offer the week" {
@@ -789,4 +802,44 @@ test "practice opens no day, and doesn't offer the week" {
   player.finish_with(108)
   expect player.figure("Best Monday so far") == "$108"
   expect not player.screen().contains("opened") and not player.screen().contains("week")
+  expect Fs.files.is_empty() and not player.screen().contains("Not saved")
+}
+
+test "two games on one save keep each other's bests" {
+  var first = Player.with_bests([108]), second = Player.from_save()
+  first.press("\r\r")
+  first.finish_with(200)
+  second.press("k\r\r")
+  second.finish_with(150)
+  second.press("wk\r\r")
+  expect second.app.shift.day is :tuesday
+  second.finish_with(90)
+  expect second.figure("Best Tuesday so far") == "$200"
+
+  var third = Player.from_save()
+  expect third.standing(:monday).starts_with("$150 ")
+    and third.standing(:tuesday).starts_with("$200 ")
+  expect third.standing(:wednesday).starts_with("$0 ") and third.standing(:thursday) == "locked"
+}
+
+test "if saving fails, play goes on, and the next save includes what was missed" {
+  var player = Player.from_save()
+  is_disk_full = each(true, false)
+  if is_disk_full { Fs.free_bytes = 0 } else { Fs.files["week"] = copy "hello".bytes }
+  player.press("\r\r")
+  player.finish_with(150)
+  expect player.row_with("Not saved").contains("Best Monday so far")
+  expect player.screen().contains("Tuesday has opened")
+
+  if is_disk_full {
+    Fs.free_bytes = 1_000_000
+  } else {
+    expect io.read_text("week") == "hello"
+    io.remove("week")
+  }
+
+  player.press("w\r\r")
+  player.finish_with(90)
+  expect not player.screen().contains("Not saved")
+  expect save.load("week").best(:monday) == 150 and save.load("week").best(:tuesday) == 90
 }
