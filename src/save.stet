@@ -1,13 +1,15 @@
 // The file that keeps the week's bests, which several games may use at once.
 import io
 import json
-import ./week { Week }
+import ./week { Week, keeps_progress }
 
 // The screen stands still during a save, so it mustn't wait for a game that has been suspended.
 const max_wait = 2s
 
 // A missing file is a new week.
 pub fn load(file: Path) -> Week {
+  claim never uses files except [files.read]
+
   contents = io.read(file) catch io.Error { reason: :missing | :not_folder, .. } {
     return Week.new()
   }
@@ -18,11 +20,26 @@ pub fn load(file: Path) -> Week {
 // Adds these bests to those in the file, and returns the week that it then holds. A file that can't
 // be read as a save is left as it is.
 pub fn store(file: Path, progress: Week) -> Week {
-  var merged = progress
-  io.update(file, wait: max_wait, contents => {
-    if contents is some(saved) { merged.merge(json.decode_saved<Week>(saved)) }
-    json.encode(merged).into_bytes()
-  })
+  claim never uses files except [io.update]
 
+  var merged = progress
+  io.update(file, wait: max_wait, contents => rewrite(contents, edit merged))
   merged
+}
+
+// Merges a file's contents into `progress`, and returns the contents that replace them.
+fn rewrite(contents: [u8]?, edit progress: Week) -> List<u8> {
+  // **What's written reads back, and loses nothing** of this game's or of the file's.
+  claim if succeeds {
+    json.spells(result, progress) and keeps_progress(old progress, progress)
+  }
+
+  claim every was: Week {
+    if contents is some(saved) and json.spells(saved, was) {
+      succeeds and keeps_progress(was, progress)
+    }
+  }
+
+  if contents is some(saved) { progress.merge(json.decode_saved<Week>(saved)) }
+  json.encode(progress).into_bytes()
 }

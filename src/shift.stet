@@ -68,6 +68,8 @@ pub type Shift {
   claim every method {
     @kitchen.steam_made - old @kitchen.steam_made == (@now - old @now) * @day.wok_output
   }
+  // Parties sit only at the day's tables.
+  claim every table in @room.tables { Int(table) < @day.table_count }
   // Nobody is seated after the doors close, or stays once their patience has run out.
   claim every party in @room.parties {
     party.seated_at < closing_time(@day)
