@@ -1,7 +1,8 @@
 # Notes
 
 ## Open questions about the spec
-None.
+- When w returns to the week page, should the marker stay on the day that was just played? It goes to the last open day, as it does at the start.
+- Should Tuesday's orders grow during the shift, as Wednesday's do? They do, so its last third has only orders of three.
 
 ## Rules that must always hold
 Rules 1 to 7 hold on every day.
@@ -42,7 +43,7 @@ Rules 1 to 7 hold on every day.
 - The shift runs in real time. It stands still while it's paused, or while the terminal is too small.
 - Alt and a key count as Esc and then that key, since a terminal sends them alike.
 - In practice, the best score lasts until the program ends, and no day opens.
-- The week page's marker goes to the last open day each time that the page is shown. An open day that hasn't been played shows $0.
+- On the week page, an open day that hasn't been played shows $0.
 - The dollars that were missing for the next star go by this shift's takings, and not by the day's best.
 - A game learns of another's bests each time that it saves. Its results announce only a day that its own shift opened.
 - A save fails if the file has been damaged since the game started, if its folder is missing, or if another game keeps it busy for two seconds. What was missed is lost if the game ends before a save works.

@@ -2,31 +2,56 @@
 A game for the terminal. Serve a dim sum rush from one towering stack of baskets, where every basket steals steam from those above it.
 
     stet build
-    tmp/main              # a new rush
-    tmp/main --seed 7     # the same parties and orders each time
+    tmp/main                        # the week, with your progress saved
+    tmp/main --save FILE            # the same, saved in another file
+    tmp/main --day friday           # practice any day, even a locked one
+    tmp/main --day friday --seed 7  # the same parties and orders each time
+    tmp/main --seed 7               # the same, on Wednesday
 
-It needs a terminal of at least 80 by 24, and looks best in 256 colors. A shift takes about four minutes, and nothing is saved.
+It needs a terminal of at least 80 by 24, and looks best in 256 colors. A shift takes up to about four minutes.
+
+## The week
+On Wednesday there are four tables and six dishes, the doors are open for three minutes, and a party orders two to four different dishes.
+
+| Day | What's different | Five stars |
+|-|-|-|
+| Monday | Tables A and B only. Doors open for 90 seconds. Orders are two different dishes, from 1 to 3. | $270 |
+| Tuesday | Tables A to C. Doors open for two minutes. Orders are two or three different dishes, from 1 to 5. | $450 |
+| Wednesday | Nothing. | $600 |
+| Thursday | The wok gives 150 units instead of 100. | $840 |
+| Friday | Every third party is in a hurry. It keeps only the two lowest-numbered dishes of its order, walks out after 45 seconds, and its full tip is four times its bill. | $600 |
+| Saturday | Every order is two baskets of one dish and one of another. A party waits for the doubled dish until it has both. | $480 |
+
+One to four stars take 1/6, 2/5, 3/5 and 4/5 of the day's figure. Monday is always open, and two stars open the next day for good.
+
+On the week page, ↑ ↓ or k j choose a day, Enter shows its rules, and Enter again opens the doors. From the rules, the pause or the results, w goes back to the week, and an unfinished shift counts for nothing. From the results, n plays a new rush of the same day, and r the same rush.
+
+**Saving.** Each day's best is saved as its shift ends, in `~/.steamer-tower.json`, or in the file that `--save` names. A missing file is a new week, and several games may use one file at once. If the file can't be read as a save, the game names it, leaves it alone and exits with 1. If saving fails, the results say "Not saved", and the next save that works includes what was missed.
+
+**Practice,** with `--day` or `--seed`, has no week page and never reads or writes a save. So `--save` with either is refused.
 
 ## How to play
 | Key | What it does |
 |-|-|
 | ↑ ↓, or k j | Moves the marker ▶, and sets back anything that's lifted |
-| 1 to 6 | Lifts what's above the marker, and slips that dish in |
+| 1 to 6 | Lifts what's above the marker, and slips that dish in, if it's on the day's menu |
 | Enter | Lifts what's above the marker, and slips the marked basket out |
 | Space | Sets the lifted baskets back, or just lifts them |
 | c, x | Puts the counter's basket back in, or bins it |
 | Backspace | Cancels keys that were typed ahead |
-| p, q or Esc | Pauses and shows the rules. Then q quits |
+| p, q or Esc | Pauses and shows the rules. Then q quits, and w goes back to the week |
 
-- **Steam.** The wok gives 100 units each tenth of a second. Each basket takes a share of what reaches it, from 8% for a rice roll to 33% for lotus rice, and twice that when it's stone cold. The gauge on the left shows where it goes.
+- **Steam.** The wok gives 100 units each tenth of a second, except on Thursday. Each basket takes a share of what reaches it, from 8% for a rice roll to 33% for lotus rice, and twice that when it's stone cold. The gauge on the left shows where it goes.
 - **Lifting** takes 0.2 seconds, and 0.2 more for each basket. Lifted baskets get no steam and cool, and have to warm up again before they go on cooking. A cold basket says "cold", in the tower or on the counter.
 - **Serving.** A finished dish that you slip out goes to the table that has waited longest for it. Any other basket goes to the counter, which holds one. A dish that's soggy from staying in too long, or has gone cold, sells at half price.
-- **Tips.** A table whose dishes all come within 5 seconds of each other tips twice its bill, and that falls to nothing at 12 seconds. A party that's served any soggy or cold dish leaves no tip, though it waits for the rest and pays its bill. What counts is the dish as it's served, so a cold one that has warmed up again is fine. A party walks out after 75 seconds. Your score is the sales and the tips, and $600 earns five stars.
+- **Tips.** A table whose dishes all come within 5 seconds of each other tips twice its bill, and that falls to nothing at 12 seconds. A party that's served any soggy or cold dish leaves no tip, though it waits for the rest and pays its bill. What counts is the dish as it's served, so a cold one that has warmed up again is fine. A party that isn't in a hurry walks out after 75 seconds. Your score is the sales and the tips.
 - **Planning.** Beside each basket are its countdown and the table that it should go to. The menu shows how long each dish would take at the marker. Pick heights that make a table's countdowns match. A "!", beside the basket and in its table's order, means that it's late: at this pace the party will walk out first. The mark goes if you speed it up enough.
 
 ## What's proved
+These hold on every day.
+
 **Steam**
-- The steam that enters the stack equals the heat that its baskets gain plus the steam that escapes. Each tick adds just those amounts to the shift's totals.
+- The day's steam enters the stack in each tick, and equals the heat that its baskets gain plus the steam that escapes. Each tick adds just those amounts to the shift's totals.
 - Each basket on the steam gains exactly its own share of what those below it left, and warms before it cooks.
 - Of the same steam, a basket that's at least as dense and at least as cold never takes less. Coldness is the fraction of its warming that it still needs. Stone cold, its percentage is twice what it is when hot.
 
@@ -34,28 +59,39 @@ It needs a terminal of at least 80 by 24, and looks best in 256 colors. A shift 
 - Lifting, setting back and a tick of the tower keep every basket in its place. Slipping one in or out leaves the others in order, even for keys that were typed ahead.
 - The counter's basket goes back in at the marker exactly as it is. No command loses any cooking, unless it serves a basket or bins one.
 - A taller section takes longer to lift, no command cuts a lift short, and lifted baskets get no steam and cool. Nothing is slipped in or out below a section until it has been lifted.
+- The key of a dish that's off the menu changes neither the tower nor the queue.
 - Commands leave the queue oldest first, and wait only while the cook is busy. Canceling them changes nothing else in the kitchen.
 
 **Tables**
 - A finished dish that's slipped out, or is on the counter at a tick, goes to the party that has waited longest for it, if any is waiting. A tie goes to the one that was seated first. An unfinished dish is never served.
 - However many dishes a command or a tick serves, each goes to a party that was waiting for it, and nobody who sat down earlier is left waiting for that dish.
-- A party's wait starts when it sits down. Nobody is seated at a table that's in use or after closing, leaves hungry before their patience has run out, or stays once it has. A party that has left gets nothing more, and its bill and tip stand.
-- A party that's served a soggy or cold dish never tips, whatever it gets afterward. Any other party that gets its whole order tips by its own bill and the time from its first dish to its last.
+- A party's wait starts when it sits down. Nobody is seated at a table that's in use or isn't one of the day's, or after closing, leaves hungry before their patience has run out, or stays once it has. A party that has left gets nothing more, and its bill and tip stand.
+- A party that's served a soggy or cold dish never tips, whatever it gets afterward. Any other party that gets its whole order tips by its own bill and the time from its first dish to its last. The full tip is twice the bill, or four times in a hurry.
 - For the same dishes in the same state, getting them closer together never earns a smaller tip.
+
+**The week**
+- While a game runs, no best falls and no open day locks. A day is open just if it's Monday or the day before has two stars, and the week page's marker is always on an open day.
+- A tick changes the bests only if it ends a shift, and then that day's best is the better of the old one and the takings.
+- The contents that a save writes read back as a week with no lower best, and no fewer open days, than this game's week or the save that it replaces. That games take turns at the file, and that one which is killed leaves a whole save, is only tested.
 
 **Where the proofs stop.** Those about baskets cover one command, one pass through the queue of keys that were typed ahead, or one tick of the tower. That every command which leaves the queue has its effect is only tested. The kitchen's tick always ticks the tower and the counter just once, but the heat that they hold at its end is proved only for a tick with no key in the queue. That a tip is timed by the shift's own clock is only tested. Every proof takes the game's numbers as they are, and ends before the keyboard and the screen. They cover calls that return: arithmetic overflow and list indexes that aren't proved safe are checked as the game runs.
 
 ## What's only tested
-- **Against a plain model** of the rules, src/model.tests, after every command and tick of whole shifts: keys that are typed ahead or canceled, the marker, the numbers for cooking, lifting and tips, the line for tables, prices and the score.
-- **By examples and generated inputs:** each key on each screen, the figures in the results, the parties that a seed gives, the countdowns, the marks for late and cold baskets, the warning of no tip and the rest of the screen's text. Colors aren't tested.
+- **Against a plain model** of the rules, src/model.tests, after every command and tick of whole shifts on every day: keys that are typed ahead or canceled, the marker, the numbers for cooking, lifting and tips, the line for tables, who's in a hurry, prices and the score.
+- **By examples and generated inputs:** each key on each screen, the stars and the figures in the results, the parties that a seed gives, the command line, what happens to a damaged save, that practice leaves the save alone, the countdowns, the marks for late and cold baskets, the warning of no tip and the rest of the screen's text. Colors aren't tested.
+- **Against figures recorded before there were days:** that Wednesday plays and scores as the one shift did.
+- **On a simulated disk:** games that save at once, and a kill, a power cut or a failing disk at each step of a save.
 
-The balance is tested only by a few scripted cooks. test/balance.stet plays seeds 1 to 40 at 0.4 seconds a key, serving at once or holding dishes for their table, with limits of 4 to 16 baskets. No cook who always uses the top earns five stars more than 4 times. The best who chooses heights earns them at least 12 times, and averages at least 10% more than any who always uses the top or the bottom. The top can still earn five stars on a lucky rush, such as seed 5, or with faster keys.
+The balance is tested only by a few scripted cooks. test/balance.stet plays Wednesday's seeds 1 to 40 at 0.4 seconds a key, serving at once or holding dishes for their table, with limits of 4 to 16 baskets. No cook who always uses the top earns five stars more than 4 times. The best who chooses heights earns them at least 12 times, and averages at least 10% more than any who always uses the top or the bottom. The top can still earn five stars on a lucky rush, such as seed 5, or with faster keys.
+
+slow/week_balance.stet plays the same seeds on every day. The best cook who chooses heights earns five stars at least 3 times on each, and from Tuesday on averages more than any who always uses the top. It takes over a minute, so the ordinary tests play a sample. Run it with `stet run slow/week_balance.stet`.
 
 ## The code
 | In src/ | What it has |
 |-|-|
 | basket, steam, tower | The menu, how steam is shared, and lifting |
 | dining, kitchen, shift | Tables and tips, the player's commands, and the rush |
+| day, week, save | How the days differ, the player's bests, and the file that keeps them |
 | forecast | The countdowns |
 | app, view, main | The phases of the program, its keys and the terminal |
 | shift_view, tower_view, dining_view, pages, paint | Drawing |
