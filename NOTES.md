@@ -1,11 +1,10 @@
 # Notes
 
 ## Open questions about the spec
-- When w returns to the week page, should the marker stay on the day that was just played? It goes to the last open day, as it does at the start.
-- Should Tuesday's orders grow during the shift, as Wednesday's do? They do, so its last third has only orders of three.
+- Should a table's key serve a dish that another table has waited longer for? Rule 5 says no, so it passes over that basket, and may say "Nothing to serve". That holds even with a finished basket for each of them, when the tower shows this table's letter beside one: the longer wait has to be served first.
 
 ## Rules that must always hold
-Rules 1 to 7 hold on every day.
+Rules 1 to 7, 12 and 13 hold on every day.
 
 1. No steam appears or vanishes: what enters the stack is what the baskets soak up plus what escapes from the top.
 2. A basket steals steam only from those above it, and being colder or denser never makes it steal less.
@@ -18,12 +17,14 @@ Rules 1 to 7 hold on every day.
 9. A saved best never falls and an open day never locks, even if a game is killed while saving or two games share the file.
 10. Wednesday's rushes play and score exactly as the game's one shift did before it had days. A seed gives the same parties on Wednesday, Thursday and Friday.
 11. Practice never reads or writes a save, and a file that can't be read as a save is never changed.
+12. A table's key never gives a dish to another table, and never puts a basket on the counter.
+13. A table's key serves at the same moment, and for the same money, as moving the marker to that basket at once and pressing Enter.
 
 ## Other rules that a player would notice
 - Parties that are still in line when the doors close go home, and the shift ends when the last table is cleared.
 - A table takes three seconds to clear. A party's wait starts when it sits down. Of two that sat down at once, the first in line counts as waiting longer.
 - "Together" goes by the time from a table's first dish to its last.
-- Orders grow as a shift goes on, up to the day's largest. On Saturday, any dish may be the doubled one.
+- Orders grow as a shift goes on, up to the day's largest, which is three on Tuesday. On Saturday, any dish may be the doubled one.
 - A party in a hurry gets no dish ahead of one that has waited longer, and a soggy or cold dish costs its tip too.
 - Of a doubled dish's two entries, the first is the one that's served first.
 - The key of a dish that's off the menu is answered at once, and takes no place among the keys that wait.
@@ -32,6 +33,8 @@ Rules 1 to 7 hold on every day.
 - The tower has no height limit. It's drawn tighter, and then scrolls, when it doesn't fit. The steam that escapes is shown only while the lid or the gap is in view.
 - Slipping a basket in or out takes 0.3 seconds. Setting baskets back takes no time, and the top of the stack needs no lift.
 - Up to eight keys wait their turn while the cook is busy, and any more are dropped. A key whose lift has begun is still one of them, so Backspace cancels it, and the section stays up.
+- A table's key gets its turn when the cook's hands are free, even if the table is free or isn't one of the day's. It picks its basket then, from the lifted ones too, and keeps to that basket and that party through the lift.
+- If that party walks out, the key says "Nothing to serve" as the lift ends, even if a new party has sat down there and wants the dish. Otherwise that message goes as soon as the key would serve something.
 - A hot basket that's off the steam is cold after five seconds and stone cold after ten. Cooking is never undone, and a basket on the stack never cools.
 - A dish is soggy once it has had half as much cooking again as it needs.
 - A finished dish stays in the tower, and goes on soaking up steam, until it's slipped out.
@@ -43,6 +46,7 @@ Rules 1 to 7 hold on every day.
 - The shift runs in real time. It stands still while it's paused, or while the terminal is too small.
 - Alt and a key count as Esc and then that key, since a terminal sends them alike.
 - In practice, the best score lasts until the program ends, and no day opens.
+- The week page's marker starts on the last open day, also after w.
 - On the week page, an open day that hasn't been played shows $0.
 - The dollars that were missing for the next star go by this shift's takings, and not by the day's best.
 - A game learns of another's bests each time that it saves. Its results announce only a day that its own shift opened.
