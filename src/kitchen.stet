@@ -6,7 +6,15 @@ import ./tower { Tower, lift_ticks, total_heat }
 // Without a limit, a key that's held down would keep the cook busy long after it was let go.
 const max_queued = 8
 
-pub type Command = up | down | lift_or_set_back | add(Dish) | take_out | put_back | bin
+pub type Command =
+  | up
+  | down
+  | lift_or_set_back
+  | add(Dish)
+  | take_out
+  | serve(Table)
+  | put_back
+  | bin
 
 // What the last command led to, for the player to read.
 pub type News =
@@ -17,6 +25,8 @@ pub type News =
   | counter_is_empty
   | nothing_marked
   | nothing_to_lift
+  | nothing_to_serve(Table)
+  | left_during_lift(Table)
   | off_the_menu(Dish)
 
 pub type Kitchen {
@@ -25,6 +35,9 @@ pub type Kitchen {
   pub readonly counter: Basket? = none,
   // Commands that wait for the cook's hands, oldest first.
   pub readonly queued: List<Command> = [],
+  // If the oldest command is a `serve` whose lift has begun, the position in the room's parties of
+  // the one that the marked basket was picked for.
+  lifting_for: Size? = none,
   // With the tick at which it happened.
   pub readonly news: (News, Size)? = none,
   // Totals for the shift, in units.
@@ -63,9 +76,10 @@ pub fn Kitchen.command(edit self, command: Command, edit room: Room, now: Size) 
 pub fn Kitchen.refuse(edit self, dish: Dish, now: Size) { @news = (:off_the_menu(dish), now) }
 
 pub fn Kitchen.cancel_queued(edit self) {
-  claim self == Kitchen { ..old self, queued: [] }
+  claim self == Kitchen { ..old self, queued: [], lifting_for: none }
 
   @queued.clear()
+  @lifting_for = none
 }
 
 pub fn Kitchen.tick(edit self, edit room: Room, now: Size) {
@@ -250,6 +264,7 @@ fn Kitchen.attempt(edit self, command: Command, edit room: Room, now: Size) -> B
       if not @open_gap() { return false }
       @take_out(edit room, now)
     }
+    :serve(table) => return @serve(table, edit room, now)
     :put_back => if @counter is some(basket) {
       if not @open_gap() { return false }
       @tower.slip_in(basket)
@@ -294,6 +309,50 @@ fn Kitchen.open_gap(edit self) -> Bool {
   if @tower.has_gap() { return true }
   @tower.lift()
   false
+}
+
+// The level of the highest finished basket that would go to this table, and the position of its
+// party. A dish that another table has waited longer for won't do.
+pub fn Kitchen.pick_for(self, table: Table, room: Room) -> (Size, Size)? {
+  for level, basket in reverse @tower.baskets {
+    if recipient(basket, room) is some(chosen) and room.parties[chosen].table == table {
+      return (level, chosen)
+    }
+  }
+
+  none
+}
+
+// The position of the party that would get this basket if it were slipped out now.
+fn recipient(basket: Basket, room: Room) -> Size? {
+  if basket.is_finished() { room.longest_waiting(basket.dish) } else { none }
+}
+
+// Jumps to a basket for this table, and slips it out. Returns false if it has to wait for a lift.
+fn Kitchen.serve(edit self, table: Table, edit room: Room, now: Size) -> Bool {
+  proved require @tower.busy_ticks == 0
+
+  if @lifting_for is none {
+    (level, chosen) = @pick_for(table, room) else {
+      @news = (:nothing_to_serve(table), now)
+      return true
+    }
+
+    if @tower.marker != level + 1 { @tower.move_marker(level + 1) }
+    @lifting_for = chosen
+  }
+
+  if not @open_gap() { return false }
+
+  // During a long lift, the table may even have been cleared and given to another party.
+  picked_for = @lifting_for.take()
+  if @tower.marked() is some(basket) and recipient(basket, room) == picked_for {
+    @take_out(edit room, now)
+  } else {
+    @news = (:left_during_lift(table), now)
+  }
+
+  true
 }
 
 // The marked basket goes to a table, or else to the counter, or else stays where it is.

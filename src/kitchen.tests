@@ -135,7 +135,7 @@ test "whatever the commands, baskets keep their order and none is lost" (command
     match command {
       :up => if at < stack.size { at += 1 }
       :down => if at > 0 { at -= 1 }
-      :lift_or_set_back => {}
+      :lift_or_set_back | :serve(_) => {}
       :add(dish) => {
         stack.insert(at, dish)
         at += 1

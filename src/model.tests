@@ -31,6 +31,8 @@ pub data Model {
   hands_free_at: Int = 0,
   counter: Basket? = none,
   queued: List<Command> = [],
+  // The party that a table's key has picked its basket for, by its place in `parties`.
+  promised: Int? = none,
   steam_soaked: Int = 0,
 }
 
@@ -60,6 +62,11 @@ pub fn Model.command(edit self, command: Command) {
   if command is :add(dish) and not is_on_menu(@day, dish) { return }
   if @queued.size < 8 { @queued.push(command) }
   @work()
+}
+
+pub fn Model.cancel(edit self) {
+  @queued.clear()
+  @promised = none
 }
 
 pub fn Model.tick(edit self) {
@@ -134,15 +141,33 @@ fn Model.work(edit self) {
   while @queued.first() is some(command) {
     is_pointing = command is :up | :down and not @is_lifted
     if @now < @hands_free_at and not is_pointing { return }
+    if command is :serve(table) and @promised is none { @jump_for(table) }
     if @needs_gap(command) and not @above.is_empty() and not @is_lifted { return @lift() }
     @carry_out(@queued.remove(0))
   }
+}
+
+// Marks the highest finished dish that this table's party is the first to be waiting for.
+fn Model.jump_for(edit self, table: Table) {
+  seat = @parties.find_where(it => it.table == table and it.departure is none) else return
+  stack = @below + @above
+  level = stack.find_last_where(basket => {
+    basket.cooked >= recipe(basket.dish).cooking
+      and @parties[seat].awaited.has(basket.dish)
+      and @parties[..seat].all(it => it.departure is not none or not it.awaited.has(basket.dish))
+  }) else return
+
+  if @below.size != level + 1 { @is_lifted = false }
+  @below = copy stack[..=level]
+  @above = copy stack[level + 1..]
+  @promised = seat
 }
 
 fn Model.needs_gap(self, command: Command) -> Bool {
   match command {
     :add(_) => true
     :take_out => not @below.is_empty()
+    :serve(_) => @promised is not none
     :put_back => @counter is not none
     :up | :down | :lift_or_set_back | :bin => false
   }
@@ -163,6 +188,9 @@ fn Model.carry_out(edit self, command: Command) {
     :add(dish) => @slip_in(Basket { dish, chill: recipe(dish).warming, cooked: 0 })
     :put_back => if @counter.take() is some(basket) { @slip_in(basket) }
     :take_out => @slip_out()
+    :serve(_) => if @promised.take() is some(seat) and @parties[seat].departure is none {
+      @slip_out()
+    }
     :bin => @counter = none
   }
 }

@@ -125,7 +125,7 @@ fn Twins.command(edit self, command: Command) {
 
 fn Twins.cancel_queued(edit self) {
   @shift.cancel_queued()
-  @model.queued.clear()
+  @model.cancel()
   @compare()
 }
 

@@ -100,7 +100,7 @@ fn status(game: Shift) -> (Text, Style) {
   // A table's dishes are served in quick succession, so a warning can't wait for the news of one.
   if game.kitchen.news is some((news, at))
       and game.now - at < news_ticks
-      and is_still_true(news, game.kitchen)
+      and is_still_true(news, game.kitchen, game.room)
       and not (is_warning and news is :served(_, _)) {
     if not (is_holding and game.now - at >= news_ticks / 2) { return describe(news) }
   }
@@ -119,13 +119,14 @@ fn next_serving(tower: Tower, room: Room) -> (Basket, Table)? {
   (marked, room.parties[try room.longest_waiting(marked.dish)].table)
 }
 
-fn is_still_true(news: News, kitchen: Kitchen) -> Bool {
+fn is_still_true(news: News, kitchen: Kitchen, room: Room) -> Bool {
   match news {
-    :served(_, _) | :binned(_) | :off_the_menu(_) => true
+    :served(_, _) | :binned(_) | :left_during_lift(_) | :off_the_menu(_) => true
     :put_on_counter(_) | :counter_is_full => kitchen.counter is not none
     :counter_is_empty => kitchen.counter is none
     :nothing_marked => kitchen.tower.marked() is none
     :nothing_to_lift => kitchen.tower.marker == kitchen.tower.baskets.size
+    :nothing_to_serve(table) => kitchen.pick_for(table, room) is none
   }
 }
 
@@ -168,6 +169,8 @@ fn describe(news: News) -> (Text, Style) {
     :counter_is_empty => ("There's nothing on the counter.", bold(paint.red))
     :nothing_marked => ("There's no basket at ▶.", bold(paint.red))
     :nothing_to_lift => ("There's nothing above ▶ to lift.", ink(paint.white))
+    :nothing_to_serve(table) | :left_during_lift(table) =>
+      ("Nothing to serve to table {table.letter}.", bold(paint.red))
     :off_the_menu(dish) => ("Dish {paint.digit(dish)} is off the menu today.", bold(paint.red))
   }
 }

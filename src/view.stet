@@ -3,6 +3,7 @@ import extra/term_ui as ui
 import extra/tui { Frame, Key }
 import ./app { App }
 import ./basket { Dish }
+import ./dining { Table }
 import ./kitchen { Command }
 import ./pages
 import ./paint
@@ -20,11 +21,13 @@ table command_keys(command: Command) -> List<Key> {
   :lift_or_set_back => [:char(' ')]
   :add(dish)        => [:char(paint.digit(dish))]
   :take_out         => [:enter]
+  :serve(table)     => [:char(Char(table.letter[0]))]
   :put_back         => [:char('c')]
   :bin              => [:char('x')]
 }
 
 const commands: List<Command> = Dish.all.map(dish => Command.add(dish))
+  + Table.all.map(table => Command.serve(table))
   + [Command.up, :down, :lift_or_set_back, :take_out, :put_back, :bin]
 
 // This runs again after every key or timer, so the state changes only inside a handler. Practice

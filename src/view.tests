@@ -115,6 +115,10 @@ test "each key gives its own command, and no other" {
     (" ", Command.lift_or_set_back),
     ("c", Command.put_back),
     ("x", Command.bin),
+    ("A", Command.serve(:a)),
+    ("B", Command.serve(:b)),
+    ("C", Command.serve(:c)),
+    ("D", Command.serve(:d)),
   )
   var player = Player.with_every_choice()
   var expected = copy player.app.shift
@@ -169,7 +173,7 @@ test "on each screen, only its own keys do anything" {
   if is_practice and start_phase is :choosing_day { return }  // Practice has no week page, or w.
   start = Player.in_phase(start_phase, is_practice).app
   marker_keys: List<Key> = [:up, :down, :char('k'), :char('j')]
-  play_keys = "123456jkcx ".char_list().map(c => Key.char(c)) + [Key.up, :down, :enter]
+  play_keys = "123456jkcx ABCD".char_list().map(c => Key.char(c)) + [Key.up, :down, :enter]
   keys = List.filled_by(95, index => Key.char(Char(' ' + u8(index))))
     + [Key.up, :down, :left, :right, :enter, :escape, :tab, :backspace, :delete]
   for key in keys {
@@ -842,4 +846,121 @@ test "if saving fails, play goes on, and the next save includes what was missed"
   player.finish_with(90)
   expect not player.screen().contains("Not saved")
   expect save.load("week").best(:monday) == 150 and save.load("week").best(:tuesday) == 90
+}
+
+fn Player.status(edit self) -> Text { @screen().lines()[22].trim() }
+
+// How many baskets are below the marker, and how many are in the air.
+fn Player.marker_and_lifted(self) -> (Int, Int) {
+  tower = @app.shift.kitchen.tower
+  (tower.marker, tower.baskets.size - tower.standing_count())
+}
+
+// Table A's pork bun on the wok, under two har gow.
+fn Player.with_buried_bun() -> Player {
+  var player = Player.at_work()
+  player.press("4")
+  player.press_at(1s, "2")
+  player.press_at(2s, "2")
+  player
+}
+
+// Plays on until this time, at which the score has to change, and not before.
+fn Player.expect_sale_at(edit self, time: Duration, news: Str) {
+  before = @score()
+  @wait_until(time - 100ms)
+  expect @score() == before
+  @wait_until(time)
+  expect @score() != before and @status() == news
+}
+
+test "a table's key jumps to its dish, lifts what's above and serves it" {
+  var player = Player.with_buried_bun()
+  player.press_at(17s, "A")
+  expect player.row_with("▶").contains("Pork bun") and player.marker_and_lifted() == (1, 2)
+  player.expect_sale_at(17600ms, "Pork bun to table A: $6")
+  expect player.marker_and_lifted() == (0, 2) and player.dishes() == [:har_gow, :har_gow]
+}
+
+test "a table's key sets back what's lifted if it moves the marker" {
+  var player = Player.with_buried_bun()
+  player.press_at(16s, "j")
+  player.press_at(16500ms, " ")
+  player.wait_until(17500ms)
+  expect player.marker_and_lifted() == (2, 1)
+  player.press("A")
+  expect player.marker_and_lifted() == (1, 2)
+  player.expect_sale_at(18100ms, "Pork bun to table A: $6")
+}
+
+test "a table's key says so if its dish isn't finished, and moves nothing" {
+  var player = Player.with_buried_bun()
+  player.press_at(9500ms, "j")
+  player.press_at(10s, " ")
+  player.press_at(11s, "A")
+  expect player.status() == "Nothing to serve to table A."
+  expect player.marker_and_lifted() == (2, 1)
+}
+
+test "a table's key, pressed twice, serves two neighboring dishes with one lift" {
+  var player = Player.at_work()
+  player.press("5")
+  player.press_at(1s, "4")
+  player.press_at(2s, "2")
+  player.press_at(24s, "AA")
+  player.expect_sale_at(24400ms, "Pork bun to table A: $6")
+  player.expect_sale_at(24700ms, "Spareribs to table A: $8")
+  expect player.table_a().contains("All together! $14 + $28 tip")
+}
+
+test "a table's key serves a soggy dish, and leaves a full counter alone" {
+  var player = Player.at_work()
+  player.press("4")
+  player.press_at(1s, "2")
+  player.press_at(2s, "\r")
+  player.press_at(25s, "A")
+  expect player.status() == "Pork bun to table A, soggy: $3" and player.score() == "$3"
+  expect player.table_a().contains("no tip") and player.row_with("Counter").contains("Har gow")
+}
+
+test "if the party walks out during the lift, its basket stays in and the section stays up" {
+  var player = Player.with_buried_bun()
+  player.press_at(74500ms, "A")
+  player.wait_until(75s)
+  expect player.table_a().contains("Walked out!")
+  player.wait_until(75100ms)
+  expect player.status() == "Nothing to serve to table A." and player.score() == "$0"
+  expect player.dishes() == [:pork_bun, :har_gow, :har_gow] and player.marker_and_lifted() == (1, 2)
+  expect player.row_with("Counter").contains("empty")
+}
+
+test "Backspace cancels a table's key during its lift, and the section stays up" {
+  var player = Player.with_buried_bun()
+  player.press_at(17s, "A")
+  player.press_at(17200ms, "\x7f")
+  player.wait_until(20s)
+  expect player.score() == "$0" and player.dishes() == [:pork_bun, :har_gow, :har_gow]
+  expect player.marker_and_lifted() == (1, 2)
+}
+
+test "only a capital letter serves its table" {
+  var player = Player.at_work()
+  player.press_at(23s, "1")
+  player.wait_until(31s)
+  before = player.app
+  player.press("d")
+  expect player.app == before
+  player.press_at(31500ms, "D")
+  expect player.status() == "Rice roll to table D: $4" and player.score() == "$4"
+}
+
+test "on Monday, C has no table to serve, and c is still the counter's key" {
+  var player = Player.at_work(:monday, Seed(each(1..=5)))
+  player.press("1")
+  player.press_at(1s, "\r")
+  player.press_at(2s, "C")
+  expect player.status() == "Nothing to serve to table C."
+  expect player.row_with("Counter").contains("Rice roll") and player.dishes() == []
+  player.press("c")
+  expect player.row_with("Counter").contains("empty") and player.dishes() == [:rice_roll]
 }
