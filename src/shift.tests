@@ -209,3 +209,90 @@ test "a clumsy cook's whole shifts go as they do in the model" {
 
   expect outcomes == Set.of(dining.Outcome.all.map(outcome => some(outcome)))
 }
+
+// A clumsy cook who mostly serves by the tables' keys, and presses them whether or not they'd work.
+fn table_key_command(shift: Shift, edit rng: random.Rng) -> Command? {
+  if rng.below(3) == 0 { return :serve(dining.Table.all[rng.below(4)]) }
+  command = try clumsy_command(shift, edit rng)
+  if command is :take_out and rng.below(8) > 0 { none } else { command }
+}
+
+test "whole shifts with the tables' keys go as they do in the model" {
+  day = each(Day.all)
+  var served = 0, refused = 0
+  for seed in 1..=12 {
+    var twins = Twins.new(day, Seed(seed)), rng = random.new(Seed(seed))
+    while not twins.shift.is_over() {
+      if rng.below(40) == 0 { twins.cancel_queued() }
+      if twins.shift.kitchen.queued.size < 2
+          and table_key_command(twins.shift, edit rng) is some(command) {
+        presses = if rng.below(100) == 0 { 12 } else { 1 }
+        for _ in 0..presses { twins.command(command) }
+        if command is :serve(table) and twins.shift.kitchen.news is some((news, at)) {
+          if at == twins.shift.now and news is :served(_, _) { served += 1 }
+          if at == twins.shift.now and news == :nothing_to_serve(table) { refused += 1 }
+        }
+      }
+
+      twins.wait(rng.below(4))
+    }
+  }
+
+  expect served > 0 and refused > 0
+}
+
+// Tries this table's key on one copy of the shift, and the arrows and Enter on another. Returns
+// whether the key served, or none if it had nothing to serve. The cook has to be free.
+fn try_key_against_enter(shift: Shift, table: dining.Table) -> Bool? {
+  var by_key = copy shift, by_enter = copy shift
+  by_key.command(:serve(table))
+  if by_key.kitchen.news == (:nothing_to_serve(table), shift.now)
+      and by_key.kitchen.tower == shift.kitchen.tower {
+    expect by_key.room == shift.room and by_key.kitchen.counter == shift.kitchen.counter
+    return none
+  }
+
+  // If the basket came out at once, the marker is already below its place.
+  marker = by_key.kitchen.tower.marker + if by_key.kitchen.queued.is_empty() { 1 } else { 0 }
+  while by_enter.kitchen.tower.marker < marker { by_enter.command(:up) }
+  while by_enter.kitchen.tower.marker > marker { by_enter.command(:down) }
+  by_enter.command(:take_out)
+  while not by_enter.kitchen.queued.is_empty() {
+    expect by_key.kitchen.tower == by_enter.kitchen.tower and by_key.room == by_enter.room
+    by_key.tick()
+    by_enter.tick()
+  }
+
+  if by_key.kitchen.news?.0 == :left_during_lift(table) and by_key.now > shift.now {
+    party = shift.room.parties.last_where(it => it.table == table) else panic("it had a party")
+    expect party.leaves_at() <= by_key.now
+    expect by_key.kitchen.tower.baskets.size == shift.kitchen.tower.baskets.size
+    return false
+  }
+
+  expect by_key.kitchen.news is some((:served(_, served), _)) and served == table
+  expect by_key == by_enter
+  true
+}
+
+test "a table's key serves just as the arrows and Enter would, unless its party walks out" {
+  day = each(Day.all)
+  var endings = Set<Bool?>()
+
+  // The slow cooks leave finished dishes in the tower until their parties walk out.
+  for seed, ticks_per_key in [5, 10, 20, 40, 60, 80] {
+    var shift = Shift.new(day, Seed(seed)), rng = random.new(Seed(seed))
+    while not shift.is_over() {
+      if shift.kitchen.tower.busy_ticks == 0 {
+        for table in dining.Table.all { endings.add(try_key_against_enter(shift, table)) }
+        if rng.below(ticks_per_key) == 0 and clumsy_command(shift, edit rng) is some(command) {
+          shift.command(command)
+        }
+      }
+
+      shift.tick()
+    }
+  }
+
+  expect endings == Set.of([none, some(false), some(true)])
+}

@@ -964,3 +964,30 @@ test "on Monday, C has no table to serve, and c is still the counter's key" {
   player.press("c")
   expect player.row_with("Counter").contains("empty") and player.dishes() == [:rice_roll]
 }
+
+test "Nothing to serve is no longer said once the table's dish is finished" {
+  var player = Player.at_work()
+  player.press("4")
+  player.press_at(15s, "A")
+  expect player.status() == "Nothing to serve to table A."
+  player.wait_for_marked()
+  expect player.app.shift.now < 170 and player.status() == "Enter serves this Pork bun to table A."
+}
+
+test "a party that sits down during a long lift doesn't get the basket of the one that left" {
+  // The next party at table A sits down at 78 seconds, and is the only one to want a pork bun.
+  var player = Player.at_work()
+  player.press("4")
+  for _ in 0..20 {
+    player.wait(3)
+    player.press("2")
+  }
+
+  player.press_at(74900ms, "A")
+  player.wait_until(79100ms)
+  game = player.app.shift
+  expect game.kitchen.pick_for(:a, game.room) is some((0, chosen))
+    and game.room.parties[chosen].seated_at == 780
+  expect player.status() == "Nothing to serve to table A." and player.score() == "$0"
+  expect player.marker_and_lifted() == (1, 20) and player.row_with("Counter").contains("empty")
+}
