@@ -2,6 +2,7 @@
 // background, so that it looks the same on a light terminal.
 import extra/tui { Color, Frame, Style }
 import ./basket { Dish }
+import ./day { Day }
 import ./dining { Table }
 import ./shift { ticks_per_second }
 
@@ -43,8 +44,7 @@ pub fn put_centered(edit frame: Frame, row: Int, text: Str, style: Style) {
 }
 
 // A centered line of keys, each with what it does.
-pub fn put_keys(edit frame: Frame, row: Int, keys: [(Str, Str)]) {
-  gap = 3
+pub fn put_keys(edit frame: Frame, row: Int, keys: [(Str, Str)], gap: Size = 3) {
   total = keys.sum(((key, action)) => key.char_count() + 1 + action.char_count() + gap) - gap
   var column = (frame.columns - total) / 2
   for (key, action) in keys {
@@ -66,6 +66,9 @@ pub fn bar(part: Int, whole: Int, width: Size) -> Text {
 
 // The key that adds this dish.
 pub fn digit(dish: Dish) -> Char { Char('1' + u8(Int(dish))) }
+
+// The keys that serve the day's tables, such as "A-B".
+pub fn table_keys(day: Day) -> Text { "A-{Table.all[day.table_count - 1].letter}" }
 
 // Rounds up, so that a countdown shows 0 only when it's over.
 pub fn seconds(ticks: Int) -> Int { ticks.ceil_div(ticks_per_second) }

@@ -38,13 +38,18 @@ pub fn draw(game: Shift, height: Size) -> Frame {
 
 fn draw_key_help(edit frame: Frame, y: Int, day: Day) {
   digits = "1-{day.dish_count}"
-  paint.put_keys(edit frame, y, [
+  letters = paint.table_keys(day)
+  keys: List<(Str, Str)> = [
     ("↑↓", "height"),
     (digits[..], "slip in"),
     ("Enter", "slip out"),
+    (letters[..], "serve"),
     ("Space", "lift/set back"),
     ("p", "pause"),
-  ])
+  ]
+
+  // With the usual gap, they wouldn't fit.
+  paint.put_keys(edit frame, y, keys, gap: 2)
 }
 
 fn draw_header(edit frame: Frame, game: Shift) {

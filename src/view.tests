@@ -991,3 +991,24 @@ test "a party that sits down during a long lift doesn't get the basket of the on
   expect player.status() == "Nothing to serve to table A." and player.score() == "$0"
   expect player.marker_and_lifted() == (1, 20) and player.row_with("Counter").contains("empty")
 }
+
+test "the rules and the line of keys name the day's tables, and still show every other key" {
+  (day, dishes, letters) =
+    each((Day.monday, 3, "A-B"), (Day.tuesday, 5, "A-C"), (Day.friday, 6, "A-D"))
+  var player = Player { app: App.practice(day, 1) }
+  rules = player.screen().lines()[15..].map(row => Text() + row.trim())
+  expect rules == [
+    "↑ ↓  move the marker ▶ up and down the tower (or k and j)",
+    "1 - {dishes}  lift what's above ▶, and slip that dish in",
+    "Enter  lift what's above ▶, and slip the marked basket out",
+    "{letters}  in capitals: serve that table its highest finished dish",
+    "Space  set the lifted baskets back, or just lift them",
+    "c  x  put the counter's basket back in, or bin it",
+    "Backspace  cancel the keys that you typed ahead",
+    "p  pause",
+    "Enter open the doors   q quit",
+  ]
+  player.press("\r")
+  expect player.screen().lines()[23].trim()
+    == "↑↓ height  1-{dishes} slip in  Enter slip out  {letters} serve  Space lift/set back  p pause"
+}

@@ -38,6 +38,8 @@ fn main() {
   wait_for(terminal, edit screen, "100 escaping")
   terminal.add("3".bytes)
   wait_for(terminal, edit screen, "▐ Siu mai")
+  terminal.add("C".bytes)
+  wait_for(terminal, edit screen, "Nothing to serve to table C.")
   terminal.add("q".bytes)
   wait_for(terminal, edit screen, "PAUSED")
   terminal.add("q".bytes)
