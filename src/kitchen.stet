@@ -188,7 +188,8 @@ spec fn billed(room: Room) -> Int { room.parties.sum(party => party.bill) }
 // Returns false if the command has to wait.
 fn Kitchen.attempt(edit self, command: Command, edit room: Room, now: Size) -> Bool {
   spec stack = (old @tower).baskets
-  spec marker = (old @tower).marker
+  spec marker = (old self).marker_for(command, old room)
+  spec was_lifted = (old @tower).is_lifted and marker == (old @tower).marker
 
   // **Baskets keep their order and their cooking.** A command moves just the one that it names.
   claim match command {
@@ -196,7 +197,7 @@ fn Kitchen.attempt(edit self, command: Command, edit room: Room, now: Size) -> B
       @tower.baskets == with_basket(stack, marker, Basket.new(dish)) and @counter == old @counter
     :put_back if result and old @counter is some(basket) =>
       @tower.baskets == with_basket(stack, marker, basket) and @counter is none
-    :take_out if result and marker > 0 =>
+    :take_out | :serve(_) if result and marker > 0 =>
       @tower.baskets == stack or @tower.baskets == stack[..marker - 1] + stack[marker..]
     :bin if result => @tower.baskets == stack and @counter is none
     else => @tower.baskets == stack and @counter == old @counter
@@ -211,7 +212,7 @@ fn Kitchen.attempt(edit self, command: Command, edit room: Room, now: Size) -> B
   claim if @tower.baskets != stack { (old @tower).busy_ticks == 0 and @tower.busy_ticks > 0 }
 
   // **Nothing is slipped under a section that hasn't been lifted.**
-  claim if @tower.baskets != stack { (old @tower).is_lifted or marker == stack.size }
+  claim if @tower.baskets != stack { was_lifted or marker == stack.size }
 
   // **No cooking is lost or doubled.** It leaves the kitchen only for a table or the bin.
   claim if command is not :bin and room.parties == (old room).parties {
@@ -220,7 +221,7 @@ fn Kitchen.attempt(edit self, command: Command, edit room: Room, now: Size) -> B
 
   claim served_in_turn((old room).parties, room.parties)
   claim none_left_hungry((old room).parties, room.parties)
-  claim if command is not :take_out { room == old room }
+  claim if command is not :take_out | :serve(_) { room == old room }
   claim room.parties == (old room).parties or billed(room) > billed(old room)
   claim @queued == old @queued
 
@@ -235,16 +236,49 @@ fn Kitchen.attempt(edit self, command: Command, edit room: Room, now: Size) -> B
     }
   }
 
+  // **A table's key gives nothing to another table, and leaves the counter alone.**
+  claim if command is :serve(table) {
+    @counter == old @counter and every index, was in (old room).parties {
+      was.table == table or room.parties[index] == was
+    }
+  }
+
+  // It serves as Enter would, if the basket is still for the party that it was picked for.
+  // Otherwise it changes nothing.
+  claim if command is :serve(table) and result {
+    if marker > 0
+        and recipient(stack[marker - 1], table, old room) is some(chosen)
+        and (old @lifting_for else chosen) == chosen {
+      got_basket((old room).parties, room.parties, chosen, stack[marker - 1])
+        and @tower.baskets.size == stack.size - 1
+        and room.parties[chosen].first_served_at
+          == some((old room).parties[chosen].first_served_at else now)
+    } else {
+      @tower == old @tower and room == old room
+    }
+  }
+
+  // It lifts only for a basket that it can serve, and remembers whose that is.
+  claim if command is :serve(table)
+      and not result
+      and (old @tower).busy_ticks == 0
+      and old @lifting_for is none {
+    @tower.marker == marker
+      and @tower.marked() is some(basket)
+      and @lifting_for is not none
+      and @lifting_for == recipient(basket, table, room)
+  }
+
   // A command waits only for the cook's hands, or for the lift that it has just begun.
   claim result or @tower.busy_ticks > 0
-  claim if (old @tower).can_slip() { result }
+  claim if (old @tower).busy_ticks == 0 and (was_lifted or marker == stack.size) { result }
 
   // **A lift can't be cut short,** and no basket moves until it's over.
   claim if (old @tower).is_lifted and (old @tower).busy_ticks > 0 {
     not result and @tower == old @tower
   }
 
-  claim if @tower.is_lifted and not (old @tower).is_lifted {
+  claim if @tower.is_lifted and not was_lifted {
     @tower.busy_ticks == lift_ticks(stack.size - marker)
   }
 
@@ -277,6 +311,18 @@ fn Kitchen.attempt(edit self, command: Command, edit room: Room, now: Size) -> B
   }
 
   true
+}
+
+// Where the command works. That's at the marker, unless it's a table's key that picks a basket now.
+spec fn Kitchen.marker_for(self, command: Command, room: Room) -> Size {
+  if command is :serve(table)
+      and @tower.busy_ticks == 0
+      and @lifting_for is none
+      and @pick_for(table, room) is some((level, _)) {
+    level + 1
+  } else {
+    @tower.marker
+  }
 }
 
 spec fn with_basket(stack: [Basket], level: Size, basket: Basket) -> [Basket] {
@@ -314,18 +360,35 @@ fn Kitchen.open_gap(edit self) -> Bool {
 // The level of the highest finished basket that would go to this table, and the position of its
 // party. A dish that another table has waited longer for won't do.
 pub fn Kitchen.pick_for(self, table: Table, room: Room) -> (Size, Size)? {
+  claim match result {
+    none => every basket in @tower.baskets { recipient(basket, table, room) is none }
+    some((level, chosen)) => level < @tower.baskets.size
+      and recipient(@tower.baskets[level], table, room) == some(chosen)
+      and every higher in level + 1..@tower.baskets.size {
+        recipient(@tower.baskets[higher], table, room) is none
+      }
+  }
+
   for level, basket in reverse @tower.baskets {
-    if recipient(basket, room) is some(chosen) and room.parties[chosen].table == table {
-      return (level, chosen)
-    }
+    if recipient(basket, table, room) is some(chosen) { return (level, chosen) }
   }
 
   none
 }
 
-// The position of the party that would get this basket if it were slipped out now.
-fn recipient(basket: Basket, room: Room) -> Size? {
-  if basket.is_finished() { room.longest_waiting(basket.dish) } else { none }
+// The position of the party that would get this basket if it were slipped out now, if that party is
+// at this table.
+fn recipient(basket: Basket, table: Table, room: Room) -> Size? {
+  // The claims about a table's key rest on this.
+  claim match room.longest_waiting(basket.dish) {
+    some(chosen) if basket.is_finished() and room.parties[chosen].table == table =>
+      result == some(chosen)
+    else => result is none
+  }
+
+  if not basket.is_finished() { return none }
+  chosen = try room.longest_waiting(basket.dish)
+  if room.parties[chosen].table == table { chosen } else { none }
 }
 
 // Jumps to a basket for this table, and slips it out. Returns false if it has to wait for a lift.
@@ -346,7 +409,7 @@ fn Kitchen.serve(edit self, table: Table, edit room: Room, now: Size) -> Bool {
 
   // During a long lift, the table may even have been cleared and given to another party.
   picked_for = @lifting_for.take()
-  if @tower.marked() is some(basket) and recipient(basket, room) == picked_for {
+  if @tower.marked() is some(basket) and recipient(basket, table, room) == picked_for {
     @take_out(edit room, now)
   } else {
     @news = (:left_during_lift(table), now)
