@@ -1012,3 +1012,17 @@ test "the rules and the line of keys name the day's tables, and still show every
   expect player.screen().lines()[23].trim()
     == "↑↓ height  1-{dishes} slip in  Enter slip out  {letters} serve  Space lift/set back  p pause"
 }
+
+test "a table's key reaches the bottom of a tower of hundreds of baskets" {
+  var player = Player.at_work()
+  player.press("3")
+  while player.app.shift.now < 2000 {
+    player.app.shift.command(:add(:har_gow))
+    player.app.tick()
+  }
+
+  player.press("\x7fABCD")
+  player.wait(10)
+  expect player.dishes().size == 667 and player.marker_and_lifted().1 > 600
+  expect player.row_with("▶").contains("soggy")
+}
