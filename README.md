@@ -36,6 +36,7 @@ On the week page, ↑ ↓ or k j choose a day, Enter shows its rules, and Enter 
 | ↑ ↓, or k j | Moves the marker ▶, and sets back anything that's lifted |
 | 1 to 6 | Lifts what's above the marker, and slips that dish in, if it's on the day's menu |
 | Enter | Lifts what's above the marker, and slips the marked basket out |
+| A to D, in capitals | Jumps to the highest finished basket that would go to that table, and serves it |
 | Space | Sets the lifted baskets back, or just lifts them |
 | c, x | Puts the counter's basket back in, or bins it |
 | Backspace | Cancels keys that were typed ahead |
@@ -44,6 +45,7 @@ On the week page, ↑ ↓ or k j choose a day, Enter shows its rules, and Enter 
 - **Steam.** The wok gives 100 units each tenth of a second, except on Thursday. Each basket takes a share of what reaches it, from 8% for a rice roll to 33% for lotus rice, and twice that when it's stone cold. The gauge on the left shows where it goes.
 - **Lifting** takes 0.2 seconds, and 0.2 more for each basket. Lifted baskets get no steam and cool, and have to warm up again before they go on cooking. A cold basket says "cold", in the tower or on the counter.
 - **Serving.** A finished dish that you slip out goes to the table that has waited longest for it. Any other basket goes to the counter, which holds one. A dish that's soggy from staying in too long, or has gone cold, sells at half price.
+- **A table's key** serves one dish, even a soggy or cold one, as if you had moved the marker there in no time and pressed Enter. It passes over a dish that another table has waited longer for, until that table has been served. If there's nothing to serve, it says so and changes nothing. If the party walks out during the lift, it says the same, and the basket stays in with the section up.
 - **Tips.** A table whose dishes all come within 5 seconds of each other tips twice its bill, and that falls to nothing at 12 seconds. A party that's served any soggy or cold dish leaves no tip, though it waits for the rest and pays its bill. What counts is the dish as it's served, so a cold one that has warmed up again is fine. A party that isn't in a hurry walks out after 75 seconds. Your score is the sales and the tips.
 - **Planning.** Beside each basket are its countdown and the table that it should go to. The menu shows how long each dish would take at the marker. Pick heights that make a table's countdowns match. A "!", beside the basket and in its table's order, means that it's late: at this pace the party will walk out first. The mark goes if you speed it up enough.
 
@@ -65,6 +67,7 @@ These hold on every day.
 **Tables**
 - A finished dish that's slipped out, or is on the counter at a tick, goes to the party that has waited longest for it, if any is waiting. A tie goes to the one that was seated first. An unfinished dish is never served.
 - However many dishes a command or a tick serves, each goes to a party that was waiting for it, and nobody who sat down earlier is left waiting for that dish.
+- A table's key never gives a dish to another table, and never changes the counter. It picks the highest finished basket for which its table has waited longest, and if there's none, it changes neither the tower nor the tables. Its lift takes the usual time, and the dish is billed as it is by Enter. That it keeps to its basket from one tick of the lift to the next, and so serves at the same moment as Enter, is only tested.
 - A party's wait starts when it sits down. Nobody is seated at a table that's in use or isn't one of the day's, or after closing, leaves hungry before their patience has run out, or stays once it has. A party that has left gets nothing more, and its bill and tip stand.
 - A party that's served a soggy or cold dish never tips, whatever it gets afterward. Any other party that gets its whole order tips by its own bill and the time from its first dish to its last. The full tip is twice the bill, or four times in a hurry.
 - For the same dishes in the same state, getting them closer together never earns a smaller tip.
@@ -79,6 +82,7 @@ These hold on every day.
 ## What's only tested
 - **Against a plain model** of the rules, src/model.tests, after every command and tick of whole shifts on every day: keys that are typed ahead or canceled, the marker, the numbers for cooking, lifting and tips, the line for tables, who's in a hurry, prices and the score.
 - **By examples and generated inputs:** each key on each screen, the stars and the figures in the results, the parties that a seed gives, the command line, what happens to a damaged save, that practice leaves the save alone, the countdowns, the marks for late and cold baskets, the warning of no tip and the rest of the screen's text. Colors aren't tested.
+- **Against the arrows and Enter,** whenever the cook is free in whole shifts on every day: that a table's key serves at the same moment and for the same money, and leaves the tower the same.
 - **Against figures recorded before there were days:** that Wednesday plays and scores as the one shift did.
 - **On a simulated disk:** games that save at once, and a kill, a power cut or a failing disk at each step of a save.
 
