@@ -50,7 +50,7 @@ On the week page, ↑ ↓ or k j choose a day, Enter shows its rules, and Enter 
 - **Planning.** Beside each basket are its countdown and the table that it should go to. The menu shows how long each dish would take at the marker. Pick heights that make a table's countdowns match. A "!", beside the basket and in its table's order, means that it's late: at this pace the party will walk out first. The mark goes if you speed it up enough.
 
 ## What's proved
-These hold on every day.
+These hold on every day. A tick is a tenth of a second, and a command is one key's work in the kitchen.
 
 **Steam**
 - The day's steam enters the stack in each tick, and equals the heat that its baskets gain plus the steam that escapes. Each tick adds just those amounts to the shift's totals.
@@ -67,26 +67,33 @@ These hold on every day.
 **Tables**
 - A finished dish that's slipped out, or is on the counter at a tick, goes to the party that has waited longest for it, if any is waiting. A tie goes to the one that was seated first. An unfinished dish is never served.
 - However many dishes a command or a tick serves, each goes to a party that was waiting for it, and nobody who sat down earlier is left waiting for that dish.
-- A table's key never gives a dish to another table, and never changes the counter. It picks the highest finished basket for which its table has waited longest, and if there's none, it changes neither the tower nor the tables. Its lift takes the usual time, and the dish is billed as it is by Enter. That it keeps to its basket from one tick of the lift to the next, and so serves at the same moment as Enter, is only tested.
-- A party's wait starts when it sits down. Nobody is seated at a table that's in use or isn't one of the day's, or after closing, leaves hungry before their patience has run out, or stays once it has. A party that has left gets nothing more, and its bill and tip stand.
+- A table's key never gives a dish to another table, and never changes the counter. Its lift takes the usual time, and its dish costs the same as with Enter.
+- When a table's key picks a basket, it takes the highest finished one that would go to its table. If there's none, it changes neither the tower nor the tables. It's only tested that each press picks afresh, keeps to its basket through the lift, and serves at the same moment as Enter.
+- Parties sit down only before closing, and only at one of the day's tables that isn't in use.
+- A party's wait starts when it sits down. It never walks out before its patience has run out, and never stays after that. Once it has left, it gets nothing more, and its bill and tip stand.
 - A party that's served a soggy or cold dish never tips, whatever it gets afterward. Any other party that gets its whole order tips by its own bill and the time from its first dish to its last. The full tip is twice the bill, or four times in a hurry.
 - For the same dishes in the same state, getting them closer together never earns a smaller tip.
 
 **The week**
 - While a game runs, no best falls and no open day locks. A day is open just if it's Monday or the day before has two stars, and the week page's marker is always on an open day.
 - A tick changes the bests only if it ends a shift, and then that day's best is the better of the old one and the takings.
-- The contents that a save writes read back as a week with no lower best, and no fewer open days, than this game's week or the save that it replaces. That games take turns at the file, and that one which is killed leaves a whole save, is only tested.
+- Merging this game's week with a save that the game wrote lowers no best and locks no day, in either of them. Reading and writing the file are only tested. So it isn't proved that your progress is there at the next start, or that it survives a kill or two games saving at once.
 
-**Where the proofs stop.** Those about baskets cover one command, one pass through the queue of keys that were typed ahead, or one tick of the tower. That every command which leaves the queue has its effect is only tested. The kitchen's tick always ticks the tower and the counter just once, but the heat that they hold at its end is proved only for a tick with no key in the queue. That a tip is timed by the shift's own clock is only tested. Every proof takes the game's numbers as they are, and ends before the keyboard and the screen. They cover calls that return: arithmetic overflow and list indexes that aren't proved safe are checked as the game runs.
+**Where the proofs stop**
+- They take the game's numbers as they are, and don't cover the keyboard or the screen.
+- Those about baskets and a table's key cover one step at a time: a command, a pass through the keys that were typed ahead, or a tick. It's only tested that every key in the queue is really carried out.
+- Each tick steams the tower and cools the counter just once. But the heat that the baskets end up with is proved only when no key is waiting.
+- It's only tested that a tip is timed by the shift's own clock.
+- They don't rule out a crash. Arithmetic and list indexes that aren't proved safe are checked as the game runs.
 
 ## What's only tested
 - **Against a plain model** of the rules, src/model.tests, after every command and tick of whole shifts on every day: keys that are typed ahead or canceled, the marker, the numbers for cooking, lifting and tips, the line for tables, who's in a hurry, prices and the score.
 - **By examples and generated inputs:** each key on each screen, the stars and the figures in the results, the parties that a seed gives, the command line, what happens to a damaged save, that practice leaves the save alone, the countdowns, the marks for late and cold baskets, the warning of no tip and the rest of the screen's text. Colors aren't tested.
 - **Against the arrows and Enter,** whenever the cook is free in whole shifts on every day: that a table's key serves at the same moment and for the same money, and leaves the tower the same.
 - **Against figures recorded before there were days:** that Wednesday plays and scores as the one shift did.
-- **On a simulated disk:** games that save at once, and a kill, a power cut or a failing disk at each step of a save.
+- **On a simulated disk:** that a shift is saved as it ends and can be loaded again, games that save at once, and a kill, a power cut or a failing disk at each step of a save.
 
-The balance is tested only by a few scripted cooks. test/balance.stet plays Wednesday's seeds 1 to 40 at 0.4 seconds a key, serving at once or holding dishes for their table, with limits of 4 to 16 baskets. No cook who always uses the top earns five stars more than 4 times. The best who chooses heights earns them at least 12 times, and averages at least 10% more than any who always uses the top or the bottom. The top can still earn five stars on a lucky rush, such as seed 5, or with faster keys.
+The balance is tested only by a few scripted cooks. test/balance.stet plays Wednesday's seeds 1 to 40 at 0.4 seconds a key, serving at once or holding dishes for their table, with limits of 4 to 16 baskets. No cook who always uses the top earns five stars more than 4 times. The best who chooses heights earns them at least 12 times, and averages at least 10% more than any who always uses the top or the bottom. The top can still earn five stars on a lucky rush, such as seed 5, or with faster keys. The cooks serve with the arrows and Enter. With the tables' keys, the top earns five stars more often (see REVIEWS.md).
 
 slow/week_balance.stet plays the same seeds on every day. The best cook who chooses heights earns five stars at least 3 times on each, and from Tuesday on averages more than any who always uses the top. It takes over a minute, so the ordinary tests play a sample. Run it with `stet run slow/week_balance.stet`.
 
