@@ -23,3 +23,24 @@ In a scratch copy, `stet prove` passed with all three of these slips, so README.
 - A table's key never forgets the party that it lifted for, so the next one doesn't jump to the highest basket.
 - Saving ignores what's in the file, and so can lower another game's best.
 - Loading always gives a new week.
+
+## 2027-01-07, a second look, where the first didn't go
+**No bug found.** The four questions above are still open.
+
+### What I tried
+- **Whether the screen is true,** under random commands through 12 whole shifts on each day. Left alone, 3,541 baskets finished at just the tick of their countdowns. The menu's "need" matched the orders that had no basket, and Enter did as the advice said.
+- **Whether five stars are possible,** by adding up the bills and full tips of every rush that the week can deal, seeds 0 to 99,999, on each day.
+- **The gaps that NOTES.md names,** in the built game: the counter, the warning of no tip, late baskets, a full queue of keys, and Alt.
+- **The terminal:** mouse reports in three encodings, focus events, a terminal's replies, the keypad's Enter, control keys, Shift and an arrow, capitals, four signals, and closing it mid-shift. Also 16 colors, no color and no TERM.
+- **Saving,** after whole Mondays: a private file stayed private, and a dangling link, a relative path and a relative HOME worked. So did a save that was deleted or replaced during the shift. A write that was cut short said "Not saved", and left the old file whole.
+- **Loading** five or seven bests, a repeated field, a fraction, deep nesting and a loop of links. Each was refused, with exit 1.
+
+### For the owner to decide
+None of these breaks a ticket, but each could hurt a player. The worst is first. All but the third use `--seed 1`.
+
+1. **There's no warning of no tip while a section is up,** which is how a table's second dish is usually served from under others. Press 5 at 0 s, 4 at 1 s, 2 at 2 s, and j and Enter at 27.5 s. A gets a good bun and shows "full tip", and the marker is on soggy spareribs. The status line says "Pork bun to table A: $6", and then "They're cooling!". Only the basket's row says "soggy". Enter at 30 s gives "Soggy or cold: $10, no tip". NOTES.md says that the warning takes the place of that news, but it does so only when nothing is lifted. Should it show here too?
+2. **The counter can cost a new party's tip before the player sees its order.** Press 1 at 0 s and Enter at 8 s, and leave the rice roll on the counter. At 23 s table D sits down, gets it cold for $2 in the same tick, and shows "no tip". That tip could have been $44. Neither the rules page nor README.md's "How to play" says that the counter serves by itself. Should they, or should a spoiled dish wait for a key?
+3. **Some Mondays can't earn five stars, however well they're played.** `--day monday --seed 512` has ten parties whose bills come to $88, so full tips make $264, and five stars take $270. That's so for 612 of the week's 100,000 Monday rushes, and the poorest is worth $228. The results still say what was missing for the next star, and offer the same rush again. On the other days every rush's orders are worth enough. Should such a rush be dealt again?
+4. **A key that's dropped from a full queue leaves no sign.** Press 1 six times at 0 s, then j six times and 4 at 3 s. During that lift, press k seven times, as holding it would, and then 5. The spareribs never go in. Nothing shows that keys are waiting, or that one was dropped. Should the status line say so?
+5. **"!" leaves out the lift.** Press 5 at 55.5 s, and 1 five times at 57 s. The spareribs have no "!", and show "READY A" at 74.7 s. But A, pressed then, needs a lift of 1.2 seconds, and the party walks out at 75 s. Only lifting beforehand would serve them. Should the mark allow for the baskets above?
+6. **With Caps Lock on, as a player might leave it for A to D, P and Q don't pause,** and J, K and X do nothing. With Shift held, the arrows do nothing. Should the capitals that aren't tables act as their small letters?
