@@ -1,7 +1,9 @@
 // These tests run the real main on a fake terminal. Time is simulated, so waiting takes no time.
 import sockets { FakeSignals }
 import system { FakeDisk, FakeEnv, FakeLog, FakeStdin, FakeStdout }
+import tasks
 import unix { FakeTerminal }
+import extra/tui
 
 const home_save = "/home/cook/.steamer-tower.json"
 
@@ -120,4 +122,72 @@ test "with no home, the week needs --save" {
   run_as_written()
   Env.vars.clear()
   expect main() == 2 and Log.lines.any(line => line.contains("--save FILE"))
+}
+
+test "if the save's folder is missing or is a file, it names the save and draws nothing" {
+  run_as_written()
+  (has_option, is_file) = (each(true, false), each(false, true))
+  if has_option { Env.arguments = ["--save", "d/week.json"] } else { Env.vars["HOME"] = "d" }
+  if is_file { Fs.files["d"] = [] }
+  Stdin.after(1s, "q")
+  expect main() == 1 and Stdout.out.is_empty()
+  name = if has_option { "d/week.json" } else { "d/.steamer-tower.json" }
+  expect Log.lines.any(line => line.contains(name) and line.contains("its folder"))
+  expect not Fs.is_folder("d") and Fs.files.size == if is_file { 1 } else { 0 }
+}
+
+test "starting and quitting leave an empty folder empty" {
+  run_as_written()
+  io.make_folders("d")
+  Env.arguments = ["--save", "d/week.json"]
+  Stdin.after(1s, "q")
+  expect main() == 0 and Stdout.out.contains("A WEEK AT THE TEAHOUSE")
+  expect io.list_names("d") == [] and Log.lines == []
+}
+
+fn screen() -> Text {
+  var pane = tui.Pane.new(80, 24, 0)
+  _ = pane.push(Stdout.out)
+  pane.frame(0).text()
+}
+
+// From the week page, cooks one of each of Monday's dishes, and serves them soggy with these keys.
+// The shift is over within three minutes.
+fn schedule_monday(start: Duration, keys: Str) {
+  Stdin.after(start, "\r\r123")
+  Stdin.after(start + 1m, keys)
+}
+
+// As the week page shows it.
+fn monday_best() -> Int {
+  shown = screen()
+  row = shown.lines().first_where(line => line.contains("Monday")) else panic("it has every day")
+  row.words().filter_map(word => word.strip_prefix("$")?.to_int())[0]
+}
+
+test "if the folder goes during a shift, quitting saves the best or says that it couldn't" {
+  run_as_written()
+  is_made_again = each(true, false)
+  io.make_folders("d")
+  Env.arguments = ["--save", "d/week.json"]
+  schedule_monday(1s, "AA")
+  Stdin.after(181s, "w")
+  Stdin.after(183s, "q")
+  (exit_code, best) = tasks.all(main, () => {
+    _ = tasks.sleep(10s)
+    io.remove("d")
+    _ = tasks.sleep(170s)
+    expect screen().contains("THE SHIFT IS OVER") and screen().contains("Not saved")
+    _ = tasks.sleep(2s)
+    if is_made_again { io.make_folders("d") }
+    monday_best()
+  })
+
+  expect best > 0
+  if is_made_again {
+    expect exit_code == 0 and save.load("d/week.json").best(:monday) == best
+  } else {
+    expect exit_code == 1
+    expect Log.lines.any(it => it.contains("d/week.json") and it.contains("progress wasn't saved"))
+  }
 }

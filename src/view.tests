@@ -848,6 +848,25 @@ test "if saving fails, play goes on, and the next save includes what was missed"
   expect save.load("week").best(:monday) == 150 and save.load("week").best(:tuesday) == 90
 }
 
+test "the week page says Not saved too, until a save works" {
+  var player = Player.from_save()
+  expect not player.screen().contains("Not saved")
+  Fs.free_bytes = 0
+  player.press("\r\r")
+  player.finish_with(150)
+  player.press("w")
+  expect player.standing(:monday).starts_with("$150 ") and player.screen().contains("Not saved")
+
+  // A shift that's given up doesn't save.
+  Fs.free_bytes = 1_000_000
+  player.press("\r\rpw")
+  expect player.screen().contains("Not saved")
+  player.press("\r\r")
+  player.finish_with(90)
+  player.press("w")
+  expect player.standing(:tuesday).starts_with("$90 ") and not player.screen().contains("Not saved")
+}
+
 fn Player.status(edit self) -> Text { @screen().lines()[22].trim() }
 
 // How many baskets are below the marker, and how many are in the air.
