@@ -1,4 +1,5 @@
 // These tests run the real main on a fake terminal. Time is simulated, so waiting takes no time.
+import random
 import sockets { FakeSignals }
 import system { FakeDisk, FakeEnv, FakeLog, FakeStdin, FakeStdout }
 import tasks
@@ -190,4 +191,69 @@ test "if the folder goes during a shift, quitting saves the best or says that it
     expect exit_code == 1
     expect Log.lines.any(it => it.contains("d/week.json") and it.contains("progress wasn't saved"))
   }
+}
+
+type Trouble = no_folder | full_disk | denied | damaged_file
+
+// Mends the disk, and then breaks it in this way. `kept` is the save while it's out of reach.
+fn set_trouble(trouble: Trouble?, edit kept: List<u8>?) {
+  (Fs.free_bytes, Fs.denied) = (1_000_000, [])
+  if Fs.files.get("d/week.json") is some(contents) and contents != "hello".bytes { kept = contents }
+  io.remove_tree("d")
+  if trouble == :no_folder { return }
+  io.make_folders("d")
+  if kept is some(contents) { io.save("d/week.json", contents) }
+  if trouble == :full_disk { Fs.free_bytes = 0 }
+  if trouble == :denied { Fs.denied = ["d/week.json"] }
+  if trouble == :damaged_file { io.save("d/week.json", "hello") }
+}
+
+// The ways to leave from the week page, where `keys` is empty for one that isn't by a key.
+table Exit        | keys: Str  | code: Int {
+  from_week       | "q"        | 0
+  from_rules      | "\rq"      | 0
+  from_shift      | "\r\rqq"   | 0
+  ctrl_c          | "\x03"     | 130
+  ctrl_c_in_shift | "\r\r\x03" | 130
+  hangup          | ""         | 130
+}
+
+// The disk may be in trouble as each of two shifts ends, and as the game does. The second shift
+// sets a new best.
+test "however saving fails and the game is left, the best is saved or the player is told" {
+  set_time_limit(120s)
+  run_as_written()
+  (exit, pattern) = (each(Exit.all), each(0..8))
+  var rng = random.new(8 * Int(exit) + pattern)
+  [first, second, last] = [1, 2, 4].map(bit => {
+    if (pattern & bit) == 0 { none } else { rng.choice(Trouble.all) }
+  }) else panic("there are three")
+
+  io.make_folders("d")
+  Env.arguments = ["--save", "d/week.json"]
+  schedule_monday(1s, "A")
+  Stdin.after(181s, "w")
+  schedule_monday(182s, "AA")
+  Stdin.after(362s, "w")
+  if exit is :hangup { Signals.after(364s, :hup) } else { Stdin.after(364s, exit.keys) }
+
+  var kept: List<u8>? = none, best = 0
+  (_, exit_code) = tasks.all(() => {
+    _ = tasks.sleep(500ms)
+    for trouble in [first, second] {
+      set_trouble(trouble, edit kept)
+      _ = tasks.sleep(181s)
+      expect monday_best() > best and screen().contains("Not saved") == (trouble is not none)
+      best = monday_best()
+    }
+
+    set_trouble(last, edit kept)
+  }, main)
+
+  set_trouble(none, edit kept)
+  is_lost = save.load("d/week.json").best(:monday) < best
+  expect is_lost == (second is not none and last is not none)
+  expect is_lost
+    == Log.lines.any(it => it.contains("d/week.json") and it.contains("progress wasn't saved"))
+  expect exit_code == if is_lost and exit.code == 0 { 1 } else { exit.code }
 }
