@@ -61,6 +61,10 @@ fn main() -> u8 {
   options = cli.read<Options>("steamer-tower") catch e { return cli.report(e) }
   save_file = choose_save_file(options) catch e { return io.report(2, "steamer-tower: {e}") }
   var app = if save_file is some(file) {
+    if not save.has_folder(file) {
+      return io.report(1, "steamer-tower: can't save {file}: its folder is missing or isn't one")
+    }
+
     progress = save.load(file) catch e {
       return match e {
         io.Error(error) => io.report(1, "steamer-tower: can't read the save: {error}")

@@ -17,6 +17,26 @@ pub fn load(file: Path) -> Week {
   json.decode_saved<Week>(contents)
 }
 
+type CalledOff {}
+
+// False if the save's folder is missing, or isn't a folder. Other trouble is left for `store`.
+pub fn has_folder(file: Path) -> Bool {
+  // The game's limits cover the save but not its folder, and to a read, a missing folder looks like
+  // a missing file. So this begins a save, and calls it off before anything is written.
+  {
+    _ = io.real_path(file) catch io.Error { reason: :missing, .. } {
+      io.update(file, wait: 0s, _ => fail CalledOff {})
+    }
+
+    true
+  } catch e {
+    match e {
+      CalledOff(_) => true
+      io.Error(error) => error.reason is not :missing | :not_folder
+    }
+  }
+}
+
 // Adds these bests to those in the file, and returns the week that it then holds. A file that can't
 // be read as a save is left as it is.
 pub fn store(file: Path, progress: Week) -> Week {

@@ -18,6 +18,18 @@ test "a missing file is a new week, and isn't created by looking"
   expect load("plain/week") == Week.new() and Fs.files.size == 1
 }
 
+test "looking for the save's folder changes nothing, and other trouble doesn't count"
+    with Fs, Disk, FileInfo, FileControl = FakeDisk.new() {
+  io.make_folders("d")
+  io.save("plain", "")
+  expect not has_folder("nowhere/week") and not has_folder("d/nowhere/week")
+  expect not has_folder("plain/week") and not has_folder("plain/d/week")
+  expect has_folder("week") and has_folder("plain") and has_folder("d/week")
+  if each(true, false) { Fs.free_bytes = 0 } else { Fs.denied = ["d/week"] }
+  expect has_folder("d/week")
+  expect io.list_names(".") == ["d", "plain"] and io.list_names("d") == []
+}
+
 // Later versions have to go on reading this.
 test "a save is a list of bests, from Monday on"
     with Fs, Disk, FileInfo, FileControl = FakeDisk.new() {
@@ -62,6 +74,7 @@ fn game() -> u8 {
       day = Day.from_name(name) else panic("it's a day")
       _ = store("week", week_with(day, dollars.to_int() else panic("it's a number")))
     } else {
+      if not has_folder("week") { return io.report(1, "no folder") }
       progress = load("week")
       Console.print("{Day.all.map(day => progress.best(day))}")
     }
