@@ -65,7 +65,7 @@ fn page(title: Str) -> Frame {
   frame
 }
 
-pub fn week_page(progress: Week, marked: Day) -> Frame {
+pub fn week_page(progress: Week, marked: Day, is_unsaved: Bool) -> Frame {
   var frame = page("A WEEK AT THE TEAHOUSE")
   for index, day in Day.all {
     y = 6 + 2 * index
@@ -83,6 +83,7 @@ pub fn week_page(progress: Week, marked: Day) -> Frame {
   }
 
   put_centered(edit frame, 19, "Two stars open the next day.", ink(paint.gray))
+  if is_unsaved { put_centered(edit frame, 21, "Not saved", bold(paint.red)) }
   paint.put_keys(edit frame, height - 1, [("↑↓", "choose a day"), ("Enter", "play"), ("q", "quit")])
   frame
 }

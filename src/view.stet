@@ -111,7 +111,7 @@ fn draw_stage(app: App, height: Size) -> Frame {
   }
 
   match app.phase {
-    :choosing_day => pages.week_page(app.week, app.marked_day)
+    :choosing_day => pages.week_page(app.week, app.marked_day, app.is_unsaved)
     :welcome => pages.instructions("THE STEAMER TOWER", day, [("Enter", "open the doors")] + exits)
     :playing => shift_view.draw(app.shift, height)
     :paused => pages.instructions("PAUSED", day, [("Enter", "carry on")] + exits)
