@@ -19,6 +19,7 @@ Rules 1 to 7, 12 and 13 hold on every day.
 11. Practice never reads or writes a save, and a file that can't be read as a save is never changed.
 12. A table's key never gives a dish to another table, and never puts a basket on the counter.
 13. A table's key serves at the same moment, and for the same money, as moving the marker to that basket at once and pressing Enter.
+14. Quitting never loses a best without saying so.
 
 ## Other rules that a player would notice
 - Parties that are still in line when the doors close go home, and the shift ends when the last table is cleared.
@@ -50,5 +51,7 @@ Rules 1 to 7, 12 and 13 hold on every day.
 - On the week page, an open day that hasn't been played shows $0.
 - The dollars that were missing for the next star go by this shift's takings, and not by the day's best.
 - A game learns of another's bests each time that it saves. Its results announce only a day that its own shift opened.
-- A save fails if the file has been damaged since the game started, if its folder is missing, or if another game keeps it busy for two seconds. What was missed is lost if the game ends before a save works.
+- A save fails if the file has been damaged since the game started, if its folder is missing, or if another game keeps it busy for two seconds.
+- The last try after a failed save is also made if a signal such as SIGTERM or a closed terminal ends the game. It's made even if the shift set no new best.
+- A missing home counts as a missing folder for the save.
 - With no HOME and no `--save`, the week doesn't start: the game says so, and exits with 2.

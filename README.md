@@ -26,7 +26,7 @@ One to four stars take 1/6, 2/5, 3/5 and 4/5 of the day's figure. Monday is alwa
 
 On the week page, ↑ ↓ or k j choose a day, Enter shows its rules, and Enter again opens the doors. From the rules, the pause or the results, w goes back to the week, and an unfinished shift counts for nothing. From the results, n plays a new rush of the same day, and r the same rush.
 
-**Saving.** Each day's best is saved as its shift ends, in `~/.steamer-tower.json`, or in the file that `--save` names. A missing file is a new week, and several games may use one file at once. If the file can't be read as a save, or its folder is missing or isn't a folder, the game names it, changes nothing and exits with 1. Any other trouble, such as a full disk, a read-only folder or a link that leads into a missing one, may show only when a save is tried. If saving fails, the results and the week page say "Not saved" until a save works, and that one includes what was missed.
+**Saving.** Each day's best is saved as its shift ends, in `~/.steamer-tower.json`, or in the file that `--save` names. A missing file is a new week, and several games may use one file at once. If the file can't be read as a save, or its folder is missing or isn't a folder, the game names it, changes nothing and exits with 1. Any other trouble, such as a full disk, a read-only folder or a link that leads into a missing one, may show only when a save is tried. If saving fails, the results and the week page say "Not saved" until a save works, and that one includes what was missed. Quitting then tries once more. If that fails too, the game names the file on standard error and says that progress wasn't saved, and q exits with 1. Ctrl-C always exits with 130.
 
 **Practice,** with `--day` or `--seed`, has no week page and never reads or writes a save. So `--save` with either is refused.
 

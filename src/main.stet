@@ -13,6 +13,7 @@ import ./day { Day }
 import ./save
 import ./shift { Seed }
 import ./view
+import ./week { Week }
 
 // Serve a dim sum rush from one towering stack of baskets.
 data Options {
@@ -77,6 +78,16 @@ fn main() -> u8 {
     App.practice(options.day else :wednesday, options.seed else view.fresh_seed())
   }
 
+  exit_code = play(edit app, save_file)
+  if app.is_unsaved and save_file is some(file) {
+    save_before_exit(file, app.week, exit_code)
+  } else {
+    exit_code
+  }
+}
+
+// Returns the exit code.
+fn play(edit app: App, save_file: Path?) -> u8 {
   ending = run_on_screen(edit app, save_file) catch e {
     return io.report(1, "steamer-tower: can't use the terminal: {e}")
   }
@@ -85,4 +96,22 @@ fn main() -> u8 {
     :quit => 0
     :interrupted => 130  // as a shell reports Ctrl-C
   }
+}
+
+// Tries once more after a save has failed, and returns the code to exit with.
+fn save_before_exit(file: Path, progress: Week, exit_code: u8) -> u8 {
+  // **The week is saved, or else the player is told** and the game doesn't exit with 0.
+  claim (save.store(_, progress) returned _ and result == exit_code)
+    or (io.report called and result != 0)
+
+  _ = save.store(file, progress) catch e {
+    reason: LogLine = match e {
+      io.Error(error) => "{error.reason}"
+      json.Error(_) => "it's no longer a save that this game can read"
+    }
+
+    return io.report(max(exit_code, 1), "steamer-tower: progress wasn't saved in {file}: {reason}")
+  }
+
+  exit_code
 }

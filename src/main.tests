@@ -1,5 +1,4 @@
 // These tests run the real main on a fake terminal. Time is simulated, so waiting takes no time.
-import random
 import sockets { FakeSignals }
 import system { FakeDisk, FakeEnv, FakeLog, FakeStdin, FakeStdout }
 import tasks
@@ -159,10 +158,9 @@ fn schedule_monday(start: Duration, keys: Str) {
   Stdin.after(start + 1m, keys)
 }
 
-// As the week page shows it.
-fn monday_best() -> Int {
-  shown = screen()
-  row = shown.lines().first_where(line => line.contains("Monday")) else panic("it has every day")
+fn monday_best(week_page: Str) -> Int {
+  row = week_page.lines().first_where(line => line.contains("Monday"))
+    else panic("it has every day")
   row.words().filter_map(word => word.strip_prefix("$")?.to_int())[0]
 }
 
@@ -181,7 +179,7 @@ test "if the folder goes during a shift, quitting saves the best or says that it
     expect screen().contains("THE SHIFT IS OVER") and screen().contains("Not saved")
     _ = tasks.sleep(2s)
     if is_made_again { io.make_folders("d") }
-    monday_best()
+    monday_best(screen())
   })
 
   expect best > 0
@@ -223,10 +221,12 @@ table Exit        | keys: Str  | code: Int {
 test "however saving fails and the game is left, the best is saved or the player is told" {
   set_time_limit(120s)
   run_as_written()
-  (exit, pattern) = (each(Exit.all), each(0..8))
-  var rng = random.new(8 * Int(exit) + pattern)
-  [first, second, last] = [1, 2, 4].map(bit => {
-    if (pattern & bit) == 0 { none } else { rng.choice(Trouble.all) }
+  (exit, failing) = (each(Exit.all), [each(false, true), each(false, true), each(false, true)])
+
+  // Whole shifts are slow, so the other exits are tried only when just the second one isn't saved.
+  if exit is not :from_week and failing[..2] != [false, true] { return }
+  [first, second, last] = List.filled_by(3, index => {
+    if failing[index] { some(Trouble.all[(Int(exit) + index) % 4]) } else { none }
   }) else panic("there are three")
 
   io.make_folders("d")
@@ -243,8 +243,9 @@ test "however saving fails and the game is left, the best is saved or the player
     for trouble in [first, second] {
       set_trouble(trouble, edit kept)
       _ = tasks.sleep(181s)
-      expect monday_best() > best and screen().contains("Not saved") == (trouble is not none)
-      best = monday_best()
+      shown = screen()
+      expect monday_best(shown) > best and shown.contains("Not saved") == (trouble is not none)
+      best = monday_best(shown)
     }
 
     set_trouble(last, edit kept)
