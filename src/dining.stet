@@ -266,6 +266,17 @@ pub spec fn served_in_turn(before: [Party], after: [Party]) -> Bool {
   }
 }
 
+// Nothing that was served between the two was soggy or cold: no party lost its tip for a dish, and
+// each was billed the menu's price for what it got.
+pub spec fn got_only_good_dishes(before: [Party], after: [Party]) -> Bool {
+  after.size == before.size and every index, was in before {
+    party = after[index]
+    party.had_spoiled_dish == was.had_spoiled_dish and every dish: Dish {
+      owed(party, dish) == owed(was, dish) or party.bill >= was.bill + dish.price
+    }
+  }
+}
+
 // Whoever left between the two had had everything.
 pub spec fn none_left_hungry(before: [Party], after: [Party]) -> Bool {
   after.size == before.size and every index, party in after {

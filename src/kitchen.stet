@@ -1,6 +1,8 @@
 // What the cook does at the player's commands, with the tower and the counter beside it.
 import ./basket { Basket, Dish }
-import ./dining { Room, Table, got_basket, none_left_hungry, owed, served_in_turn }
+import ./dining {
+  Room, Table, got_basket, got_only_good_dishes, none_left_hungry, owed, served_in_turn,
+}
 import ./tower { Tower, lift_ticks, total_heat }
 
 // Without a limit, a key that's held down would keep the cook busy long after it was let go.
@@ -67,6 +69,7 @@ pub fn Kitchen.command(edit self, command: Command, edit room: Room, now: Size) 
   spec given = if (old @queued).size < max_queued { old @queued + [command] } else { old @queued }
   claim worked_through(given, old self, self, old room, room)
   claim kept_in_order((old @tower).baskets, @tower.baskets)
+  claim if never_serves(given) { room == old room }
 
   if @queued.size < max_queued { @queued.push(command) }
   @work(edit room, now)
@@ -100,6 +103,9 @@ pub fn Kitchen.tick(edit self, edit room: Room, now: Size) {
   // **Nobody jumps the queue,** whether a dish comes from the counter or from a queued command.
   claim served_in_turn((old room).parties, room.parties)
   claim none_left_hungry((old room).parties, room.parties)
+
+  // **No soggy or cold dish is served except by Enter or a table's key.**
+  claim if never_serves(old @queued) { got_only_good_dishes((old room).parties, room.parties) }
 
   // **The counter's finished dish goes to the longest wait for it,** however busy the cook is.
   claim if old @counter is some(basket)
@@ -142,6 +148,7 @@ fn Kitchen.work(edit self, edit room: Room, now: Size) {
   claim served_in_turn((old room).parties, room.parties)
   claim none_left_hungry((old room).parties, room.parties)
   claim if (old @queued).is_empty() { self == old self and room == old room }
+  claim if never_serves(old @queued) { room == old room }
   claim worked_through(old @queued, old self, self, old room, room)
   claim kept_in_order((old @tower).baskets, @tower.baskets)
 
@@ -151,6 +158,10 @@ fn Kitchen.work(edit self, edit room: Room, now: Size) {
 
     _ = @queued.remove(0)
   }
+}
+
+spec fn never_serves(commands: [Command]) -> Bool {
+  every command in commands { command is not :take_out | :serve(_) }
 }
 
 // The commands left the queue from its front, and any that remain wait for the cook's hands. They

@@ -125,6 +125,14 @@ pub fn Shift.tick(edit self) {
     if index >= (old @room).parties.size { party.seated_at == @now }
   }
 
+  // **Nobody loses a tip for a dish while the player presses nothing,** even as they sit down.
+  claim if (old @kitchen).queued.is_empty() {
+    every index, party in @room.parties {
+      party.had_spoiled_dish
+        == (index < (old @room).parties.size and (old @room).parties[index].had_spoiled_dish)
+    }
+  }
+
   @now += 1
   @room.lose_impatient(@now)
   @seat_arrivals()
