@@ -4,22 +4,23 @@
 - Should a table's key serve a dish that another table has waited longer for? Rule 5 says no, so it passes over that basket, and may say "Nothing to serve". That holds even with a finished basket for each of them, when the tower shows this table's letter beside one: the longer wait has to be served first.
 
 ## Rules that must always hold
-Rules 1 to 7, 12 and 13 hold on every day.
+Rules 1 to 7, 12, 13 and 15 hold on every day.
 
 1. No steam appears or vanishes: what enters the stack is what the baskets soak up plus what escapes from the top.
 2. A basket steals steam only from those above it, and being colder or denser never makes it steal less.
 3. Baskets that I lift come back in the same order, and none is lost or doubled.
 4. Lifting a taller section takes longer, and lifted baskets get no steam and cool.
-5. A finished dish goes to the table that has waited longest for that dish, even if it's soggy or cold. Nobody gets raw food, or a dish that they aren't waiting for.
+5. Every dish that's served goes to the table that has waited longest for that dish, even if it's soggy or cold. Nobody gets raw food, or a dish that they aren't waiting for.
 6. For the same dishes in the same state, a table never tips less for getting them closer together.
 7. A party that was served a soggy or cold dish never tips, and every other party tips by how close together its dishes came.
 8. Five stars take a choice of heights on Wednesday, as far as test/balance.stet measures it. On every day a cook who chooses heights can earn them, and from Tuesday on choosing pays more than always using the top.
 9. A saved best never falls and an open day never locks, even if a game is killed while saving or two games share the file.
-10. Wednesday's rushes play and score exactly as the game's one shift did before it had days. A seed gives the same parties on Wednesday, Thursday and Friday.
+10. Wednesday's rushes play and score exactly as the game's one shift did before it had days, except as rule 15 says. A seed gives the same parties on Wednesday, Thursday and Friday.
 11. Practice never reads or writes a save, and a file that can't be read as a save is never changed.
 12. A table's key never gives a dish to another table, and never puts a basket on the counter.
 13. A table's key serves at the same moment, and for the same money, as moving the marker to that basket at once and pressing Enter.
 14. Quitting never loses a best without saying so.
+15. No soggy or cold dish is ever served except by Enter or a table's key.
 
 ## Other rules that a player would notice
 - Parties that are still in line when the doors close go home, and the shift ends when the last table is cleared.
@@ -39,8 +40,9 @@ Rules 1 to 7, 12 and 13 hold on every day.
 - A hot basket that's off the steam is cold after five seconds and stone cold after ten. Cooking is never undone, and a basket on the stack never cools.
 - A dish is soggy once it has had half as much cooking again as it needs.
 - A finished dish stays in the tower, and goes on soaking up steam, until it's slipped out.
-- An unfinished basket on the counter counts toward no order, so the menu says that the dish is still needed.
-- A finished dish on the counter goes to the next table that orders it. If the counter is full, a basket that can't be served stays in the tower.
+- A basket on the counter counts toward no order, so the menu says that the dish is still needed.
+- A dish on the counter is judged after that tick's cooling. Once a table awaits a soggy or cold one, the news no longer says that nobody wants it.
+- If the counter is full, a basket that can't be served stays in the tower.
 - Countdowns suppose that the tower is set back now and left alone. A basket's table supposes that baskets are served in the order that they finish. Of those that are ready together, the marked one goes first, and then the lowest.
 - An unfinished basket is late if its countdown is at least its party's remaining patience, before rounding. So one that shows 99+ is late, unless it has no table.
 - The advice's warning of no tip goes by the marked dish as it is now, though the dish may turn soggy or warm up during the lift. It takes the place of the news of the last dish served, but waits for any other news.

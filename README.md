@@ -45,6 +45,7 @@ On the week page, ↑ ↓ or k j choose a day, Enter shows its rules, and Enter 
 - **Steam.** The wok gives 100 units each tenth of a second, except on Thursday. Each basket takes a share of what reaches it, from 8% for a rice roll to 33% for lotus rice, and twice that when it's stone cold. The gauge on the left shows where it goes.
 - **Lifting** takes 0.2 seconds, and 0.2 more for each basket. Lifted baskets get no steam and cool, and have to warm up again before they go on cooking. A cold basket says "cold", in the tower or on the counter.
 - **Serving.** A finished dish that you slip out goes to the table that has waited longest for it. Any other basket goes to the counter, which holds one. A dish that's soggy from staying in too long, or has gone cold, sells at half price.
+- **The counter.** A good dish on the counter goes by itself to the table that has waited longest for it, as soon as there is one. One that would be served soggy or cold stays there until you press c or x.
 - **A table's key** serves one dish, even a soggy or cold one, as if you had moved the marker there in no time and pressed Enter. It passes over a dish that another table has waited longer for, until that table has been served. If there's nothing to serve, it says so and changes nothing. If the party walks out during the lift, it says the same, and the basket stays in with the section up.
 - **Tips.** A table whose dishes all come within 5 seconds of each other tips twice its bill, and that falls to nothing at 12 seconds. A party that's served any soggy or cold dish leaves no tip, though it waits for the rest and pays its bill. What counts is the dish as it's served, so a cold one that has warmed up again is fine. A party that isn't in a hurry walks out after 75 seconds. Your score is the sales and the tips.
 - **Planning.** Beside each basket are its countdown and the table that it should go to. The menu shows how long each dish would take at the marker. Pick heights that make a table's countdowns match. A "!", beside the basket and in its table's order, means that it's late: at this pace the party will walk out first. The mark goes if you speed it up enough.
@@ -65,7 +66,8 @@ These hold on every day. A tick is a tenth of a second, and a command is one key
 - Commands leave the queue oldest first, and wait only while the cook is busy. Canceling them changes nothing else in the kitchen.
 
 **Tables**
-- A finished dish that's slipped out, or is on the counter at a tick, goes to the party that has waited longest for it, if any is waiting. A tie goes to the one that was seated first. An unfinished dish is never served.
+- A finished dish that's slipped out, or is on the counter at a tick and neither soggy nor cold, goes to the party that has waited longest for it, if any is waiting. A tie goes to the one that was seated first. An unfinished dish is never served.
+- A command or a tick serves no soggy or cold dish unless Enter or a table's key was pressed for it or is waiting its turn. With no key waiting, a tick leaves such a dish on the counter, and costs nobody's tip for a dish.
 - However many dishes a command or a tick serves, each goes to a party that was waiting for it, and nobody who sat down earlier is left waiting for that dish.
 - A table's key never gives a dish to another table, and never changes the counter. Its lift takes the usual time, and its dish costs the same as with Enter.
 - When a table's key picks a basket, it takes the highest finished one that would go to its table. If there's none, it changes neither the tower nor the tables. It's only tested that each press picks afresh, keeps to its basket through the lift, and serves at the same moment as Enter.

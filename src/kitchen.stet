@@ -107,9 +107,10 @@ pub fn Kitchen.tick(edit self, edit room: Room, now: Size) {
   // **No soggy or cold dish is served except by Enter or a table's key.**
   claim if never_serves(old @queued) { got_only_good_dishes((old room).parties, room.parties) }
 
-  // **The counter's finished dish goes to the longest wait for it,** however busy the cook is.
+  // **The counter's good dish goes to the longest wait for it,** however busy the cook is.
   claim if old @counter is some(basket)
       and basket.is_finished()
+      and not basket.cooled().is_spoiled()
       and (old room).longest_waiting(basket.dish) is some(chosen) {
     owed(room.parties[chosen], basket.dish) < owed((old room).parties[chosen], basket.dish)
   }
@@ -129,15 +130,20 @@ fn Kitchen.tend_counter(edit self, edit room: Room, now: Size) {
 
   if @counter is some(basket) {
     cooled = basket.cooled()
-    @counter = if @offer(cooled, edit room, now) { none } else { cooled }
+    @counter = if not cooled.is_spoiled() and @offer(cooled, edit room, now) {
+      none
+    } else {
+      cooled
+    }
   }
 }
 
-// A finished dish that somebody awaits has left the counter for the longest wait. Any other basket
-// is still there, and has cooled.
+// A finished dish that somebody awaits has left the counter for the longest wait, unless it would
+// have been served soggy or cold. Any other basket is still there, and has cooled.
 spec fn counter_was_tended(had: Basket?, has: Basket?, before: Room, after: Room) -> Bool {
   basket = had else return has is none and after.parties == before.parties
-  if basket.is_finished() and before.longest_waiting(basket.dish) is some(chosen) {
+  is_good = basket.is_finished() and not basket.cooled().is_spoiled()
+  if is_good and before.longest_waiting(basket.dish) is some(chosen) {
     has is none and got_basket(before.parties, after.parties, chosen, basket.cooled())
   } else {
     has == some(basket.cooled()) and after.parties == before.parties

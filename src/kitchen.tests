@@ -69,8 +69,9 @@ test "a basket that's put back has cooled, and has kept its cooking" {
   expect scene.kitchen.tower.baskets == [Basket { dish: :har_gow, chill: 20, cooked }]
 }
 
-test "a finished dish on the counter goes to the next table that orders it, even if it's cold" {
-  (delay, sales, tips) = each((10, 4, 8), (60, 2, 0))
+test "a finished dish on the counter goes to the next table that orders it, unless it's cold" {
+  // After a delay of 47 ticks, it turns cold in the very tick that would serve it.
+  (delay, sales, tips) = each((10, 4, 8), (46, 4, 8), (47, 0, 0), (60, 0, 0))
   var scene = Scene {}
   scene.run([:add(:rice_roll)])
   scene.wait(80)
@@ -78,7 +79,7 @@ test "a finished dish on the counter goes to the next table that orders it, even
   scene.wait(delay)
   expect scene.room.seat([:rice_roll], scene.now)
   scene.wait(1)
-  expect scene.kitchen.counter is none and scene.room.sales() == sales
+  expect (scene.kitchen.counter is none) == (sales > 0) and scene.room.sales() == sales
   expect scene.room.tips() == tips
 }
 

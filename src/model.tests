@@ -83,7 +83,7 @@ pub fn Model.tick(edit self) {
   if @is_lifted { @above = @above.map(cooled) } else { rising = steam_pile(edit @above, rising) }
   @steam_soaked += @wok_output() - rising
   @counter = @counter.map(cooled)
-  if @counter is some(basket) and @serve(basket) { @counter = none }
+  if @counter is some(basket) and not is_spoiled(basket) and @serve(basket) { @counter = none }
   @work()
 }
 
@@ -135,6 +135,11 @@ fn steam_pile(edit pile: List<Basket>, entering: Int) -> Int {
 fn cooled(basket: Basket) -> Basket {
   warming = recipe(basket.dish).warming
   Basket { ..basket, chill: min(basket.chill + warming / 100, warming) }
+}
+
+fn is_spoiled(basket: Basket) -> Bool {
+  Recipe { warming, cooking, .. } = recipe(basket.dish)
+  2 * basket.cooked >= 3 * cooking or 2 * basket.chill > warming
 }
 
 fn Model.work(edit self) {
@@ -213,14 +218,13 @@ fn Model.slip_out(edit self) {
 
 // Parties are listed as they sat down, so the first that wants a dish has waited longest for it.
 fn Model.serve(edit self, basket: Basket) -> Bool {
-  Recipe { warming, cooking, price, .. } = recipe(basket.dish)
+  Recipe { cooking, price, .. } = recipe(basket.dish)
   if basket.cooked < cooking { return false }
   edit party = @parties.first_where(it => it.departure is none and it.awaited.has(basket.dish))
     else return false
-  is_spoiled = 2 * basket.cooked >= 3 * cooking or 2 * basket.chill > warming
-  paid = if is_spoiled { price / 2 } else { price }
+  paid = if is_spoiled(basket) { price / 2 } else { price }
   party.bill += paid
-  party.had_spoiled_dish = party.had_spoiled_dish or is_spoiled
+  party.had_spoiled_dish = party.had_spoiled_dish or is_spoiled(basket)
   @takings += paid
   _ = party.awaited.remove(
     party.awaited.find_last_where(it => it == basket.dish) else panic("it's awaited")

@@ -127,7 +127,9 @@ fn next_serving(tower: Tower, room: Room) -> (Basket, Table)? {
 fn is_still_true(news: News, kitchen: Kitchen, room: Room) -> Bool {
   match news {
     :served(_, _) | :binned(_) | :left_during_lift(_) | :off_the_menu(_) => true
-    :put_on_counter(_) | :counter_is_full => kitchen.counter is not none
+    :put_on_counter(basket) => kitchen.counter is not none
+      and not (basket.is_finished() and room.longest_waiting(basket.dish) is not none)
+    :counter_is_full => kitchen.counter is not none
     :counter_is_empty => kitchen.counter is none
     :nothing_marked => kitchen.tower.marked() is none
     :nothing_to_lift => kitchen.tower.marker == kitchen.tower.baskets.size

@@ -160,7 +160,7 @@ test "a basket is late from the very tick at which it would miss its party" {
 
 test "wherever a basket is, and however well done, its row says cold just if it is" {
   var cold_kinds = Set<(Bool, Bool, Bool)>()
-  for seed in 1..=8 {
+  for seed in 1..=16 {
     each_moment(:wednesday, shift.Seed(seed), game => {
       // The tower's from the top down, and then the counter's.
       screen = draw(game, 24).text().lines()
