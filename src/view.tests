@@ -1080,3 +1080,41 @@ test "a hot but soggy dish stays on the counter, and is no longer said to be unw
   expect not player.row_with("Counter").contains("cold")
   expect player.status() == "c slips the counter's basket back in, and x bins it."
 }
+
+// Two rice rolls for Monday's table A, of which the upper one went in first.
+fn Player.with_two_rolls() -> Player {
+  var player = Player.at_work(:monday)
+  player.press("1")
+  player.press_at(5s, "j1 ")
+  player
+}
+
+test "a table's key lifts a soggy dish to get at a good one" {
+  var player = Player.with_two_rolls()
+  player.wait_until(13s)
+  expect player.row_with("▶").contains("READY  A") and player.screen().contains("soggy  -")
+  player.press("A")
+  expect player.marker_and_lifted() == (1, 1)
+  player.expect_sale_at(13400ms, "Rice roll to table A: $4")
+  expect player.table_a().contains("full tip")
+}
+
+test "if all of its dishes are soggy, a table's key takes the highest" {
+  var player = Player.with_two_rolls()
+  player.press_at(20s, "A")
+  expect player.score() == "$2" and player.table_a().contains("no tip")
+  expect player.marker_and_lifted() == (1, 0)
+}
+
+test "a table's key, pressed twice, serves the good dish and then the soggy one above it" {
+  var player = Player.at_work()
+  player.press("4")
+  player.press_at(10s, "j5 ")
+  player.press_at(32s, "AA")
+  player.wait_until(32300ms)
+  expect player.score() == "$0"
+  player.wait_until(32400ms)
+  expect player.score() == "$8" and player.dishes() == [:pork_bun]
+  player.expect_sale_at(32700ms, "Pork bun to table A, soggy: $3")
+  expect player.table_a().contains("Soggy or cold: $11, no tip")
+}
