@@ -275,6 +275,21 @@ fn Kitchen.attempt(edit self, command: Command, edit room: Room, now: Size) -> B
     }
   }
 
+  // **It never picks a soggy or cold basket while a good one would go to its table.** So it serves
+  // a good one at once, or lifts for one.
+  claim if command is :serve(table)
+      and (old @tower).busy_ticks == 0
+      and old @lifting_for is none
+      and any basket in stack {
+        not basket.is_spoiled() and recipient(basket, table, old room) is not none
+      } {
+    if result {
+      billed(room) > billed(old room) and got_only_good_dishes((old room).parties, room.parties)
+    } else {
+      @tower.marked() is some(basket) and not basket.is_spoiled()
+    }
+  }
+
   // It lifts only for a basket that it can serve, and remembers whose that is.
   claim if command is :serve(table)
       and not result
