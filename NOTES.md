@@ -4,7 +4,7 @@
 - Should a table's key serve a dish that another table has waited longer for? Rule 5 says no, so it passes over that basket, and may say "Nothing to serve". That holds even with a finished basket for each of them, when the tower shows this table's letter beside one: the longer wait has to be served first.
 
 ## Rules that must always hold
-Rules 1 to 7, 12, 13 and 15 hold on every day.
+Rules 1 to 7, 12, 13, 15 and 16 hold on every day.
 
 1. No steam appears or vanishes: what enters the stack is what the baskets soak up plus what escapes from the top.
 2. A basket steals steam only from those above it, and being colder or denser never makes it steal less.
@@ -15,12 +15,13 @@ Rules 1 to 7, 12, 13 and 15 hold on every day.
 7. A party that was served a soggy or cold dish never tips, and every other party tips by how close together its dishes came.
 8. Five stars take a choice of heights on Wednesday, as far as test/balance.stet measures it. On every day a cook who chooses heights can earn them, and from Tuesday on choosing pays more than always using the top.
 9. A saved best never falls and an open day never locks, even if a game is killed while saving or two games share the file.
-10. Wednesday's rushes play and score exactly as the game's one shift did before it had days, except as rule 15 says. A seed gives the same parties on Wednesday, Thursday and Friday.
+10. Wednesday's rushes play and score exactly as the game's one shift did before it had days, except as rules 15 and 16 say. A seed gives the same parties on Wednesday, Thursday and Friday.
 11. Practice never reads or writes a save, and a file that can't be read as a save is never changed.
 12. A table's key never gives a dish to another table, and never puts a basket on the counter.
 13. A table's key serves at the same moment, and for the same money, as moving the marker to that basket at once and pressing Enter.
 14. Quitting never loses a best without saying so.
 15. No soggy or cold dish is ever served except by Enter or a table's key.
+16. A table's key never picks a soggy or cold basket while a good one would go to that table.
 
 ## Other rules that a player would notice
 - Parties that are still in line when the doors close go home, and the shift ends when the last table is cleared.

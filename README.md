@@ -36,7 +36,7 @@ On the week page, ↑ ↓ or k j choose a day, Enter shows its rules, and Enter 
 | ↑ ↓, or k j | Moves the marker ▶, and sets back anything that's lifted |
 | 1 to 6 | Lifts what's above the marker, and slips that dish in, if it's on the day's menu |
 | Enter | Lifts what's above the marker, and slips the marked basket out |
-| A to D, in capitals | Jumps to the highest finished basket that would go to that table, and serves it |
+| A to D, in capitals | Jumps to a finished basket that would go to that table, a good one if it can, and serves it |
 | Space | Sets the lifted baskets back, or just lifts them |
 | c, x | Puts the counter's basket back in, or bins it |
 | Backspace | Cancels keys that were typed ahead |
@@ -46,7 +46,7 @@ On the week page, ↑ ↓ or k j choose a day, Enter shows its rules, and Enter 
 - **Lifting** takes 0.2 seconds, and 0.2 more for each basket. Lifted baskets get no steam and cool, and have to warm up again before they go on cooking. A cold basket says "cold", in the tower or on the counter.
 - **Serving.** A finished dish that you slip out goes to the table that has waited longest for it. Any other basket goes to the counter, which holds one. A dish that's soggy from staying in too long, or has gone cold, sells at half price.
 - **The counter.** A good dish on the counter goes by itself to the table that has waited longest for it, as soon as there is one. One that would be served soggy or cold stays there until you press c or x.
-- **A table's key** serves one dish, even a soggy or cold one, as if you had moved the marker there in no time and pressed Enter. It passes over a dish that another table has waited longer for, until that table has been served. If there's nothing to serve, it says so and changes nothing. If the party walks out during the lift, it says the same, and the basket stays in with the section up.
+- **A table's key** serves one dish, as if you had moved the marker there in no time and pressed Enter. Of the baskets that would go to its table, it takes the highest that's neither soggy nor cold, and only if there's none, the highest of the rest. It judges them as it picks, so one may still turn soggy during the lift. It passes over a dish that another table has waited longer for, until that table has been served. If there's nothing to serve, it says so and changes nothing. If the party walks out during the lift, it says the same, and the basket stays in with the section up.
 - **Tips.** A table whose dishes all come within 5 seconds of each other tips twice its bill, and that falls to nothing at 12 seconds. A party that's served any soggy or cold dish leaves no tip, though it waits for the rest and pays its bill. What counts is the dish as it's served, so a cold one that has warmed up again is fine. A party that isn't in a hurry walks out after 75 seconds. Your score is the sales and the tips.
 - **Planning.** Beside each basket are its countdown and the table that it should go to. The menu shows how long each dish would take at the marker. Pick heights that make a table's countdowns match. A "!", beside the basket and in its table's order, means that it's late: at this pace the party will walk out first. The mark goes if you speed it up enough.
 
@@ -70,7 +70,7 @@ These hold on every day. A tick is a tenth of a second, and a command is one key
 - A command or a tick serves no soggy or cold dish unless Enter or a table's key was pressed for it or is waiting its turn. With no key waiting, a tick leaves such a dish on the counter, and costs nobody's tip for a dish.
 - However many dishes a command or a tick serves, each goes to a party that was waiting for it, and nobody who sat down earlier is left waiting for that dish.
 - A table's key never gives a dish to another table, and never changes the counter. Its lift takes the usual time, and its dish costs the same as with Enter.
-- When a table's key picks a basket, it takes the highest finished one that would go to its table. If there's none, it changes neither the tower nor the tables. It's only tested that each press picks afresh, keeps to its basket through the lift, and serves at the same moment as Enter.
+- When a table's key picks a basket, it takes the highest good one that would go to its table, or else the highest soggy or cold one. If there's neither, it changes neither the tower nor the tables. It's only tested that each press picks afresh, keeps to its basket through the lift, and serves at the same moment as Enter.
 - Parties sit down only before closing, and only at one of the day's tables that isn't in use.
 - A party's wait starts when it sits down. It never walks out before its patience has run out, and never stays after that. Once it has left, it gets nothing more, and its bill and tip stand.
 - A party that's served a soggy or cold dish never tips, whatever it gets afterward. Any other party that gets its whole order tips by its own bill and the time from its first dish to its last. The full tip is twice the bill, or four times in a hurry.

@@ -389,23 +389,26 @@ fn Kitchen.open_gap(edit self) -> Bool {
   false
 }
 
-// The level of the highest finished basket that would go to this table, and the position of its
-// party. A dish that another table has waited longer for won't do.
+// The level of the basket that this table's key takes, and the position of its party. Of those that
+// would go to the table, it's the highest that's neither soggy nor cold, or else the highest. A
+// dish that another table has waited longer for won't do.
 pub fn Kitchen.pick_for(self, table: Table, room: Room) -> (Size, Size)? {
   claim match result {
     none => every basket in @tower.baskets { recipient(basket, table, room) is none }
     some((level, chosen)) => level < @tower.baskets.size
       and recipient(@tower.baskets[level], table, room) == some(chosen)
-      and every higher in level + 1..@tower.baskets.size {
-        recipient(@tower.baskets[higher], table, room) is none
+      and every other, basket in @tower.baskets {
+        if recipient(basket, table, room) is not none {
+          is_alike = basket.is_spoiled() == @tower.baskets[level].is_spoiled()
+          if is_alike { other <= level } else { basket.is_spoiled() }
+        }
       }
   }
 
-  for level, basket in reverse @tower.baskets {
-    if recipient(basket, table, room) is some(chosen) { return (level, chosen) }
-  }
-
-  none
+  stack = @tower.baskets
+  good = stack.find_last_where(it => not it.is_spoiled() and recipient(it, table, room) is not none)
+  level = try (good else stack.find_last_where(it => recipient(it, table, room) is not none))
+  recipient(stack[level], table, room).map(chosen => (level, chosen))
 }
 
 // The position of the party that would get this basket if it were slipped out now, if that party is

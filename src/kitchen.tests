@@ -174,6 +174,31 @@ test "a table's key takes the highest basket that would do, even one that's lift
   expect scene.dishes() == [:rice_roll, :siu_mai]
 }
 
+test "a table's key passes over a cold dish for a good one" {
+  var scene = Scene {}
+  scene.run([:add(:har_gow), :add(:rice_roll)])
+  while not scene.kitchen.tower.baskets[1].is_finished() { scene.wait(1) }
+  scene.run([:down, :lift_or_set_back])
+  scene.wait(50)
+  [lower, upper] = scene.kitchen.tower.baskets else panic("there are two")
+  expect lower.is_finished() and not lower.is_spoiled() and upper.is_cold() and not upper.is_soggy()
+  expect scene.room.seat([:rice_roll, :har_gow], scene.now)
+  scene.run([:serve(:a)])
+  expect scene.dishes() == [:rice_roll] and not scene.room.parties[0].had_spoiled_dish
+}
+
+test "a table's key keeps to a good basket that turns soggy during the lift" {
+  var scene = Scene {}
+  scene.run([:add(:siu_mai), :add(:har_gow), :add(:lotus_rice)])
+  while scene.kitchen.tower.baskets[1].cooked < 1330 { scene.wait(1) }
+  expect scene.room.seat([:har_gow, :siu_mai], scene.now)
+  scene.run([:serve(:a)])
+  expect scene.news() is some(:served(basket, :a)) and basket.is_soggy()
+  expect scene.dishes() == [:siu_mai, :lotus_rice]
+  expect scene.kitchen.tower.baskets[0].is_finished()
+    and not scene.kitchen.tower.baskets[0].is_spoiled()
+}
+
 test "a table's key passes over a dish that another table has waited longer for" {
   var scene = Scene.with_finished([:rice_roll, :har_gow, :har_gow])
   expect scene.room.seat([:har_gow], 0) and scene.room.seat([:rice_roll, :har_gow], each(0, 1))

@@ -152,16 +152,19 @@ fn Model.work(edit self) {
   }
 }
 
-// Marks the highest finished dish that this table's party is the first to be waiting for.
+// Of the finished dishes that this table's party is the first to be waiting for, marks the highest
+// good one, or else the highest.
 fn Model.jump_for(edit self, table: Table) {
   seat = @parties.find_where(it => it.table == table and it.departure is none) else return
   stack = @below + @above
-  level = stack.find_last_where(basket => {
+  levels = List.filled_by(stack.size, level => level).filter(level => {
+    basket = stack[level]
     basket.cooked >= recipe(basket.dish).cooking
       and @parties[seat].awaited.has(basket.dish)
       and @parties[..seat].all(it => it.departure is not none or not it.awaited.has(basket.dish))
-  }) else return
+  })
 
+  level = (levels.filter(it => not is_spoiled(stack[it])).last() else levels.last()) else return
   if @below.size != level + 1 { @is_lifted = false }
   @below = copy stack[..=level]
   @above = copy stack[level + 1..]

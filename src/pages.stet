@@ -36,7 +36,7 @@ fn controls(day: Day) -> List<(Text, Text)> {
     ("↑ ↓", "move the marker ▶ up and down the tower (or k and j)"),
     ("1 - {day.dish_count}", "lift what's above ▶, and slip that dish in"),
     ("Enter", "lift what's above ▶, and slip the marked basket out"),
-    (paint.table_keys(day), "in capitals: serve that table its highest finished dish"),
+    (paint.table_keys(day), "in capitals: serve that table a finished dish, good ones first"),
     ("Space", "set the lifted baskets back, or just lift them"),
     ("c  x", "put the counter's basket back in, or bin it"),
     ("Backspace", "cancel the keys that you typed ahead"),

@@ -1020,7 +1020,7 @@ test "the rules and the line of keys name the day's tables, and still show every
     "↑ ↓  move the marker ▶ up and down the tower (or k and j)",
     "1 - {dishes}  lift what's above ▶, and slip that dish in",
     "Enter  lift what's above ▶, and slip the marked basket out",
-    "{letters}  in capitals: serve that table its highest finished dish",
+    "{letters}  in capitals: serve that table a finished dish, good ones first",
     "Space  set the lifted baskets back, or just lift them",
     "c  x  put the counter's basket back in, or bin it",
     "Backspace  cancel the keys that you typed ahead",
