@@ -1118,3 +1118,43 @@ test "a table's key, pressed twice, serves the good dish and then the soggy one 
   player.expect_sale_at(32700ms, "Pork bun to table A, soggy: $3")
   expect player.table_a().contains("Soggy or cold: $11, no tip")
 }
+
+// Table A's spareribs and pork bun, under a har gow that's lifted to serve the bun at this time.
+fn Player.serving_from_under(time: Duration) -> Player {
+  var player = Player.at_work()
+  player.press("5")
+  player.press_at(1s, "4")
+  player.press_at(2s, "2")
+  player.press_at(time, "j\r")
+  player
+}
+
+const soggy_spareribs =
+  "Enter serves this Spareribs to table A. It's soggy, so there will be no tip."
+
+test "the warning of no tip shows while a section is up" {
+  var player = Player.serving_from_under(27500ms)
+  player.wait_until(27800ms)
+  expect player.score() == "$0"
+  player.wait_until(27900ms)
+  expect player.score() == "$6"
+  player.wait_until(each(27900ms, 28500ms, 29500ms))
+  expect player.status() == soggy_spareribs and player.marker_and_lifted() == (1, 1)
+}
+
+test "under a lifted section, a good dish leaves the news and the reminder as they are" {
+  var player = Player.serving_from_under(24s)
+  player.wait_until(25s)
+  expect player.status() == "Pork bun to table A: $6"
+  player.wait_until(26s)
+  expect player.status() == "They're cooling! Space sets them back."
+}
+
+test "under a lifted section, the warning of no tip waits for other news" {
+  var player = Player.serving_from_under(27500ms)
+  player.press_at(29s, "x")
+  player.wait_until(30s)
+  expect player.status() == "There's nothing on the counter."
+  player.wait_until(30200ms)
+  expect player.status() == soggy_spareribs
+}
