@@ -79,6 +79,42 @@ test "the advice warns of no tip just when Enter would serve a soggy or cold dis
   expect warnings > 0
 }
 
+// The warning that's due, going by the marked basket and the parties, and not by the screen.
+fn due_warning(game: Shift) -> Text? {
+  basket = try game.kitchen.tower.marked()
+  party = try game.room.parties.first_where(it => it.awaits(basket.dish))
+  if not basket.is_finished() or not basket.is_spoiled() { return none }
+  "Enter serves this {basket.dish.title} to table {party.table.letter}. "
+    + "It's {if basket.is_soggy() { "soggy" } else { "cold" }}, so there will be no tip."
+}
+
+test "whatever the cook is doing, only other news holds back the warning of no tip" {
+  var warned = Set<(Bool, Bool)>()
+  for day in Day.all {
+    for seed in 1..=3 {
+      each_moment(day, shift.Seed(seed), game => {
+        (line, _) = status(game)
+        warning = due_warning(game) else {
+          expect not line.contains("no tip")
+          return
+        }
+
+        if game.kitchen.news is some((news, at))
+            and game.now - at < 25
+            and news is not :served(_, _) {
+          if line == describe(news).0 { return }
+        }
+
+        expect line == warning
+        warned.add((game.kitchen.tower.is_lifted, game.kitchen.tower.busy_ticks > 0))
+      })
+    }
+  }
+
+  // Lifted or not, with the cook's hands busy or free.
+  expect warned.size == 4
+}
+
 // Leaves the tower alone to see whether the table's party goes before this basket is finished.
 fn turns_out_late(game: Shift, level: Size, table: Table) -> Bool {
   chosen = game.room.parties.find_last_where(party => party.table == table)
