@@ -46,7 +46,7 @@ Rules 1 to 7, 12, 13, 15 and 16 hold on every day.
 - If the counter is full, a basket that can't be served stays in the tower.
 - Countdowns suppose that the tower is set back now and left alone. A basket's table supposes that baskets are served in the order that they finish. Of those that are ready together, the marked one goes first, and then the lowest.
 - An unfinished basket is late if its countdown is at least its party's remaining patience, before rounding. So one that shows 99+ is late, unless it has no table.
-- The advice's warning of no tip goes by the marked dish as it is now, though the dish may turn soggy or warm up during the lift. It takes the place of the news of the last dish served, but waits for any other news.
+- The advice's warning of no tip goes by the marked dish as it is now, though the dish may turn soggy or warm up during the lift. It shows whether or not a section is up, in place of "They're cooling!", "Holding up…" and the news of the last dish served, but waits for any other news.
 - The shift runs in real time. It stands still while it's paused, or while the terminal is too small.
 - Alt and a key count as Esc and then that key, since a terminal sends them alike.
 - In practice, the best score lasts until the program ends, and no day opens.

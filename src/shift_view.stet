@@ -110,17 +110,18 @@ fn status(game: Shift) -> (Text, Style) {
     if not (is_holding and game.now - at >= news_ticks / 2) { return describe(news) }
   }
 
-  if is_holding {
+  if is_holding and not is_warning {
     return ("They're cooling! Space sets them back.", bold(paint.frost))
   }
 
   (advice(game.kitchen, game.room), if is_warning { bold(paint.flame) } else { ink(paint.gray) })
 }
 
-// The basket that the advice offers to serve, and the table that would get it.
+// The basket that the advice offers to serve, and the table that would get it. Under a lifted
+// section, that's only one that calls for a warning.
 fn next_serving(tower: Tower, room: Room) -> (Basket, Table)? {
   marked = try tower.marked()
-  if tower.is_lifted or not marked.is_finished() { return none }
+  if not marked.is_finished() or (tower.is_lifted and not marked.is_spoiled()) { return none }
   (marked, room.parties[try room.longest_waiting(marked.dish)].table)
 }
 
@@ -140,12 +141,12 @@ fn is_still_true(news: News, kitchen: Kitchen, room: Room) -> Bool {
 fn advice(kitchen: Kitchen, room: Room) -> Text {
   tower = kitchen.tower
   above = tower.baskets.size - tower.marker
-  if tower.is_lifted { return "Holding up {above.with_noun("basket", "baskets")}…" }
   if next_serving(tower, room) is some((basket, table)) {
     warning = if flaw(basket) is some(word) { " It's {word}, so there will be no tip." } else { "" }
     return "Enter serves this {basket.dish.title} to table {table.letter}.{warning}"
   }
 
+  if tower.is_lifted { return "Holding up {above.with_noun("basket", "baskets")}…" }
   if kitchen.counter is not none {
     return "c slips the counter's basket back in, and x bins it."
   }
