@@ -1158,3 +1158,54 @@ test "under a lifted section, the warning of no tip waits for other news" {
   player.wait_until(30200ms)
   expect player.status() == soggy_spareribs
 }
+
+const a_comes_first = "Table A has waited longer for Siu mai, so serve A first."
+
+// Monday's tables A and B each want one of these.
+fn Player.with_two_siu_mai() -> Player {
+  var player = Player.at_work(:monday)
+  player.press("3")
+  player.press_at(1s, "3")
+  player
+}
+
+test "a table's key says who has waited longer for its dish, and changes nothing else" {
+  var player = Player.with_two_siu_mai()
+  player.wait_until(17s)
+  before = player.screen().lines()[..22].join("\n")
+  player.press("B")
+  expect player.status() == a_comes_first and before.contains("READY  B")
+  expect player.screen().lines()[..22].join("\n") == before
+  player.press_at(18s, "AB")
+  expect player.status() == "Siu mai to table A: $6"
+  player.expect_sale_at(18300ms, "Siu mai to table B: $6")
+}
+
+test "a table's key names the longest wait of all, and only for a dish that its table awaits" {
+  var player = Player.at_work()
+  player.press("5")
+  player.press_at(24s, "D")
+  expect player.status() == "Table A has waited longer for Spareribs, so serve A first."
+  player.press_at(25s, "C")
+  expect player.status() == "Nothing to serve to table C."
+}
+
+test "a table isn't said to have waited longer once it has walked out" {
+  var player = Player.at_work()
+  player.press("5")
+  player.press_at(74s, "D")
+  player.wait_until(74900ms)
+  expect player.status() == "Table A has waited longer for Spareribs, so serve A first."
+  player.wait_until(75s)
+  expect player.status().starts_with("Enter serves this Spareribs to table B.")
+  player.press("D")
+  expect player.status() == "Table B has waited longer for Spareribs, so serve B first."
+}
+
+test "Nothing to serve is no longer said once a dish is finished that another table gets first" {
+  var player = Player.with_two_siu_mai()
+  player.press_at(12s, "B")
+  expect player.status() == "Nothing to serve to table B."
+  while not player.screen().contains("READY") { player.app.tick() }
+  expect player.app.shift.now < 145 and not player.status().contains("Nothing to serve")
+}
