@@ -115,6 +115,67 @@ test "whatever the cook is doing, only other news holds back the warning of no t
   expect warned.size == 4
 }
 
+// The tower's finished dishes that this table awaits, from the top down, and who'd get each.
+fn dishes_for(game: Shift, table: Table) -> List<(Dish, Table)> {
+  game.kitchen.tower.baskets.reversed().filter_map(basket => {
+    waiting = game.room.parties.filter(party => party.awaits(basket.dish))
+    if not basket.is_finished() or not waiting.any(party => party.table == table) { return none }
+    (basket.dish, waiting[0].table)
+  })
+}
+
+// Presses this table's key if it has nothing to serve, and watches what that says until it fades.
+// Returns whether it named another table, and whether what it said became untrue.
+fn expect_true_refusal(take game: Shift, table: Table) -> (Bool, Bool)? {
+  if dishes_for(game, table).any(it => it.1 == table) { return none }
+  named = dishes_for(game, table).first()
+  message: Text = if named is some((dish, first)) {
+    "Table {first.letter} has waited longer for {dish.title}, so serve {first.letter} first."
+  } else {
+    "Nothing to serve to table {table.letter}."
+  }
+
+  var later = game
+  later.command(:serve(table))
+  expect status(later).0 == message
+  news = later.kitchen.news
+  for age in 1..news_ticks {
+    later.tick()
+    dishes = dishes_for(later, table)
+    is_true = if named is some(pair) {
+      dishes.has(pair) and dishes.all(it => it.1 != table)
+    } else {
+      dishes.is_empty()
+    }
+
+    if not is_true {
+      expect status(later).0 != message
+      return (named is not none, true)
+    }
+
+    // Newer news replaces it, and so does the reminder of a lifted section after half of its time.
+    if later.kitchen.news == news and (age < 12 or not later.kitchen.tower.is_lifted) {
+      expect status(later).0 == message
+    }
+  }
+
+  (named is not none, false)
+}
+
+test "a table's key that serves nothing says why, for just as long as that's true" {
+  var seen = Set<(Bool, Bool)>()
+  for day in Day.all {
+    each_moment(day, 1, game => {
+      if game.kitchen.tower.busy_ticks > 0 { return }
+      for table in Table.all {
+        if expect_true_refusal(game, table) is some(kind) { seen.add(kind) }
+      }
+    })
+  }
+
+  expect seen.size == 4
+}
+
 // Leaves the tower alone to see whether the table's party goes before this basket is finished.
 fn turns_out_late(game: Shift, level: Size, table: Table) -> Bool {
   chosen = game.room.parties.find_last_where(party => party.table == table)
