@@ -1,7 +1,7 @@
 # Notes
 
 ## Open questions about the spec
-- Should a table's key serve a dish that another table has waited longer for? Rule 5 says no, so it passes over that basket, and may say "Nothing to serve". That holds even with a finished basket for each of them, when the tower shows this table's letter beside one: the longer wait has to be served first.
+None.
 
 ## Rules that must always hold
 Rules 1 to 7, 12, 13, 15 and 16 hold on every day.
@@ -37,7 +37,8 @@ Rules 1 to 7, 12, 13, 15 and 16 hold on every day.
 - Slipping a basket in or out takes 0.3 seconds. Setting baskets back takes no time, and the top of the stack needs no lift.
 - Up to eight keys wait their turn while the cook is busy, and any more are dropped. A key whose lift has begun is still one of them, so Backspace cancels it, and the section stays up.
 - A table's key gets its turn when the cook's hands are free, even if the table is free or isn't one of the day's. It picks its basket then, from the lifted ones too, and keeps to that basket and that party through the lift.
-- If that party walks out, the key says "Nothing to serve" as the lift ends, even if a new party has sat down there and wants the dish. Otherwise that message goes as soon as the key would serve something.
+- If that party walks out, the key says "Nothing to serve" as the lift ends, even if a new party has sat down there and wants the dish. Otherwise that message goes as soon as the tower has a finished dish that its table awaits.
+- "Table A has waited longer" goes as soon as either party leaves, or the key would serve something, even another dish.
 - A hot basket that's off the steam is cold after five seconds and stone cold after ten. Cooking is never undone, and a basket on the stack never cools.
 - A dish is soggy once it has had half as much cooking again as it needs.
 - A finished dish stays in the tower, and goes on soaking up steam, until it's slipped out.

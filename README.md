@@ -46,7 +46,7 @@ On the week page, ↑ ↓ or k j choose a day, Enter shows its rules, and Enter 
 - **Lifting** takes 0.2 seconds, and 0.2 more for each basket. Lifted baskets get no steam and cool, and have to warm up again before they go on cooking. A cold basket says "cold", in the tower or on the counter.
 - **Serving.** A finished dish that you slip out goes to the table that has waited longest for it. Any other basket goes to the counter, which holds one. A dish that's soggy from staying in too long, or has gone cold, sells at half price.
 - **The counter.** A good dish on the counter goes by itself to the table that has waited longest for it, as soon as there is one. One that would be served soggy or cold stays there until you press c or x.
-- **A table's key** serves one dish, as if you had moved the marker there in no time and pressed Enter. Of the baskets that would go to its table, it takes the highest that's neither soggy nor cold, and only if there's none, the highest of the rest. It judges them as it picks, so one may still turn soggy during the lift. It passes over a dish that another table has waited longer for, until that table has been served. If there's nothing to serve, it says so and changes nothing. If the party walks out during the lift, it says the same, and the basket stays in with the section up.
+- **A table's key** serves one dish, as if you had moved the marker there in no time and pressed Enter. Of the baskets that would go to its table, it takes the highest that's neither soggy nor cold, and only if there's none, the highest of the rest. It judges them as it picks, so one may still turn soggy during the lift. It passes over a dish that another table has waited longer for, until that table has been served. If it finds nothing to take, it changes nothing, and says which table to serve first, or else "Nothing to serve". If the party walks out during the lift, it says "Nothing to serve", and the basket stays in with the section up.
 - **Tips.** A table whose dishes all come within 5 seconds of each other tips twice its bill, and that falls to nothing at 12 seconds. A party that's served any soggy or cold dish leaves no tip, though it waits for the rest and pays its bill. What counts is the dish as it's served, so a cold one that has warmed up again is fine. A party that isn't in a hurry walks out after 75 seconds. Your score is the sales and the tips.
 - **Planning.** Beside each basket are its countdown and the table that it should go to. The menu shows how long each dish would take at the marker. Pick heights that make a table's countdowns match. A "!", beside the basket and in its table's order, means that it's late: at this pace the party will walk out first. The mark goes if you speed it up enough.
 

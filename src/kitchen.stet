@@ -28,8 +28,12 @@ pub type News =
   | nothing_marked
   | nothing_to_lift
   | nothing_to_serve(Table)
+  | held_up(Holdup)
   | left_during_lift(Table)
   | off_the_menu(Dish)
+
+// `table` awaits a dish that's finished in the tower, but `first` has waited longer for it.
+pub data Holdup { table: Table, dish: Dish, first: Table }
 
 pub type Kitchen {
   pub readonly tower: Tower,
@@ -426,13 +430,25 @@ fn recipient(basket: Basket, table: Table, room: Room) -> Size? {
   if room.parties[chosen].table == table { chosen } else { none }
 }
 
+// One for each finished basket that this table awaits and another would get, from the bottom up.
+pub fn Kitchen.holdups(self, table: Table, room: Room) -> List<Holdup> {
+  @tower.baskets.filter_map(basket => {
+    is_awaited = room.parties.any(party => party.table == table and party.awaits(basket.dish))
+    if not basket.is_finished() or not is_awaited { return none }
+    first = room.parties[try room.longest_waiting(basket.dish)].table
+    if first == table { none } else { Holdup { table, dish: basket.dish, first } }
+  })
+}
+
 // Jumps to a basket for this table, and slips it out. Returns false if it has to wait for a lift.
 fn Kitchen.serve(edit self, table: Table, edit room: Room, now: Size) -> Bool {
   proved require @tower.busy_ticks == 0
 
   if @lifting_for is none {
     (level, chosen) = @pick_for(table, room) else {
-      @news = (:nothing_to_serve(table), now)
+      holdup = @holdups(table, room).last()
+      @news =
+        (if holdup is some(highest) { :held_up(highest) } else { :nothing_to_serve(table) }, now)
       return true
     }
 

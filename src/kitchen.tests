@@ -206,7 +206,7 @@ test "a table's key passes over a dish that another table has waited longer for"
   expect scene.dishes() == [:har_gow, :har_gow]
   before = copy scene
   scene.run([:serve(:b)])
-  expect scene.news() == :nothing_to_serve(:b)
+  expect scene.news() == :held_up(Holdup { table: :b, dish: :har_gow, first: :a })
   expect scene.kitchen.tower == before.kitchen.tower and scene.room == before.room
   scene.run([:serve(:a), :serve(:b)])
   expect scene.dishes() == [] and scene.room.parties.all(party => party.awaited.is_empty())

@@ -217,6 +217,10 @@ fn table_key_command(shift: Shift, edit rng: random.Rng) -> Command? {
   if command is :take_out and rng.below(8) > 0 { none } else { command }
 }
 
+fn is_refusal(news: kitchen.News, table: dining.Table) -> Bool {
+  news == :nothing_to_serve(table) or (news is :held_up(holdup) and holdup.table == table)
+}
+
 test "whole shifts with the tables' keys go as they do in the model" {
   day = each(Day.all)
   var served = 0, refused = 0
@@ -230,7 +234,7 @@ test "whole shifts with the tables' keys go as they do in the model" {
         for _ in 0..presses { twins.command(command) }
         if command is :serve(table) and twins.shift.kitchen.news is some((news, at)) {
           if at == twins.shift.now and news is :served(_, _) { served += 1 }
-          if at == twins.shift.now and news == :nothing_to_serve(table) { refused += 1 }
+          if at == twins.shift.now and is_refusal(news, table) { refused += 1 }
         }
       }
 
@@ -246,7 +250,9 @@ test "whole shifts with the tables' keys go as they do in the model" {
 fn try_key_against_enter(shift: Shift, table: dining.Table) -> Bool? {
   var by_key = copy shift, by_enter = copy shift
   by_key.command(:serve(table))
-  if by_key.kitchen.news == (:nothing_to_serve(table), shift.now)
+  if by_key.kitchen.news is some((news, at))
+      and at == shift.now
+      and is_refusal(news, table)
       and by_key.kitchen.tower == shift.kitchen.tower {
     expect by_key.room == shift.room and by_key.kitchen.counter == shift.kitchen.counter
     return none

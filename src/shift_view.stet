@@ -134,7 +134,10 @@ fn is_still_true(news: News, kitchen: Kitchen, room: Room) -> Bool {
     :counter_is_empty => kitchen.counter is none
     :nothing_marked => kitchen.tower.marked() is none
     :nothing_to_lift => kitchen.tower.marker == kitchen.tower.baskets.size
-    :nothing_to_serve(table) => kitchen.pick_for(table, room) is none
+    :nothing_to_serve(table) =>
+      kitchen.pick_for(table, room) is none and kitchen.holdups(table, room).is_empty()
+    :held_up(holdup) => kitchen.pick_for(holdup.table, room) is none
+      and kitchen.holdups(holdup.table, room).has(holdup)
   }
 }
 
@@ -179,6 +182,10 @@ fn describe(news: News) -> (Text, Style) {
     :nothing_to_lift => ("There's nothing above ▶ to lift.", ink(paint.white))
     :nothing_to_serve(table) | :left_during_lift(table) =>
       ("Nothing to serve to table {table.letter}.", bold(paint.red))
+    :held_up(holdup) => {
+      (first, dish) = (holdup.first.letter, holdup.dish.title)
+      ("Table {first} has waited longer for {dish}, so serve {first} first.", bold(paint.red))
+    }
     :off_the_menu(dish) => ("Dish {paint.digit(dish)} is off the menu today.", bold(paint.red))
   }
 }

@@ -165,14 +165,17 @@ fn expect_true_refusal(take game: Shift, table: Table) -> (Bool, Bool)? {
 test "a table's key that serves nothing says why, for just as long as that's true" {
   var seen = Set<(Bool, Bool)>()
   for day in Day.all {
-    each_moment(day, 1, game => {
-      if game.kitchen.tower.busy_ticks > 0 { return }
-      for table in Table.all {
-        if expect_true_refusal(game, table) is some(kind) { seen.add(kind) }
-      }
-    })
+    for seed in 1..=4 {
+      each_moment(day, shift.Seed(seed), game => {
+        if game.kitchen.tower.busy_ticks > 0 { return }
+        for table in Table.all {
+          if expect_true_refusal(game, table) is some(kind) { seen.add(kind) }
+        }
+      })
+    }
   }
 
+  // Each of the two messages both faded and became untrue.
   expect seen.size == 4
 }
 
