@@ -38,7 +38,7 @@ Rules 1 to 7, 12, 13, 15 and 16 hold on every day.
 - Up to eight keys wait their turn while the cook is busy, and any more are dropped. A key whose lift has begun is still one of them, so Backspace cancels it, and the section stays up.
 - A table's key gets its turn when the cook's hands are free, even if the table is free or isn't one of the day's. It picks its basket then, from the lifted ones too, and keeps to that basket and that party through the lift.
 - If that party walks out, the key says "Nothing to serve" as the lift ends, even if a new party has sat down there and wants the dish. Otherwise that message goes as soon as the tower has a finished dish that its table awaits.
-- "Table A has waited longer" goes as soon as either party leaves, or the key would serve something, even another dish.
+- "Table A has waited longer" goes as soon as either party leaves, or the key would serve something, even another dish. It keeps the dish that it named if a higher one is finished meanwhile.
 - A hot basket that's off the steam is cold after five seconds and stone cold after ten. Cooking is never undone, and a basket on the stack never cools.
 - A dish is soggy once it has had half as much cooking again as it needs.
 - A finished dish stays in the tower, and goes on soaking up steam, until it's slipped out.

@@ -67,7 +67,7 @@ These hold on every day. A tick is a tenth of a second, and a command is one key
 
 **Tables**
 - A finished dish that's slipped out, or is on the counter at a tick and neither soggy nor cold, goes to the party that has waited longest for it, if any is waiting. A tie goes to the one that was seated first. An unfinished dish is never served.
-- A command or a tick serves no soggy or cold dish unless Enter or a table's key was pressed for it or is waiting its turn. With no key waiting, a tick leaves such a dish on the counter, and costs nobody's tip for a dish.
+- No command or tick serves a soggy or cold dish, unless that command or a waiting one is Enter or a table's key. With no key waiting, a tick leaves such a dish on the counter.
 - However many dishes a command or a tick serves, each goes to a party that was waiting for it, and nobody who sat down earlier is left waiting for that dish.
 - A table's key never gives a dish to another table, and never changes the counter. Its lift takes the usual time, and its dish costs the same as with Enter.
 - When a table's key picks a basket, it takes the highest good one that would go to its table, or else the highest soggy or cold one. If there's neither, it changes neither the tower nor the tables. It's only tested that each press picks afresh, keeps to its basket through the lift, and serves at the same moment as Enter.
@@ -80,6 +80,7 @@ These hold on every day. A tick is a tenth of a second, and a command is one key
 - While a game runs, no best falls and no open day locks. A day is open just if it's Monday or the day before has two stars, and the week page's marker is always on an open day.
 - A tick changes the bests only if it ends a shift, and then that day's best is the better of the old one and the takings.
 - Merging this game's week with a save that the game wrote lowers no best and locks no day, in either of them. Reading and writing the file are only tested. So it isn't proved that your progress is there at the next start, or that it survives a kill or two games saving at once.
+- The last try at saving either succeeds, or reports an error and gives an exit code other than 0. It's only tested that quitting makes that try whenever a save has failed, and what the error says.
 
 **Where the proofs stop**
 - They take the game's numbers as they are, and don't cover the keyboard or the screen.
@@ -90,10 +91,10 @@ These hold on every day. A tick is a tenth of a second, and a command is one key
 
 ## What's only tested
 - **Against a plain model** of the rules, src/model.tests, after every command and tick of whole shifts on every day: keys that are typed ahead or canceled, the marker, the numbers for cooking, lifting and tips, the line for tables, who's in a hurry, prices and the score.
-- **By examples and generated inputs:** each key on each screen, the stars and the figures in the results, the parties that a seed gives, the command line, what happens to a damaged save, that practice leaves the save alone, the countdowns, the marks for late and cold baskets, the warning of no tip and the rest of the screen's text. Colors aren't tested.
+- **By examples and generated inputs:** each key on each screen, the stars and the figures in the results, the parties that a seed gives, the command line, what happens to a damaged save or a missing folder, that practice leaves the save alone, the countdowns, the marks for late and cold baskets, the warning of no tip, what a table's key says when it serves nothing, and the rest of the screen's text. Colors aren't tested.
 - **Against the arrows and Enter,** whenever the cook is free in whole shifts on every day: that a table's key serves at the same moment and for the same money, and leaves the tower the same.
-- **Against figures recorded before there were days:** that Wednesday plays and scores as the one shift did.
-- **On a simulated disk:** that a shift is saved as it ends and can be loaded again, games that save at once, and a kill, a power cut or a failing disk at each step of a save.
+- **Against figures recorded before there were days:** that the scripted cooks play and score on Wednesday as they did in the one shift.
+- **On a simulated disk:** that a shift is saved as it ends and can be loaded again, games that save at once, each way of quitting after a failed save, and a kill, a power cut or a failing disk at each step of a save.
 
 The balance is tested only by a few scripted cooks. test/balance.stet plays Wednesday's seeds 1 to 40 at 0.4 seconds a key, serving at once or holding dishes for their table, with limits of 4 to 16 baskets. No cook who always uses the top earns five stars more than 4 times. The best who chooses heights earns them at least 12 times, and averages at least 10% more than any who always uses the top or the bottom. The top can still earn five stars on a lucky rush, such as seed 5, or with faster keys. The cooks serve with the arrows and Enter. With the tables' keys, the top earns five stars more often (see REVIEWS.md).
 

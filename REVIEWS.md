@@ -1,4 +1,5 @@
 # Reviews
+The questions below are all settled. The ticket "Five ways that I lose progress or a tip unawares" changed what the first review's questions 1 to 3 and the second's 1 and 2 describe, and kept the rest as built.
 
 ## 2027-01-07, after "Serve a table with one key"
 **No bug found.**
