@@ -3,7 +3,7 @@
 import random
 import ./basket { Dish }
 import ./day { Day }
-import ./dining { Mood, Room, served_in_turn }
+import ./dining { Mood, Party, Room, served_in_turn }
 import ./kitchen { Command, Kitchen }
 
 pub const ticks_per_second = 10
@@ -126,20 +126,25 @@ pub fn Shift.tick(edit self) {
   }
 
   // **Nobody loses a tip for a dish while the player presses nothing,** even as they sit down.
-  claim if (old @kitchen).queued.is_empty() {
-    every index, party in @room.parties {
-      party.had_spoiled_dish
-        == (index < (old @room).parties.size and (old @room).parties[index].had_spoiled_dish)
-    }
-  }
+  claim if (old @kitchen).queued.is_empty() { none_spoiled((old @room).parties, @room.parties) }
 
   @now += 1
   @room.lose_impatient(@now)
   @seat_arrivals()
+  prove none_spoiled((old @room).parties, @room.parties)
   @kitchen.tick(edit @room, @now)
 }
 
+// No party had its first soggy or cold dish between the two, including any that sat down.
+spec fn none_spoiled(before: [Party], after: [Party]) -> Bool {
+  every index, party in after {
+    if party.had_spoiled_dish { index < before.size and before[index].had_spoiled_dish }
+  }
+}
+
 fn Shift.seat_arrivals(edit self) {
+  claim none_spoiled((old @room).parties, @room.parties)
+
   while @queue_size() > 0 and @room.seat(@unseated[0].order, @now, @unseated[0].mood) {
     _ = @unseated.remove(0)
   }
