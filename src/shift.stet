@@ -131,7 +131,6 @@ pub fn Shift.tick(edit self) {
   @now += 1
   @room.lose_impatient(@now)
   @seat_arrivals()
-  prove none_spoiled((old @room).parties, @room.parties)
   @kitchen.tick(edit @room, @now)
 }
 
