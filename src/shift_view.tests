@@ -2,10 +2,7 @@ import random
 import ./basket { Dish }
 import ./day { Day }
 import ./kitchen { Command }
-
-const counter_row = 18
-const status_row = 22
-const table_letter_column = 43
+import ./layout { cells, countdown_column, counter_row, status_row, table_letter_column }
 
 fn each_screen(day: Day, seed: shift.Seed, check: fn([Str])) {
   each_moment(day, seed, game => check(draw(game, 24).text().lines()))
@@ -194,27 +191,26 @@ fn turns_out_late(game: Shift, level: Size, table: Table) -> Bool {
 
 // Returns how many baskets are late. The tower has to fit on the screen, with no keys waiting.
 fn expect_true_late_marks(game: Shift) -> Int {
-  rows = draw(game, 24).text().lines()[..counter_row].map(row => row.pad_end(width).char_list())
+  text = draw(game, 24).text()
+  rows = text.lines()[..counter_row]
+  orders = Table.all.map(table => layout.table_rows(rows, table).order)
   var late_count = 0
-  for level, row in rows.filter(row => row.has('▐')).reversed() {
-    beside = cells(row, table_letter_column - 7, table_letter_column).trim()
-    table = Table.all.first_where(it => it.letter == "{row[table_letter_column]}")
+  for level, row in rows.filter(row => row.contains("▐")).reversed() {
+    beside = cells(row, countdown_column, table_letter_column).trim()
+    letter = cells(row, table_letter_column, table_letter_column + 1)
+    table = Table.all.first_where(it => it.letter == letter)
     is_late = table is some(known) and turns_out_late(game, level, known)
     expect beside.ends_with("!") == is_late
     if is_late and table is some(known) {
-      order = rows[3 + 4 * Int(known)..][..2].map(it => cells(it, tower_view.width, width))
       title = game.kitchen.tower.baskets[level].dish.title
-      expect order.any(line => line.contains("{title} {beside}"))
+      expect orders[Int(known)].contains("{title} {beside}")
       late_count += 1
     }
   }
 
-  orders = [3, 4, 7, 8, 11, 12, 15, 16].map(y => cells(rows[y], tower_view.width, width))
-  expect orders.sum(line => line.count("!")) == late_count
+  expect orders.sum(order => order.count("!")) == late_count
   late_count
 }
-
-fn cells(row: [Char], from: Size, to: Size) -> Text { row[from..to].map(it => "{it}").join("") }
 
 // Checks the marks all through a shift with a tall tower, and returns how many were late.
 fn late_marks_in_shift(day: Day, seed: shift.Seed) -> Int {

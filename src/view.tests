@@ -1,5 +1,3 @@
-// A Session runs the view with no terminal.
-
 import io
 import system { FakeDisk }
 import ./app { Phase }
@@ -7,74 +5,11 @@ import ./balance
 import ./cooks { Cook }
 import ./day { Day }
 import ./dining
+import ./layout
+import ./player { Player, down, up }
 import ./save
-import ./week { Week }
 
 with Fs, Disk, FileInfo, FileControl = FakeDisk.new()
-
-const up = "\x1b[A"
-const down = "\x1b[B"
-
-type Player {
-  app: App = App.practice(:wednesday, 1),
-  session: ui.Session = ui.Session.new((80, 24)),
-}
-
-fn Player.screen(edit self) -> Text {
-  save_file: Path? = if @app.is_practice { none } else { "week" }
-  @session
-    .render((edit provider) => with ui.View = edit provider { show(edit @app, save_file) })
-    .text()
-}
-
-fn Player.at_work(day: Day = :wednesday, seed: Seed = 1) -> Player {
-  var player = Player { app: App.practice(day, seed) }
-  player.press("\r")
-  player
-}
-
-// On the week page, with these bests from Monday on.
-fn Player.with_bests(bests: [Int]) -> Player {
-  var progress = Week.new()
-  for index, best in bests { _ = progress.record(Day.all[index], best) }
-  _ = save.store("week", progress)
-  Player.from_save()
-}
-
-fn Player.from_save() -> Player { Player { app: App.for_week(save.load("week")) } }
-
-fn Player.press(edit self, keys: Str) {
-  @session.send_keys(keys)
-  _ = @screen()
-}
-
-fn Player.wait(edit self, ticks: Int) {
-  for _ in 0..ticks {
-    @session.advance(100ms)
-    _ = @screen()
-  }
-}
-
-// Plays on until this long after the doors opened, and then presses the keys.
-fn Player.press_at(edit self, time: Duration, keys: Str) {
-  @wait_until(time)
-  @press(keys)
-}
-
-fn Player.wait_until(edit self, time: Duration) {
-  while @app.shift.now < time.ms() / 100 { @app.tick() }
-}
-
-// The first row of the screen that has this text.
-fn Player.row_with(edit self, text: Str) -> Text {
-  screen = @screen()
-  screen.lines().first_where(line => line.contains(text)) else panic("no {text} in\n{screen}")
-}
-
-// What the results show beside this label.
-fn Player.figure(edit self, label: Str) -> Text { @row_with(label).replace(label, "").trim() }
-
-fn Player.dishes(self) -> List<Dish> { @app.shift.kitchen.tower.baskets.map(basket => basket.dish) }
 
 test "the digits add dishes, and the arrows choose the height" {
   var player = Player.at_work()
@@ -153,7 +88,8 @@ fn Player.in_phase(phase: Phase, is_practice: Bool) -> Player {
   player.press("\r")
   player.set_up_every_choice()
   if phase is :paused { player.app.pause() }
-  while player.app.phase != phase { player.app.tick() }
+  if phase is :results { player.skip_to_results() }
+  expect player.app.phase == phase
   player
 }
 
@@ -212,13 +148,13 @@ test "the text shows that a basket is cold, beside its countdown and on the coun
   var player = Player.at_work()
   player.press("4")
   expect player.row_with("▶").contains("cold") and player.row_with("▶").contains(" 16s ")
-  player.wait_until(3s)
+  player.skip_to(3s)
   expect not player.row_with("▶").contains("cold")
   player.press_at(5s, "\r")
-  player.wait_until(7s)
+  player.skip_to(7s)
   expect player.row_with("Counter").contains("Pork bun")
   expect not player.row_with("Counter").contains("cold")
-  player.wait_until(11s)
+  player.skip_to(11s)
   expect player.row_with("Counter").contains("cold")
 }
 
@@ -263,10 +199,9 @@ test "the menu shows what's needed, and how long it would take at the marker" {
   player.wait(5)
   expect not player.screen().contains("need 1")
 
-  // The rice roll's time comes first.
-  expect not player.screen().lines()[21].starts_with("   8s")
+  expect not player.menu_note(:rice_roll).starts_with("  8s")
   player.press("jj")
-  expect player.screen().lines()[21].starts_with("   8s")
+  expect player.menu_note(:rice_roll).starts_with("  8s")
 }
 
 test "serving a table's whole order at once earns its bill and the full tip" {
@@ -285,7 +220,7 @@ test "serving a table's whole order at once earns its bill and the full tip" {
   player.press("\r\r")
   player.wait(5)
   expect player.screen().contains("All together!")
-  expect player.row_with("STEAMER TOWER").contains("${3 * bill}")
+  expect player.header().contains("${3 * bill}")
 }
 
 // Table A's whole order on seed 1: spareribs on the wok, and a pork bun above them.
@@ -296,38 +231,28 @@ fn Player.cooking_for_a() -> Player {
   player
 }
 
-fn Player.score(edit self) -> Text {
-  @row_with("STEAMER TOWER").words().list().last() else panic("the header has the score")
-}
-
-// The row with table A's patience and tip, or its farewell.
-fn Player.table_a(edit self) -> Text { @screen().lines()[2] }
-
-fn Player.finish_shift(edit self) {
-  while @app.phase is :playing { @app.tick() }
-}
-
 test "dishes that come together and in time earn the full tip" {
   var player = Player.cooking_for_a()
   player.press_at(24s, "\r")
   expect player.screen().contains("Pork bun to table A: $6")
   player.press_at(25s, "\r")
-  expect player.table_a().contains("All together! $14 + $28 tip") and player.score() == "$42"
+  expect player.table(:a).heading.contains("All together! $14 + $28 tip")
+    and player.score() == "$42"
 }
 
 test "a soggy dish costs the tip, even if the table's dishes come together" {
   var player = Player.cooking_for_a()
   player.press_at(28s, "\r")
   for _ in 0..10 {
-    expect player.table_a().contains("full tip")
+    expect player.table(:a).heading.contains("full tip")
     expect player.row_with("Enter serves").trim()
       == "Enter serves this Spareribs to table A. It's soggy, so there will be no tip."
     player.wait(1)
   }
 
   player.press_at(29s, "\r")
-  expect player.table_a().contains("Soggy or cold: $10, no tip") and player.score() == "$10"
-  player.finish_shift()
+  expect player.table(:a).heading.contains("Soggy or cold: $10, no tip") and player.score() == "$10"
+  player.skip_to_results()
   expect player.figure("Tips") == "$0" and player.figure("Tables served soggy or cold") == "1"
   expect player.figure("Tables served together") == "0"
   expect player.figure("Tables served bit by bit") == "0"
@@ -337,11 +262,11 @@ test "a table shows no tip from its soggy dish on, and if it walks out, it's onl
   var player = Player.at_work()
   player.press("4")
   player.press_at(25s, "\r")
-  expect player.score() == "$3" and player.table_a().contains("no tip")
+  expect player.score() == "$3" and player.table(:a).heading.contains("no tip")
   expect player.app.shift.room.parties[0].awaits(:spareribs)
-  player.wait_until(75s)
-  expect player.table_a().contains("Walked out!")
-  player.finish_shift()
+  player.skip_to(75s)
+  expect player.table(:a).heading.contains("Walked out!")
+  player.skip_to_results()
   expect player.figure("Tables served soggy or cold") == "0"
   expect player.figure("Tables that walked out") == "{player.app.shift.room.parties.size}"
 }
@@ -352,11 +277,11 @@ test "a cold dish costs the tip, unless it has warmed up again" {
   player.press("4")
   player.press_at(17s, "j ")
   player.press_at(28s, "k")
-  player.wait_until(time)
+  player.skip_to(time)
   expect player.row_with("Enter serves").contains("It's cold, so there will be no tip.")
     == (tip == "no tip")
   player.press("\r")
-  expect player.score() == score and player.table_a().contains(tip)
+  expect player.score() == score and player.table(:a).heading.contains(tip)
 }
 
 test "the rules page says what a soggy or cold dish costs, and what the late mark means" {
@@ -368,12 +293,12 @@ test "the rules page says what a soggy or cold dish costs, and what the late mar
 
 test "the advice names the table that gets a dish, and the news says what it paid" {
   var player = Player.at_work()
-  while player.app.shift.room.parties.size < 2 { player.app.tick() }
+  player.skip_until(game => game.room.parties.size >= 2)
   parties = player.app.shift.room.parties
   dish =
     parties[1].ordered.first_where(it => not parties[0].awaits(it)) else panic("the orders differ")
   player.press("{paint.digit(dish)}")
-  while not player.app.shift.kitchen.tower.baskets[0].is_soggy() { player.app.tick() }
+  player.skip_until(game => game.kitchen.tower.baskets[0].is_soggy())
   expect player.screen().contains("Enter serves this {dish.title} to table B.")
   player.press("\r")
   expect player.screen().contains("{dish.title} to table B, soggy: ${dish.price / 2}")
@@ -397,7 +322,7 @@ test "a basket that will be too late is marked, and so is its dish in the table'
   var player = Player.at_work()
   player.press_at(time, "5")
   expect player.row_with("▶").contains("19s{mark.pad_end(1)} A ")
-  expect player.screen().lines()[3].trim_end().ends_with("5 Spareribs 19s{mark}")
+  expect player.table(:a).order.lines()[0].trim_end().ends_with("5 Spareribs 19s{mark}")
 }
 
 test "the late mark goes as soon as the basket would be in time" {
@@ -408,13 +333,13 @@ test "the late mark goes as soon as the basket would be in time" {
   player.press("j\r")
   player.wait(4)
   expect player.row_with("▐ Spareribs").contains("s  A ")
-  expect not player.screen().lines()[3].contains("!")
+  expect not player.table(:a).order.contains("!")
 }
 
 test "the header counts down to closing, and counts the parties in line" {
   var player = Player.at_work()
-  for _ in 0..555 { player.app.tick() }
-  header = player.row_with("STEAMER TOWER")
+  player.skip_to(55500ms)
+  header = player.header()
   expect header.contains("Doors close in 2:05")
   expect header.contains("{player.app.shift.queue_size()} parties in line")
 }
@@ -518,9 +443,9 @@ test "the results stay up until the player chooses another shift" {
   var player = Player.at_work()
   dish = player.app.shift.room.parties[0].ordered[0]
   player.press("{paint.digit(dish)}")
-  while player.app.shift.kitchen.tower.marked()?.is_finished() != true { player.app.tick() }
+  player.skip_until_marked_is_finished()
   player.press("\r")
-  player.finish_shift()
+  player.skip_to_results()
   player.press("\r 1")
   expect player.row_with("Dishes sold").contains("${dish.price}")
   expect player.row_with("Best Wednesday").contains("${dish.price}")
@@ -529,7 +454,7 @@ test "the results stay up until the player chooses another shift" {
   player.press("r")
   expect player.screen().contains("Doors close in 3:00")
   expect player.app.shift.seed == 1 and player.app.shift.room.takings() == 0
-  player.finish_shift()
+  player.skip_to_results()
   expect player.row_with("Best Wednesday").contains("${dish.price}")
   player.press("n")
   expect player.app.phase is :playing and player.app.shift.now == 0
@@ -561,7 +486,7 @@ test "each figure in the results is the one that its label names" {
 test "the results count as soaked up just the heat that the baskets gained" {
   var player = Player.at_work()
   player.press("16")
-  player.finish_shift()
+  player.skip_to_results()
 
   // Neither basket has left the steam, so they still hold all that they took.
   game = player.app.shift
@@ -589,11 +514,7 @@ test "any keys can be pressed on a screen of any size" (columns: u8, rows: u8, c
 
 test "a tower of hundreds of baskets can still be drawn and lifted" {
   var player = Player.at_work()
-  while player.app.shift.now < 2000 {
-    player.app.shift.command(:add(:rice_roll))
-    player.app.tick()
-  }
-
+  player.skip_piling_up(:rice_roll)
   player.press("\x7fj ")
   player.wait(10)
   expect player.dishes().size == 667 and player.screen().contains("more below")
@@ -603,22 +524,22 @@ test "a tower of hundreds of baskets can still be drawn and lifted" {
 test "the header names the day, and n and r play that day again" {
   day = each(Day.all)
   var player = Player.at_work(day)
-  expect player.row_with("STEAMER TOWER").contains(" {day.title()} ")
-  player.finish_shift()
+  expect player.header().contains(" {day.title()} ")
+  player.skip_to_results()
   player.press(each("n", "r"))
-  expect player.row_with("STEAMER TOWER").contains(" {day.title()} ")
+  expect player.header().contains(" {day.title()} ")
 }
 
 test "Thursday's wok gives 150 units a tick" {
   var player = Player.at_work(:thursday)
-  times = player.screen().lines()[21].words().filter(word => word.ends_with("s"))
+  times = player.row(layout.menu_notes_row).words().filter(word => word.ends_with("s"))
   expect times.join(" ") == "5s 7s 9s 11s 13s 15s"
   player.press("4")
-  player.wait_until(5s)
+  player.skip_to(5s)
   expect player.row_with("▶").contains("29 ▶") and player.screen().contains("121 escaping")
 
   player = Player.at_work(:thursday)
-  player.finish_shift()
+  player.skip_to_results()
   expect player.figure("Steam from the wok") == "385,500" and player.figure("escaped") == "385,500"
 }
 
@@ -646,26 +567,22 @@ test "the key of a dish that's off the menu says so, and lifts nothing" {
   expect after.tower == before.tower and after.queued == before.queued
 }
 
-// A table's rows, without the tower beside them.
-fn Player.table(edit self, table: dining.Table) -> Text {
-  rows = @screen().lines()[2 + 4 * Int(table)..][..3]
-  rows.map(row => row.pad_end(80).char_list()[46..].map(it => "{it}").join("")).join("\n")
-}
-
 test "on Friday the third party is in a hurry, and walks out after 45 seconds" {
   var player = Player.at_work(:friday)
-  player.wait_until(14900ms)
-  expect player.table(:c).contains("free") and not player.screen().contains("hurry")
-  player.wait_until(15s)
-  expect ["hurry", " 45s ", "Siu mai", "Lotus rice"].all(text => player.table(:c).contains(text))
+  player.skip_to(14900ms)
+  expect player.table(:c).heading.contains("free") and not player.screen().contains("hurry")
+  player.skip_to(15s)
+  expect player.table(:c).heading.contains(" 45s ")
+  expect ["hurry", "Siu mai", "Lotus rice"].all(text => player.table(:c).order.contains(text))
   player.press_at(40s, "6")
   expect player.row_with("▶").contains("23s! C ")
-  player.wait_until(59900ms)
-  expect player.table(:c).starts_with(" C   1s ")
-  player.wait_until(60s)
-  expect player.table(:c).contains("Walked out!")
-  player.wait_until(63s)
-  expect player.table(:c).starts_with(" C  75s ") and not player.table(:c).contains("hurry")
+  player.skip_to(59900ms)
+  expect player.table(:c).heading.starts_with(" C   1s ")
+  player.skip_to(60s)
+  expect player.table(:c).heading.contains("Walked out!")
+  player.skip_to(63s)
+  next = player.table(:c)
+  expect next.heading.starts_with(" C  75s ") and not (next.heading + next.order).contains("hurry")
 }
 
 test "a party in a hurry tips four times its bill, and less if its dishes come apart" {
@@ -679,16 +596,7 @@ test "a party in a hurry tips four times its bill, and less if its dishes come a
   player.press_at(31400ms, "3")
   player.press_at(first, "\r")
   player.press_at(last, "\r")
-  expect player.table(:c).contains(farewell)
-}
-
-// What the menu says under this dish.
-fn Player.menu_note(edit self, dish: Dish) -> Text {
-  @screen().lines()[21].pad_end(80)[1 + 13 * Int(dish)..][..13]
-}
-
-fn Player.wait_for_marked(edit self) {
-  while @app.shift.kitchen.tower.marked()?.is_finished() != true { @app.tick() }
+  expect player.table(:c).heading.contains(farewell)
 }
 
 test "on Saturday, both baskets of a doubled dish go to the table that has waited longest" {
@@ -696,20 +604,21 @@ test "on Saturday, both baskets of a doubled dish go to the table that has waite
   for seed in 1..=12 {
     var player = Player.at_work(:saturday, Seed(seed))
     dish = player.app.shift.room.parties[0].ordered[1]
-    expect player.table(:a).count(dish.title) == 2 and player.menu_note(dish).contains("need 2")
+    expect player.table(:a).order.count(dish.title) == 2
+      and player.menu_note(dish).contains("need 2")
     player.press("{paint.digit(dish)}")
     expect player.menu_note(dish).contains("need 1")
-    words = player.table(:a).lines()[1..].join(" ").words().map(word => Text() + word)
+    words = player.table(:a).order.words().map(word => Text() + word)
     expect words.count(word => word.ends_with("s") and word[0].is_digit()) == 1
 
-    player.wait_for_marked()
+    player.skip_until_marked_is_finished()
     player.press("\r")
-    expect player.table(:a).count("✓") == 1
+    expect player.table(:a).order.count("✓") == 1
     player.press("{paint.digit(dish)}")
-    player.wait_for_marked()
+    player.skip_until_marked_is_finished()
     if player.app.shift.room.parties[1].awaits(dish) { contests += 1 }
     player.press("\r")
-    expect player.table(:a).count("{dish.title} ✓") == 2
+    expect player.table(:a).order.count("{dish.title} ✓") == 2
   }
 
   expect contests > 0
@@ -720,19 +629,6 @@ test "with five stars, nothing is missing" {
   player.app.shift = cooks.play(Cook { placement: :to_finish_together }, :wednesday, 1)
   player.wait(1)
   expect player.row_with("★").trim() == "★ ★ ★ ★ ★" and not player.screen().contains("missing")
-}
-
-// The end of a day's row on the week page, with single spaces.
-fn Player.standing(edit self, day: Day) -> Text {
-  cells = @row_with(day.title()).char_list()[59..]
-  cells.map(it => "{it}").join("").words().list().join(" ")
-}
-
-// Ends the shift that's under way as a scripted cook did, who took just these dollars.
-fn Player.finish_with(edit self, takings: Int) {
-  expect @app.phase is :playing
-  @app.shift = balance.shift_that_took(@app.shift.day, takings)
-  @wait(1)
 }
 
 test "the week page lists what's different about each day, and its best or that it's locked" {
@@ -867,14 +763,6 @@ test "the week page says Not saved too, until a save works" {
   expect player.standing(:tuesday).starts_with("$90 ") and not player.screen().contains("Not saved")
 }
 
-fn Player.status(edit self) -> Text { @screen().lines()[22].trim() }
-
-// How many baskets are below the marker, and how many are in the air.
-fn Player.marker_and_lifted(self) -> (Int, Int) {
-  tower = @app.shift.kitchen.tower
-  (tower.marker, tower.baskets.size - tower.standing_count())
-}
-
 // Table A's pork bun on the wok, under two har gow.
 fn Player.with_buried_bun() -> Player {
   var player = Player.at_work()
@@ -882,15 +770,6 @@ fn Player.with_buried_bun() -> Player {
   player.press_at(1s, "2")
   player.press_at(2s, "2")
   player
-}
-
-// Plays on until this time, at which the score has to change, and not before.
-fn Player.expect_sale_at(edit self, time: Duration, news: Str) {
-  before = @score()
-  @wait_until(time - 100ms)
-  expect @score() == before
-  @wait_until(time)
-  expect @score() != before and @status() == news
 }
 
 test "a table's key jumps to its dish, lifts what's above and serves it" {
@@ -905,7 +784,7 @@ test "a table's key sets back what's lifted if it moves the marker" {
   var player = Player.with_buried_bun()
   player.press_at(16s, "j")
   player.press_at(16500ms, " ")
-  player.wait_until(17500ms)
+  player.skip_to(17500ms)
   expect player.marker_and_lifted() == (2, 1)
   player.press("A")
   expect player.marker_and_lifted() == (1, 2)
@@ -929,7 +808,7 @@ test "a table's key, pressed twice, serves two neighboring dishes with one lift"
   player.press_at(24s, "AA")
   player.expect_sale_at(24400ms, "Pork bun to table A: $6")
   player.expect_sale_at(24700ms, "Spareribs to table A: $8")
-  expect player.table_a().contains("All together! $14 + $28 tip")
+  expect player.table(:a).heading.contains("All together! $14 + $28 tip")
 }
 
 test "a table's key serves a soggy dish, and leaves a full counter alone" {
@@ -939,15 +818,16 @@ test "a table's key serves a soggy dish, and leaves a full counter alone" {
   player.press_at(2s, "\r")
   player.press_at(25s, "A")
   expect player.status() == "Pork bun to table A, soggy: $3" and player.score() == "$3"
-  expect player.table_a().contains("no tip") and player.row_with("Counter").contains("Har gow")
+  expect player.table(:a).heading.contains("no tip")
+    and player.row_with("Counter").contains("Har gow")
 }
 
 test "if the party walks out during the lift, its basket stays in and the section stays up" {
   var player = Player.with_buried_bun()
   player.press_at(74500ms, "A")
-  player.wait_until(75s)
-  expect player.table_a().contains("Walked out!")
-  player.wait_until(75100ms)
+  player.skip_to(75s)
+  expect player.table(:a).heading.contains("Walked out!")
+  player.skip_to(75100ms)
   expect player.status() == "Nothing to serve to table A." and player.score() == "$0"
   expect player.dishes() == [:pork_bun, :har_gow, :har_gow] and player.marker_and_lifted() == (1, 2)
   expect player.row_with("Counter").contains("empty")
@@ -957,7 +837,7 @@ test "Backspace cancels a table's key during its lift, and the section stays up"
   var player = Player.with_buried_bun()
   player.press_at(17s, "A")
   player.press_at(17200ms, "\x7f")
-  player.wait_until(20s)
+  player.skip_to(20s)
   expect player.score() == "$0" and player.dishes() == [:pork_bun, :har_gow, :har_gow]
   expect player.marker_and_lifted() == (1, 2)
 }
@@ -965,7 +845,7 @@ test "Backspace cancels a table's key during its lift, and the section stays up"
 test "only a capital letter serves its table" {
   var player = Player.at_work()
   player.press_at(23s, "1")
-  player.wait_until(31s)
+  player.skip_to(31s)
   before = player.app
   player.press("d")
   expect player.app == before
@@ -989,7 +869,7 @@ test "Nothing to serve is no longer said once the table's dish is finished" {
   player.press("4")
   player.press_at(15s, "A")
   expect player.status() == "Nothing to serve to table A."
-  player.wait_for_marked()
+  player.skip_until_marked_is_finished()
   expect player.app.shift.now < 170 and player.status() == "Enter serves this Pork bun to table A."
 }
 
@@ -1003,7 +883,7 @@ test "a party that sits down during a long lift doesn't get the basket of the on
   }
 
   player.press_at(74900ms, "A")
-  player.wait_until(79100ms)
+  player.skip_to(79100ms)
   game = player.app.shift
   expect game.kitchen.pick_for(:a, game.room) is some((0, chosen))
     and game.room.parties[chosen].seated_at == 780
@@ -1015,7 +895,7 @@ test "the rules and the line of keys name the day's tables, and still show every
   (day, dishes, letters) =
     each((Day.monday, 3, "A-B"), (Day.tuesday, 5, "A-C"), (Day.friday, 6, "A-D"))
   var player = Player { app: App.practice(day, 1) }
-  rules = player.screen().lines()[15..].map(row => Text() + row.trim())
+  rules = player.screen().lines()[layout.controls_row..].map(row => Text() + row.trim())
   expect rules == [
     "↑ ↓  move the marker ▶ up and down the tower (or k and j)",
     "1 - {dishes}  lift what's above ▶, and slip that dish in",
@@ -1028,18 +908,14 @@ test "the rules and the line of keys name the day's tables, and still show every
     "Enter open the doors   q quit",
   ]
   player.press("\r")
-  expect player.screen().lines()[23].trim()
+  expect player.row(layout.keys_row).trim()
     == "↑↓ height  1-{dishes} slip in  Enter slip out  {letters} serve  Space lift/set back  p pause"
 }
 
 test "a table's key reaches the bottom of a tower of hundreds of baskets" {
   var player = Player.at_work()
   player.press("3")
-  while player.app.shift.now < 2000 {
-    player.app.shift.command(:add(:har_gow))
-    player.app.tick()
-  }
-
+  player.skip_piling_up(:har_gow)
   player.press("\x7fABCD")
   player.wait(10)
   expect player.dishes().size == 667 and player.marker_and_lifted().1 > 600
@@ -1050,14 +926,15 @@ test "a cold dish stays on the counter when its party sits down, and can be warm
   var player = Player.at_work()
   player.press("1")
   player.press_at(8s, "\r")
-  player.wait_until(23500ms)
+  player.skip_to(23500ms)
   expect player.app.shift.room.parties[3].awaits(:rice_roll) and player.score() == "$0"
   expect player.row_with("Counter").contains("Rice roll  cold")
   player.press("D")
   expect player.status() == "Nothing to serve to table D."
   player.press_at(24s, "c")
   player.press_at(26s, "D")
-  expect player.status() == "Rice roll to table D: $4" and player.table(:d).contains("full tip")
+  expect player.status() == "Rice roll to table D: $4"
+    and player.table(:d).heading.contains("full tip")
 }
 
 test "a good dish on the counter goes by itself to the party that sits down" {
@@ -1065,16 +942,17 @@ test "a good dish on the counter goes by itself to the party that sits down" {
   player.press_at(14s, "1")
   player.press_at(22s, "\r")
   player.expect_sale_at(23s, "Rice roll to table D: $4")
-  expect player.row_with("Counter").contains("empty") and player.table(:d).contains("full tip")
+  expect player.row_with("Counter").contains("empty")
+    and player.table(:d).heading.contains("full tip")
 }
 
 test "a hot but soggy dish stays on the counter, and is no longer said to be unwanted" {
   var player = Player.at_work()
   player.press_at(10s, "1")
   player.press_at(22s, "\r")
-  player.wait_until(22900ms)
+  player.skip_to(22900ms)
   expect player.status().starts_with("Nobody wants it")
-  player.wait_until(23s)
+  player.skip_to(23s)
   expect player.app.shift.room.parties[3].awaits(:rice_roll) and player.score() == "$0"
   expect player.row_with("Counter").contains("Rice roll")
   expect not player.row_with("Counter").contains("cold")
@@ -1091,18 +969,18 @@ fn Player.with_two_rolls() -> Player {
 
 test "a table's key lifts a soggy dish to get at a good one" {
   var player = Player.with_two_rolls()
-  player.wait_until(13s)
+  player.skip_to(13s)
   expect player.row_with("▶").contains("READY  A") and player.screen().contains("soggy  -")
   player.press("A")
   expect player.marker_and_lifted() == (1, 1)
   player.expect_sale_at(13400ms, "Rice roll to table A: $4")
-  expect player.table_a().contains("full tip")
+  expect player.table(:a).heading.contains("full tip")
 }
 
 test "if all of its dishes are soggy, a table's key takes the highest" {
   var player = Player.with_two_rolls()
   player.press_at(20s, "A")
-  expect player.score() == "$2" and player.table_a().contains("no tip")
+  expect player.score() == "$2" and player.table(:a).heading.contains("no tip")
   expect player.marker_and_lifted() == (1, 0)
 }
 
@@ -1111,12 +989,12 @@ test "a table's key, pressed twice, serves the good dish and then the soggy one 
   player.press("4")
   player.press_at(10s, "j5 ")
   player.press_at(32s, "AA")
-  player.wait_until(32300ms)
+  player.skip_to(32300ms)
   expect player.score() == "$0"
-  player.wait_until(32400ms)
+  player.skip_to(32400ms)
   expect player.score() == "$8" and player.dishes() == [:pork_bun]
   player.expect_sale_at(32700ms, "Pork bun to table A, soggy: $3")
-  expect player.table_a().contains("Soggy or cold: $11, no tip")
+  expect player.table(:a).heading.contains("Soggy or cold: $11, no tip")
 }
 
 // Table A's spareribs and pork bun, under a har gow that's lifted to serve the bun at this time.
@@ -1134,28 +1012,28 @@ const soggy_spareribs =
 
 test "the warning of no tip shows while a section is up" {
   var player = Player.serving_from_under(27500ms)
-  player.wait_until(27800ms)
+  player.skip_to(27800ms)
   expect player.score() == "$0"
-  player.wait_until(27900ms)
+  player.skip_to(27900ms)
   expect player.score() == "$6"
-  player.wait_until(each(27900ms, 28500ms, 29500ms))
+  player.skip_to(each(27900ms, 28500ms, 29500ms))
   expect player.status() == soggy_spareribs and player.marker_and_lifted() == (1, 1)
 }
 
 test "under a lifted section, a good dish leaves the news and the reminder as they are" {
   var player = Player.serving_from_under(24s)
-  player.wait_until(25s)
+  player.skip_to(25s)
   expect player.status() == "Pork bun to table A: $6"
-  player.wait_until(26s)
+  player.skip_to(26s)
   expect player.status() == "They're cooling! Space sets them back."
 }
 
 test "under a lifted section, the warning of no tip waits for other news" {
   var player = Player.serving_from_under(27500ms)
   player.press_at(29s, "x")
-  player.wait_until(30s)
+  player.skip_to(30s)
   expect player.status() == "There's nothing on the counter."
-  player.wait_until(30200ms)
+  player.skip_to(30200ms)
   expect player.status() == soggy_spareribs
 }
 
@@ -1171,11 +1049,11 @@ fn Player.with_two_siu_mai() -> Player {
 
 test "a table's key says who has waited longer for its dish, and changes nothing else" {
   var player = Player.with_two_siu_mai()
-  player.wait_until(17s)
-  before = player.screen().lines()[..22].join("\n")
+  player.skip_to(17s)
+  before = player.screen().lines()[..layout.status_row].join("\n")
   player.press("B")
   expect player.status() == a_comes_first and before.contains("READY  B")
-  expect player.screen().lines()[..22].join("\n") == before
+  expect player.screen().lines()[..layout.status_row].join("\n") == before
   player.press_at(18s, "AB")
   expect player.status() == "Siu mai to table A: $6"
   player.expect_sale_at(18300ms, "Siu mai to table B: $6")
@@ -1194,9 +1072,9 @@ test "a table isn't said to have waited longer once it has walked out" {
   var player = Player.at_work()
   player.press("5")
   player.press_at(74s, "D")
-  player.wait_until(74900ms)
+  player.skip_to(74900ms)
   expect player.status() == "Table A has waited longer for Spareribs, so serve A first."
-  player.wait_until(75s)
+  player.skip_to(75s)
   expect player.status().starts_with("Enter serves this Spareribs to table B.")
   player.press("D")
   expect player.status() == "Table B has waited longer for Spareribs, so serve B first."
@@ -1206,6 +1084,7 @@ test "Nothing to serve is no longer said once a dish is finished that another ta
   var player = Player.with_two_siu_mai()
   player.press_at(12s, "B")
   expect player.status() == "Nothing to serve to table B."
-  while not player.screen().contains("READY") { player.app.tick() }
+  player.skip_until(game => game.kitchen.tower.baskets.any(basket => basket.is_finished()))
+  expect player.screen().contains("READY")
   expect player.app.shift.now < 145 and not player.status().contains("Nothing to serve")
 }
