@@ -1,4 +1,4 @@
-fn finished(dish: Dish) -> Basket { Basket { dish, chill: 0, cooked: dish.cooking } }
+import ./samples { finished }
 
 // The parties sit down one tick apart.
 fn room_with(orders: [List<Dish>]) -> Room {

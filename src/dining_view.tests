@@ -1,6 +1,5 @@
-import ./basket { Basket, Dish }
-
-fn finished(dish: Dish) -> Basket { Basket { dish, chill: 0, cooked: dish.cooking } }
+import ./basket { Basket }
+import ./samples { finished }
 
 fn shown(room: Room, stack: [Basket], now: Size) -> Text {
   draw(room, forecast.prospects(stack, 100, room, now), now).text()

@@ -1,16 +1,6 @@
-import ./tower { Tower }
+import ./samples { tower_of }
 
 type ShortStack = List<Basket> where it.size <= 10
-
-fn tower_of(stack: [Basket], wok_output: Size) -> Tower {
-  var result = Tower.new(wok_output)
-  for basket in stack {
-    while not result.can_slip() { _ = result.tick() }
-    result.slip_in(basket)
-  }
-
-  result
-}
 
 test "a tower that's left alone finishes each basket at the forecast tick" (stack: ShortStack) {
   baskets = stack.map(basket => Basket { ..basket, cooked: basket.cooked % 5000 })

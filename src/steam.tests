@@ -1,6 +1,4 @@
-import ./basket { Dish }
-
-fn hot(dish: Dish) -> Basket { Basket { dish, chill: 0 } }
+import ./samples { hot }
 
 test "with no baskets, all of the steam escapes" {
   expect flow([], 100) == Flow { soaked: [], escaping: 100 }

@@ -1,17 +1,5 @@
-import ./basket { Dish }
 import ./dining { Room }
-
-fn hot(dish: Dish) -> Basket { Basket { dish, chill: 0 } }
-
-fn tower_of(stack: [Basket], wok_output: Size = 100) -> Tower {
-  var tower = Tower.new(wok_output)
-  for basket in stack {
-    while not tower.can_slip() { _ = tower.tick() }
-    tower.slip_in(basket)
-  }
-
-  tower
-}
+import ./samples { hot, tower_of }
 
 // From the top down, each basket's row without its progress bar, and with single spaces.
 fn basket_rows(stack: [Basket], prospects: [Prospect]) -> List<Text> {
