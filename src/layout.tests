@@ -3,6 +3,7 @@
 import ./dining { Table }
 
 pub const screen_width = 80
+pub const screen_height = 24
 
 // A shift.
 pub const counter_row = 18

@@ -18,7 +18,7 @@ pub const down = "\x1b[B"
 // By default, on the rules page of Wednesday's seed 1.
 pub data Player {
   app: App = App.practice(:wednesday, 1),
-  session: ui.Session = ui.Session.new((80, 24)),
+  session: ui.Session = ui.Session.new((layout.screen_width, layout.screen_height)),
 }
 
 // **Starting.**

@@ -1,5 +1,6 @@
 import ./forecast
 import ./model { Model }
+import ./random_cook
 
 test "every order has from two to the day's most different dishes, all on its menu" (seed: Seed) {
   (day, most) = each((Day.monday, 2), (Day.tuesday, 3), (Day.wednesday, 4))
@@ -74,17 +75,14 @@ test "parties are seated in the order that they arrive, and never early" {
 
 // This watches the room from outside, while a cook who has no plan presses keys.
 test "under any commands, each dish that's served goes to the longest wait for it" {
-  seed = Seed(each(1..9))
+  (seed, max_height) = (Seed(each(1..9)), Size(each(5, 12)))
   var shift = Shift.new(each(Day.all), seed), rng = random.new(seed), served = 0
   while not shift.is_over() {
     before = shift.room.parties
-    moves: List<Command> = [:up, :down, :down, :lift_or_set_back, :take_out, :put_back, :bin]
     if rng.below(4) > 0 {
       shift.tick()
-    } else if shift.kitchen.tower.baskets.size < 5 {
-      shift.command(:add(Dish.all[rng.below(Dish.all.size)]))
     } else {
-      shift.command(moves[rng.below(moves.size)])
+      shift.command(random_cook.next_command(shift, Dish.all, max_height, edit rng))
     }
 
     for index, was in before {

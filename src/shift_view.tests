@@ -3,27 +3,7 @@ import ./basket { Dish }
 import ./day { Day }
 import ./kitchen { Command }
 import ./layout { cells, countdown_column, counter_row, status_row, table_letter_column }
-
-fn each_screen(day: Day, seed: shift.Seed, check: fn([Str])) {
-  each_moment(day, seed, game => check(draw(game, 24).text().lines()))
-}
-
-// A shift in which the cook presses keys at random.
-fn each_moment(day: Day, seed: shift.Seed, check: fn(Shift)) {
-  var game = Shift.new(day, seed), rng = random.new(seed)
-  moves: List<Command> = [:up, :down, :lift_or_set_back, :take_out, :put_back, :bin]
-  while not game.is_over() {
-    if rng.below(8) >= 4 + game.kitchen.tower.baskets.size {
-      // The quick dishes, so that several of one kind are often finished.
-      game.command(:add(Dish.all[rng.below(2)]))
-    } else {
-      game.command(moves[rng.below(moves.size)])
-    }
-
-    for _ in 0..if rng.below(20) == 0 { 100 } else { rng.below(8) } { game.tick() }
-    check(game)
-  }
-}
+import ./random_cook { each_moment, each_screen }
 
 fn marked_row(screen: [Str]) -> Size {
   screen.find_where(row => row.contains("▶")) else panic("the marker is always shown")
@@ -191,7 +171,7 @@ fn turns_out_late(game: Shift, level: Size, table: Table) -> Bool {
 
 // Returns how many baskets are late. The tower has to fit on the screen, with no keys waiting.
 fn expect_true_late_marks(game: Shift) -> Int {
-  text = draw(game, 24).text()
+  text = draw(game, layout.screen_height).text()
   rows = text.lines()[..counter_row]
   orders = Table.all.map(table => layout.table_rows(rows, table).order)
   var late_count = 0
@@ -259,7 +239,7 @@ test "wherever a basket is, and however well done, its row says cold just if it 
   for seed in 1..=16 {
     each_moment(:wednesday, shift.Seed(seed), game => {
       // The tower's from the top down, and then the counter's.
-      screen = draw(game, 24).text().lines()
+      screen = draw(game, layout.screen_height).text().lines()
       rows = screen[..=counter_row].filter(row => row.contains("▐"))
       stack = game.kitchen.tower.baskets
       var baskets = stack.reversed()
