@@ -109,3 +109,16 @@ pub fn record(cook: Cook, day: Day, seeds: [Seed]) -> Record {
   takings = seeds.map(seed => play(cook, day, seed).room.takings())
   Record { cook, takings: takings.sum(), five_stars: takings.count(it => day.stars(it) == 5) }
 }
+
+// The rushes that test/balance.stet and slow/week_balance.stet play.
+pub const trial_seeds = List.filled_by(40, index => Seed(index + 1))
+
+// How each cook with this placement does on those rushes.
+pub fn play_all(placement: Placement, day: Day) -> List<Record> {
+  all_with(placement).map(cook => record(cook, day, trial_seeds))
+}
+
+// The record with the most takings.
+pub fn best(records: [Record]) -> Record {
+  records.max_by(record => record.takings) else panic("there are cooks")
+}

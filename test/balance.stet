@@ -1,27 +1,20 @@
 // Checks that height pays, however tall a pile the cook who uses the top is allowed. Every scripted
 // cook plays Wednesday's seeds 1 to 40. To see how each did, use `stet run test/balance.stet`.
-import /src/cooks { Placement, Record }
-import /src/shift { Seed }
+import /src/cooks { Record, best, play_all, trial_seeds }
 
-const seeds = List.filled_by(40, index => Seed(index + 1))
-
-fn play_all(placement: Placement) -> List<Record> {
-  cooks.all_with(placement).map(cook => {
-    record = cooks.record(cook, :wednesday, seeds)
-    name = "{placement.name}, {cook.serving.name}, {cook.max_height} baskets"
-    Console.print("{name}: ${record.takings / seeds.size}, {record.five_stars} with five stars")
-    record
-  })
-}
-
-fn best(records: [Record]) -> Record {
-  records.max_by(record => record.takings) else panic("there are cooks")
+fn print_record(record: Record) {
+  (cook, average) = (record.cook, record.takings / trial_seeds.size)
+  name = "{cook.placement.name}, {cook.serving.name}, {cook.max_height} baskets"
+  Console.print("{name}: ${average}, {record.five_stars} with five stars")
 }
 
 fn main() -> u8 {
-  on_top = play_all(:on_top)
-  on_the_wok = play_all(:on_the_wok)
-  chooser = best(play_all(:to_finish_together))
+  on_top = play_all(:on_top, :wednesday)
+  on_the_wok = play_all(:on_the_wok, :wednesday)
+  choosers = play_all(:to_finish_together, :wednesday)
+  for record in on_top + on_the_wok + choosers { print_record(record) }
+
+  chooser = best(choosers)
   aims = [
     (
       "no cook who uses the top earns five stars more than 4 times",
