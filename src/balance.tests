@@ -6,27 +6,6 @@ import ./shift { Seed, Shift }
 
 fn play(cook: Cook, seed: Seed) -> Shift { cooks.play(cook, :wednesday, seed) }
 
-// A finished shift with sales, tips and parties that left in each way.
-pub fn middling_shift() -> Shift { play(Cook { placement: :on_the_wok }, 1) }
-
-// A finished shift with just these takings, for the few figures that the tests need.
-pub fn shift_that_took(day: Day, takings: Int) -> Shift {
-  (ticks_per_key, seed) = match (day, takings) {
-    (:monday, 60) => (19, 22)
-    (:monday, 107) => (16, 7)
-    (:monday, 108) => (17, 4)
-    (:monday, 150) => (13, 16)
-    (:monday, 200) => (10, 6)
-    (:tuesday, 90) => (17, 10)
-    (:tuesday, 200) => (12, 1)
-    else => panic("no cook is known to take that")
-  }
-
-  game = cooks.play(Cook { placement: :on_top, ticks_per_key }, day, Seed(seed))
-  expect game.room.takings() == takings
-  game
-}
-
 const seeds: List<Seed> = [1, 2, 3, 4]
 
 fn stars(cook: Cook, seed: Seed) -> Int { Day.wednesday.stars(play(cook, seed).room.takings()) }

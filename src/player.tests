@@ -2,10 +2,10 @@
 // Setups that only one subject needs are at the top of that subject's tests.
 import extra/term_ui as ui
 import ./app { App }
-import ./balance
 import ./basket { Dish }
 import ./day { Day }
 import ./dining { Table }
+import ./finished_shifts
 import ./layout { TableRows }
 import ./save
 import ./shift { Seed, Shift }
@@ -91,7 +91,7 @@ pub fn Player.skip_piling_up(edit self, dish: Dish) {
 // tick goes through the screen, so it's saved.
 pub fn Player.finish_with(edit self, takings: Int) {
   expect @app.phase is :playing
-  @app.shift = balance.shift_that_took(@app.shift.day, takings)
+  @app.shift = finished_shifts.shift_that_took(@app.shift.day, takings)
   @wait(1)
 }
 

@@ -1,10 +1,10 @@
 import io
 import system { FakeDisk }
 import ./app { Phase }
-import ./balance
 import ./cooks { Cook }
 import ./day { Day }
 import ./dining
+import ./finished_shifts
 import ./layout
 import ./player { Player, down, up }
 import ./save
@@ -463,7 +463,7 @@ test "the results stay up until the player chooses another shift" {
 
 test "each figure in the results is the one that its label names" {
   var player = Player.at_work()
-  player.app.shift = balance.middling_shift()
+  player.app.shift = finished_shifts.middling_shift()
   player.wait(1)
   parties = player.app.shift.room.parties
   departures = parties.filter_map(party => party.departure)
@@ -688,7 +688,7 @@ test "two stars open the next day, and a worse or unfinished shift changes nothi
 
   // The pause comes before the tick that would end this shift.
   player.press("r")
-  player.app.shift = balance.shift_that_took(:monday, 200)
+  player.app.shift = finished_shifts.shift_that_took(:monday, 200)
   expect player.score() == "$200"
   player.press("pw")
   player.wait(5)
