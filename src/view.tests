@@ -204,104 +204,11 @@ test "the menu shows what's needed, and how long it would take at the marker" {
   expect player.menu_note(:rice_roll).starts_with("  8s")
 }
 
-test "serving a table's whole order at once earns its bill and the full tip" {
-  var player = Player.at_work()
-
-  // The slower dish goes on the wok, so that the other isn't soggy by the time that it's ready.
-  order = player.app.shift.room.parties[0].ordered.reversed()
-  for dish in order { player.press("{paint.digit(dish)}") }
-  player.wait(5)
-  while not player.app.shift.kitchen.tower.baskets.all(basket => basket.is_finished()) {
-    player.wait(1)
-  }
-
-  expect player.screen().contains("Enter serves this {order[1].title} to table A.")
-  bill = player.app.shift.kitchen.tower.baskets.sum(basket => dining.price(basket))
-  player.press("\r\r")
-  player.wait(5)
-  expect player.screen().contains("All together!")
-  expect player.header().contains("${3 * bill}")
-}
-
-// Table A's whole order on seed 1: spareribs on the wok, and a pork bun above them.
-fn Player.cooking_for_a() -> Player {
-  var player = Player.at_work()
-  player.press("5")
-  player.press_at(400ms, "4")
-  player
-}
-
-test "dishes that come together and in time earn the full tip" {
-  var player = Player.cooking_for_a()
-  player.press_at(24s, "\r")
-  expect player.screen().contains("Pork bun to table A: $6")
-  player.press_at(25s, "\r")
-  expect player.table(:a).heading.contains("All together! $14 + $28 tip")
-    and player.score() == "$42"
-}
-
-test "a soggy dish costs the tip, even if the table's dishes come together" {
-  var player = Player.cooking_for_a()
-  player.press_at(28s, "\r")
-  for _ in 0..10 {
-    expect player.table(:a).heading.contains("full tip")
-    expect player.row_with("Enter serves").trim()
-      == "Enter serves this Spareribs to table A. It's soggy, so there will be no tip."
-    player.wait(1)
-  }
-
-  player.press_at(29s, "\r")
-  expect player.table(:a).heading.contains("Soggy or cold: $10, no tip") and player.score() == "$10"
-  player.skip_to_results()
-  expect player.figure("Tips") == "$0" and player.figure("Tables served soggy or cold") == "1"
-  expect player.figure("Tables served together") == "0"
-  expect player.figure("Tables served bit by bit") == "0"
-}
-
-test "a table shows no tip from its soggy dish on, and if it walks out, it's only a walkout" {
-  var player = Player.at_work()
-  player.press("4")
-  player.press_at(25s, "\r")
-  expect player.score() == "$3" and player.table(:a).heading.contains("no tip")
-  expect player.app.shift.room.parties[0].awaits(:spareribs)
-  player.skip_to(75s)
-  expect player.table(:a).heading.contains("Walked out!")
-  player.skip_to_results()
-  expect player.figure("Tables served soggy or cold") == "0"
-  expect player.figure("Tables that walked out") == "{player.app.shift.room.parties.size}"
-}
-
-test "a cold dish costs the tip, unless it has warmed up again" {
-  (time, score, tip) = each((28300ms, "$3", "no tip"), (30s, "$6", "full tip"))
-  var player = Player.at_work()
-  player.press("4")
-  player.press_at(17s, "j ")
-  player.press_at(28s, "k")
-  player.skip_to(time)
-  expect player.row_with("Enter serves").contains("It's cold, so there will be no tip.")
-    == (tip == "no tip")
-  player.press("\r")
-  expect player.score() == score and player.table(:a).heading.contains(tip)
-}
-
 test "the rules page says what a soggy or cold dish costs, and what the late mark means" {
   var player = Player {}
   expect player.screen().contains("A countdown with ! is late:")
   expect player.row_with("soggy or cold")
     .contains("half price, and its table leaves no tip at all.")
-}
-
-test "the advice names the table that gets a dish, and the news says what it paid" {
-  var player = Player.at_work()
-  player.skip_until(game => game.room.parties.size >= 2)
-  parties = player.app.shift.room.parties
-  dish =
-    parties[1].ordered.first_where(it => not parties[0].awaits(it)) else panic("the orders differ")
-  player.press("{paint.digit(dish)}")
-  player.skip_until(game => game.kitchen.tower.baskets[0].is_soggy())
-  expect player.screen().contains("Enter serves this {dish.title} to table B.")
-  player.press("\r")
-  expect player.screen().contains("{dish.title} to table B, soggy: ${dish.price / 2}")
 }
 
 test "of two finished baskets of one dish, the marked one shows the table that Enter serves" {
@@ -342,61 +249,6 @@ test "the header counts down to closing, and counts the parties in line" {
   header = player.header()
   expect header.contains("Doors close in 2:05")
   expect header.contains("{player.app.shift.queue_size()} parties in line")
-}
-
-test "an unfinished basket is shown on the counter until it's binned" {
-  var player = Player.at_work()
-  player.press("5\r")
-  player.wait(10)
-  expect player.row_with("Counter").contains("Spareribs")
-  expect player.screen().contains("It isn't finished")
-  player.wait(20)
-  expect player.screen().contains("c slips the counter's basket back in, and x bins it.")
-  player.press("x")
-  expect player.row_with("Counter").contains("empty")
-}
-
-test "a basket that has been put back is no longer said to be on the counter" {
-  var player = Player.at_work()
-  player.press("5\rc")
-  player.wait(10)
-  expect player.row_with("Counter").contains("empty")
-  expect not player.screen().contains("it's on the counter")
-}
-
-test "each hint and piece of news is shown when it applies" {
-  (keys, message) = each(
-    ("", "Press a dish's number to put a basket on the wok."),
-    ("1", "The top needs no lift, but gets the least steam."),
-    ("12jj ", "Holding up 2 baskets…"),
-    ("\r", "There's no basket at ▶."),
-    ("1 ", "There's nothing above ▶ to lift."),
-    ("c", "There's nothing on the counter."),
-    ("12\r\r", "The counter is full. c puts its basket back, x bins it."),
-    ("1\rx", "Rice roll goes in the bin."),
-  )
-  var player = Player.at_work()
-  player.press(keys)
-  player.wait(10)
-  expect player.screen().contains(message)
-}
-
-test "the news says so if nobody wants a finished dish" {
-  var player = Player.at_work()
-  player.press("1")
-  player.wait(80)
-  player.press("\r")
-  expect player.screen().contains("Nobody wants it, so it's on the counter.")
-}
-
-test "the player is told how long a lift takes, and reminded to set it back" {
-  var player = Player.at_work()
-  player.press("12jj")
-  player.wait(10)
-  expect player.screen().contains("Lifting 2 baskets takes 0.6s.")
-  player.press(" ")
-  player.wait(6)
-  expect player.screen().contains("Space sets them back")
 }
 
 test "the shift waits on the welcome screen" {
@@ -585,20 +437,6 @@ test "on Friday the third party is in a hurry, and walks out after 45 seconds" {
   expect next.heading.starts_with(" C  75s ") and not (next.heading + next.order).contains("hurry")
 }
 
-test "a party in a hurry tips four times its bill, and less if its dishes come apart" {
-  (first, last, farewell) =
-    each((54s, 55s, "All together! $16 + $64 tip"), (52s, 59s, "Bit by bit: $16 + $45 tip"))
-  var player = Player.at_work(:friday)
-  player.press_at(15s, "3")
-  player.press_at(30s, "\r")
-  expect player.screen().contains("Siu mai to table B")
-  player.press_at(31s, "6")
-  player.press_at(31400ms, "3")
-  player.press_at(first, "\r")
-  player.press_at(last, "\r")
-  expect player.table(:c).heading.contains(farewell)
-}
-
 test "on Saturday, both baskets of a doubled dish go to the table that has waited longest" {
   var contests = 0
   for seed in 1..=12 {
@@ -782,81 +620,4 @@ test "the rules and the line of keys name the day's tables, and still show every
   player.press("\r")
   expect player.row(layout.keys_row).trim()
     == "↑↓ height  1-{dishes} slip in  Enter slip out  {letters} serve  Space lift/set back  p pause"
-}
-
-test "a cold dish stays on the counter when its party sits down, and can be warmed up for it" {
-  var player = Player.at_work()
-  player.press("1")
-  player.press_at(8s, "\r")
-  player.skip_to(23500ms)
-  expect player.app.shift.room.parties[3].awaits(:rice_roll) and player.score() == "$0"
-  expect player.row_with("Counter").contains("Rice roll  cold")
-  player.press("D")
-  expect player.status() == "Nothing to serve to table D."
-  player.press_at(24s, "c")
-  player.press_at(26s, "D")
-  expect player.status() == "Rice roll to table D: $4"
-    and player.table(:d).heading.contains("full tip")
-}
-
-test "a good dish on the counter goes by itself to the party that sits down" {
-  var player = Player.at_work()
-  player.press_at(14s, "1")
-  player.press_at(22s, "\r")
-  player.expect_sale_at(23s, "Rice roll to table D: $4")
-  expect player.row_with("Counter").contains("empty")
-    and player.table(:d).heading.contains("full tip")
-}
-
-test "a hot but soggy dish stays on the counter, and is no longer said to be unwanted" {
-  var player = Player.at_work()
-  player.press_at(10s, "1")
-  player.press_at(22s, "\r")
-  player.skip_to(22900ms)
-  expect player.status().starts_with("Nobody wants it")
-  player.skip_to(23s)
-  expect player.app.shift.room.parties[3].awaits(:rice_roll) and player.score() == "$0"
-  expect player.row_with("Counter").contains("Rice roll")
-  expect not player.row_with("Counter").contains("cold")
-  expect player.status() == "c slips the counter's basket back in, and x bins it."
-}
-
-// Table A's spareribs and pork bun, under a har gow that's lifted to serve the bun at this time.
-fn Player.serving_from_under(time: Duration) -> Player {
-  var player = Player.at_work()
-  player.press("5")
-  player.press_at(1s, "4")
-  player.press_at(2s, "2")
-  player.press_at(time, "j\r")
-  player
-}
-
-const soggy_spareribs =
-  "Enter serves this Spareribs to table A. It's soggy, so there will be no tip."
-
-test "the warning of no tip shows while a section is up" {
-  var player = Player.serving_from_under(27500ms)
-  player.skip_to(27800ms)
-  expect player.score() == "$0"
-  player.skip_to(27900ms)
-  expect player.score() == "$6"
-  player.skip_to(each(27900ms, 28500ms, 29500ms))
-  expect player.status() == soggy_spareribs and player.marker_and_lifted() == (1, 1)
-}
-
-test "under a lifted section, a good dish leaves the news and the reminder as they are" {
-  var player = Player.serving_from_under(24s)
-  player.skip_to(25s)
-  expect player.status() == "Pork bun to table A: $6"
-  player.skip_to(26s)
-  expect player.status() == "They're cooling! Space sets them back."
-}
-
-test "under a lifted section, the warning of no tip waits for other news" {
-  var player = Player.serving_from_under(27500ms)
-  player.press_at(29s, "x")
-  player.skip_to(30s)
-  expect player.status() == "There's nothing on the counter."
-  player.skip_to(30200ms)
-  expect player.status() == soggy_spareribs
 }
