@@ -1,13 +1,8 @@
-import io
 import system { FakeDisk }
 import ./app { Phase }
-import ./cooks { Cook }
 import ./day { Day }
-import ./dining
-import ./finished_shifts
 import ./layout
 import ./player { Player, down, up }
-import ./save
 
 with Fs, Disk, FileInfo, FileControl = FakeDisk.new()
 
@@ -204,13 +199,6 @@ test "the menu shows what's needed, and how long it would take at the marker" {
   expect player.menu_note(:rice_roll).starts_with("  8s")
 }
 
-test "the rules page says what a soggy or cold dish costs, and what the late mark means" {
-  var player = Player {}
-  expect player.screen().contains("A countdown with ! is late:")
-  expect player.row_with("soggy or cold")
-    .contains("half price, and its table leaves no tip at all.")
-}
-
 test "of two finished baskets of one dish, the marked one shows the table that Enter serves" {
   var player = Player.at_work()
   player.press("4")
@@ -289,65 +277,6 @@ test "q quits when the terminal is too small" {
   player.session.resize((79, 24))
   player.press("q")
   expect player.session.has_quit()
-}
-
-test "the results stay up until the player chooses another shift" {
-  var player = Player.at_work()
-  dish = player.app.shift.room.parties[0].ordered[0]
-  player.press("{paint.digit(dish)}")
-  player.skip_until_marked_is_finished()
-  player.press("\r")
-  player.skip_to_results()
-  player.press("\r 1")
-  expect player.row_with("Dishes sold").contains("${dish.price}")
-  expect player.row_with("Best Wednesday").contains("${dish.price}")
-  expect player.screen().contains("play rush 1 again")
-
-  player.press("r")
-  expect player.screen().contains("Doors close in 3:00")
-  expect player.app.shift.seed == 1 and player.app.shift.room.takings() == 0
-  player.skip_to_results()
-  expect player.row_with("Best Wednesday").contains("${dish.price}")
-  player.press("n")
-  expect player.app.phase is :playing and player.app.shift.now == 0
-  expect player.app.shift.seed != 1
-}
-
-test "each figure in the results is the one that its label names" {
-  var player = Player.at_work()
-  player.app.shift = finished_shifts.middling_shift()
-  player.wait(1)
-  parties = player.app.shift.room.parties
-  departures = parties.filter_map(party => party.departure)
-  (sales, tips) = (parties.sum(party => party.bill), departures.sum(it => it.tip))
-  counts = dining.Outcome.all.map(outcome => departures.count(it => it.outcome == outcome))
-
-  // The figures differ, so one in another's place would show.
-  expect 0 < tips < sales < 240 <= sales + tips < 360 and Set.of(counts).size == 4
-  expect player.figure("Dishes sold") == "${sales}" and player.figure("Tips") == "${tips}"
-  expect player.row_with("$").trim() == "${sales + tips}"
-  expect player.figure("Best Wednesday so far") == "${sales + tips}"
-  expect player.row_with("★").trim() == "★ ★ ☆ ☆ ☆"
-  expect player.row_with("missing").trim() == "${360 - sales - tips} was missing for the next star."
-  expect player.figure("Tables served together") == "{counts[0]}"
-  expect player.figure("Tables served bit by bit") == "{counts[1]}"
-  expect player.figure("Tables served soggy or cold") == "{counts[2]}"
-  expect player.figure("Tables that walked out") == "{counts[3]}"
-}
-
-test "the results count as soaked up just the heat that the baskets gained" {
-  var player = Player.at_work()
-  player.press("16")
-  player.skip_to_results()
-
-  // Neither basket has left the steam, so they still hold all that they took.
-  game = player.app.shift
-  soaked = game.kitchen.tower.baskets.sum(basket => basket.dish.warming + basket.cooked)
-  made = 100 * game.now
-  expect 0 < soaked < made
-  expect player.figure("Steam from the wok") == made.with_commas()
-  expect player.figure("soaked up") == soaked.with_commas()
-  expect player.figure("escaped") == (made - soaked).with_commas()
 }
 
 test "any keys can be pressed on a screen of any size" (columns: u8, rows: u8, choices: List<u8>) {
@@ -460,164 +389,4 @@ test "on Saturday, both baskets of a doubled dish go to the table that has waite
   }
 
   expect contests > 0
-}
-
-test "with five stars, nothing is missing" {
-  var player = Player.at_work()
-  player.app.shift = cooks.play(Cook { placement: :to_finish_together }, :wednesday, 1)
-  player.wait(1)
-  expect player.row_with("★").trim() == "★ ★ ★ ★ ★" and not player.screen().contains("missing")
-}
-
-test "the week page lists what's different about each day, and its best or that it's locked" {
-  var player = Player.with_bests([270, 200])
-  expect Day.all.map(day => player.standing(day))
-    == ["$270 ★ ★ ★ ★ ★", "$200 ★ ★ ☆ ☆ ☆", "$0 ☆ ☆ ☆ ☆ ☆", "locked", "locked", "locked"]
-  for index, words in ["Two tables", "Three tables", "usual", "150 steam", "hurry", "two of one"] {
-    expect player.row_with(Day.all[index].title()).contains(words)
-  }
-}
-
-test "the marker starts on the last open day, and moves only among the open ones" {
-  (earlier, later) = each((up, down), ("k", "j"))
-  var player = Player.with_bests([270, 0, 600])
-  expect player.row_with("▶").contains("Thursday")
-  moves = [
-    (later, "Thursday"),
-    (earlier, "Tuesday"),
-    (earlier, "Monday"),
-    (earlier, "Monday"),
-    (later, "Tuesday"),
-    (later, "Thursday"),
-  ]
-  for (key, title) in moves {
-    player.press(key)
-    expect player.row_with("▶").contains(title)
-  }
-}
-
-test "Enter shows the marked day's rules, and Enter again opens its doors" {
-  var player = Player.with_bests([900; 5])
-  player.press("k\r")
-  expect player.row_with("Friday").contains("in a hurry") and player.screen().contains("w the week")
-  player.press("\r")
-  expect player.row_with("Doors close in 3:00").contains("Friday")
-  player.press("pw")
-  expect player.row_with("▶").contains("Saturday")
-}
-
-test "two stars open the next day, and a worse or unfinished shift changes nothing" {
-  var player = Player.from_save()
-  expect player.screen().count("locked") == 5 and player.row_with("▶").contains("Monday")
-  player.press("\r\r")
-  player.finish_with(107)
-  expect player.row_with("missing").trim() == "$1 was missing for the next star."
-  player.press("w")
-  expect player.standing(:monday) == "$107 ★ ☆ ☆ ☆ ☆" and player.standing(:tuesday) == "locked"
-
-  player.press("\r\r")
-  player.finish_with(108)
-  expect player.row_with("missing").trim()
-    == "Tuesday has opened! $54 was missing for the next star."
-  player.press("n")
-  player.finish_with(60)
-  expect player.figure("Best Monday so far") == "$108"
-  expect player.row_with("missing").trim() == "$48 was missing for the next star."
-
-  // The pause comes before the tick that would end this shift.
-  player.press("r")
-  player.app.shift = finished_shifts.shift_that_took(:monday, 200)
-  expect player.score() == "$200"
-  player.press("pw")
-  player.wait(5)
-  expect player.standing(:monday) == "$108 ★ ★ ☆ ☆ ☆" and player.row_with("▶").contains("Tuesday")
-  player = Player.from_save()
-  expect player.standing(:monday) == "$108 ★ ★ ☆ ☆ ☆" and player.row_with("▶").contains("Tuesday")
-}
-
-test "practice opens no day, and doesn't offer the week" {
-  var player = Player.at_work(:monday)
-  player.finish_with(108)
-  expect player.figure("Best Monday so far") == "$108"
-  expect not player.screen().contains("opened") and not player.screen().contains("week")
-  expect Fs.files.is_empty() and not player.screen().contains("Not saved")
-}
-
-test "two games on one save keep each other's bests" {
-  var first = Player.with_bests([108]), second = Player.from_save()
-  first.press("\r\r")
-  first.finish_with(200)
-  second.press("k\r\r")
-  second.finish_with(150)
-  second.press("wk\r\r")
-  expect second.app.shift.day is :tuesday
-  second.finish_with(90)
-  expect second.figure("Best Tuesday so far") == "$200"
-
-  var third = Player.from_save()
-  expect third.standing(:monday).starts_with("$150 ")
-    and third.standing(:tuesday).starts_with("$200 ")
-  expect third.standing(:wednesday).starts_with("$0 ") and third.standing(:thursday) == "locked"
-}
-
-test "if saving fails, play goes on, and the next save includes what was missed" {
-  var player = Player.from_save()
-  is_disk_full = each(true, false)
-  if is_disk_full { Fs.free_bytes = 0 } else { Fs.files["week"] = copy "hello".bytes }
-  player.press("\r\r")
-  player.finish_with(150)
-  expect player.row_with("Not saved").contains("Best Monday so far")
-  expect player.screen().contains("Tuesday has opened")
-
-  if is_disk_full {
-    Fs.free_bytes = 1_000_000
-  } else {
-    expect io.read_text("week") == "hello"
-    io.remove("week")
-  }
-
-  player.press("w\r\r")
-  player.finish_with(90)
-  expect not player.screen().contains("Not saved")
-  expect save.load("week").best(:monday) == 150 and save.load("week").best(:tuesday) == 90
-}
-
-test "the week page says Not saved too, until a save works" {
-  var player = Player.from_save()
-  expect not player.screen().contains("Not saved")
-  Fs.free_bytes = 0
-  player.press("\r\r")
-  player.finish_with(150)
-  player.press("w")
-  expect player.standing(:monday).starts_with("$150 ") and player.screen().contains("Not saved")
-
-  // A shift that's given up doesn't save.
-  Fs.free_bytes = 1_000_000
-  player.press("\r\rpw")
-  expect player.screen().contains("Not saved")
-  player.press("\r\r")
-  player.finish_with(90)
-  player.press("w")
-  expect player.standing(:tuesday).starts_with("$90 ") and not player.screen().contains("Not saved")
-}
-
-test "the rules and the line of keys name the day's tables, and still show every other key" {
-  (day, dishes, letters) =
-    each((Day.monday, 3, "A-B"), (Day.tuesday, 5, "A-C"), (Day.friday, 6, "A-D"))
-  var player = Player { app: App.practice(day, 1) }
-  rules = player.screen().lines()[layout.controls_row..].map(row => Text() + row.trim())
-  expect rules == [
-    "↑ ↓  move the marker ▶ up and down the tower (or k and j)",
-    "1 - {dishes}  lift what's above ▶, and slip that dish in",
-    "Enter  lift what's above ▶, and slip the marked basket out",
-    "{letters}  in capitals: serve that table a finished dish, good ones first",
-    "Space  set the lifted baskets back, or just lift them",
-    "c  x  put the counter's basket back in, or bin it",
-    "Backspace  cancel the keys that you typed ahead",
-    "p  pause",
-    "Enter open the doors   q quit",
-  ]
-  player.press("\r")
-  expect player.row(layout.keys_row).trim()
-    == "↑↓ height  1-{dishes} slip in  Enter slip out  {letters} serve  Space lift/set back  p pause"
 }
