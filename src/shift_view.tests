@@ -3,6 +3,7 @@ import ./basket { Dish }
 import ./day { Day }
 import ./kitchen { Command }
 import ./layout { cells, countdown_column, counter_row, status_row, table_letter_column }
+import ./player { Player }
 import ./random_cook { each_moment, each_screen }
 
 fn marked_row(screen: [Str]) -> Size {
@@ -22,22 +23,6 @@ test "the news never contradicts the counter or the tower above it" {
       expect not screen[..marked_row(screen)].any(row => row.contains("▐"))
     }
   })
-}
-
-test "the table beside the marked basket is the one that Enter would serve" {
-  day = each(Day.all)
-  var offers = 0
-  for seed in 1..=8 {
-    each_screen(day, shift.Seed(seed), screen => {
-      if screen[status_row].contains("Enter serves") {
-        letter = screen[marked_row(screen)].char_list()[table_letter_column]
-        expect screen[status_row].contains("to table {letter}.")
-        offers += 1
-      }
-    })
-  }
-
-  expect offers > 0
 }
 
 test "the advice warns of no tip just when Enter would serve a soggy or cold dish" {
@@ -156,6 +141,81 @@ test "a table's key that serves nothing says why, for just as long as that's tru
   expect seen.size == 4
 }
 
+// **The header and the menu.**
+
+test "the header counts down to closing, and counts the parties in line" {
+  var player = Player.at_work()
+  player.skip_to(55500ms)
+  header = player.header()
+  expect header.contains("Doors close in 2:05")
+  expect header.contains("{player.app.shift.queue_size()} parties in line")
+}
+
+test "the menu shows what's needed, and how long it would take at the marker" {
+  var player = Player.at_work()
+  [first, second] = player.app.shift.room.parties[0].ordered else panic("it orders two dishes")
+  expect player.screen().count("need 1") == 2
+  player.press("{paint.digit(first)}{paint.digit(second)}")
+  player.wait(5)
+  expect not player.screen().contains("need 1")
+
+  expect not player.menu_note(:rice_roll).starts_with("  8s")
+  player.press("jj")
+  expect player.menu_note(:rice_roll).starts_with("  8s")
+}
+
+// **The table beside each basket.**
+
+test "of two finished baskets of one dish, the marked one shows the table that Enter serves" {
+  var player = Player.at_work()
+  player.press("4")
+  player.wait(100)
+  player.press("j4k")
+  player.wait(200)
+  expect player.app.shift.kitchen.tower.baskets.count(basket => basket.is_finished()) == 2
+  expect player.screen().contains("Enter serves this Pork bun to table A.")
+  expect player.row_with("▶").contains("soggy  A") and player.screen().contains("READY  -")
+  player.press("j")
+  expect player.row_with("▶").contains("READY  A") and player.screen().contains("soggy  -")
+}
+
+test "the table beside the marked basket is the one that Enter would serve" {
+  day = each(Day.all)
+  var offers = 0
+  for seed in 1..=8 {
+    each_screen(day, shift.Seed(seed), screen => {
+      if screen[status_row].contains("Enter serves") {
+        letter = screen[marked_row(screen)].char_list()[table_letter_column]
+        expect screen[status_row].contains("to table {letter}.")
+        offers += 1
+      }
+    })
+  }
+
+  expect offers > 0
+}
+
+// **Late baskets.**
+
+test "a basket that will be too late is marked, and so is its dish in the table's order" {
+  (time, mark) = each((66s, "!"), (50s, ""))
+  var player = Player.at_work()
+  player.press_at(time, "5")
+  expect player.row_with("▶").contains("19s{mark.pad_end(1)} A ")
+  expect player.table(:a).order.lines()[0].trim_end().ends_with("5 Spareribs 19s{mark}")
+}
+
+test "the late mark goes as soon as the basket would be in time" {
+  var player = Player.at_work()
+  player.press_at(50s, "65")
+  player.wait(6)  // Until both are in, and the cook is free.
+  expect player.row_with("▶").contains("s! A ") and player.screen().count("!") == 2
+  player.press("j\r")
+  player.wait(4)
+  expect player.row_with("▐ Spareribs").contains("s  A ")
+  expect not player.table(:a).order.contains("!")
+}
+
 // Leaves the tower alone to see whether the table's party goes before this basket is finished.
 fn turns_out_late(game: Shift, level: Size, table: Table) -> Bool {
   chosen = game.room.parties.find_last_where(party => party.table == table)
@@ -232,6 +292,23 @@ test "a basket is late from the very tick at which it would miss its party" {
   }
 
   expect late_counts == Set.of([0, 1])
+}
+
+// **Cold baskets.**
+
+// A screen's text has no colors, so it's what a player with NO_COLOR sees.
+test "the text shows that a basket is cold, beside its countdown and on the counter" {
+  var player = Player.at_work()
+  player.press("4")
+  expect player.row_with("▶").contains("cold") and player.row_with("▶").contains(" 16s ")
+  player.skip_to(3s)
+  expect not player.row_with("▶").contains("cold")
+  player.press_at(5s, "\r")
+  player.skip_to(7s)
+  expect player.row_with("Counter").contains("Pork bun")
+  expect not player.row_with("Counter").contains("cold")
+  player.skip_to(11s)
+  expect player.row_with("Counter").contains("cold")
 }
 
 test "wherever a basket is, and however well done, its row says cold just if it is" {

@@ -1,4 +1,5 @@
 import ./dining { Room }
+import ./player { Player, down }
 import ./samples { hot, tower_of }
 
 // From the top down, each basket's row without its progress bar, and with single spaces.
@@ -73,4 +74,55 @@ test "the gauge is full at the wok, whatever the wok gives" {
   text = shown(tower_of([hot(:lotus_rice)], 150), 18)
   expect text.contains("░░░░░░▓▓ 50 ▶") and text.contains("150 steam")
   expect text.contains("100 escaping") and shown(tower_of([], 150), 18).contains("150 escaping  ")
+}
+
+// **The tower during a shift.**
+
+test "the screen shows what a basket soaks up and what escapes" {
+  var player = Player.at_work()
+  expect player.screen().contains("100 escaping")
+  player.press("6")
+  expect player.row_with("▶").contains("66 ▶") and player.screen().contains("34 escaping")
+}
+
+test "a lifted basket is shown cooling" {
+  var player = Player.at_work()
+  player.press("2j ")
+  player.wait(10)
+  expect player.row_with("cooling").contains("Har gow") and player.screen().contains("100 escaping")
+}
+
+test "a basket counts down, is ready, and then turns soggy" {
+  var player = Player.at_work()
+  player.press("1")
+  expect player.row_with("▶").contains(" 8s")
+  player.wait(75)
+  expect player.row_with("▶").contains("READY")
+  player.wait(35)
+  expect player.row_with("▶").contains("soggy")
+}
+
+test "a tower that's taller than the screen scrolls with the marker" {
+  var player = Player.at_work()
+  for _ in 0..30 {
+    player.press("2")
+    player.wait(3)
+  }
+
+  expect player.screen().contains("more below")
+  for _ in 0..=30 {
+    expect player.row_with("▶").contains("Har gow") or player.row_with("▶").contains("100 steam")
+    player.press(down)
+  }
+
+  expect not player.screen().contains("more below")
+}
+
+test "a tower of hundreds of baskets can still be drawn and lifted" {
+  var player = Player.at_work()
+  player.skip_piling_up(:rice_roll)
+  player.press("\x7fj ")
+  player.wait(10)
+  expect player.dishes().size == 667 and player.screen().contains("more below")
+  expect player.row_with("cooling").contains("Rice roll")
 }
