@@ -19,6 +19,8 @@ pub fn shift_that_took(day: Day, takings: Int) -> Shift {
     (:monday, 108) => (17, 4)
     (:monday, 150) => (13, 16)
     (:monday, 200) => (10, 6)
+    (:monday, 268) => (1, 7)
+    (:monday, 280) => (1, 1)
     (:tuesday, 90) => (17, 10)
     (:tuesday, 200) => (12, 1)
     else => panic("no cook is known to take that, so add what find_pace_and_seed finds")

@@ -191,6 +191,56 @@ test "if the folder goes during a shift, quitting saves the best or says that it
   }
 }
 
+const monday_best_of_50 = `{"bests":[50,0,0,0,0,0]}`
+
+// Has the game start from d/week.json, and open Monday's doors after a second.
+fn schedule_idle_monday() {
+  io.make_folders("d")
+  io.save("d/week.json", monday_best_of_50)
+  Env.arguments = ["--save", "d/week.json"]
+  Stdin.after(1s, "\r\r")
+}
+
+test "if the save is damaged during a shift, quitting says so and leaves it as it is" {
+  run_as_written()
+  schedule_idle_monday()
+  Stdin.after(181s, "q")
+  (exit_code, results) = tasks.all(main, () => {
+    _ = tasks.sleep(10s)
+    io.save("d/week.json", "hello")
+    _ = tasks.sleep(170s)
+    screen()
+  })
+
+  expect results.lines().any(row => row.contains("$50") and row.contains("Not saved"))
+  expect exit_code == 1 and io.read_text("d/week.json") == "hello"
+  expect Log.lines == [
+    "steamer-tower: progress wasn't saved in d/week.json: "
+      + "it's no longer a save that this game can read",
+  ]
+}
+
+test "SIGTERM makes the last try at saving, even after a shift that set no new best" {
+  run_as_written()
+  is_made_again = each(true, false)
+  schedule_idle_monday()
+  Signals.after(181s, :term)
+  (exit_code, _) = tasks.all(main, () => {
+    _ = tasks.sleep(10s)
+    io.remove_tree("d")
+    _ = tasks.sleep(170s)
+    expect screen().contains("Not saved")
+    if is_made_again { io.make_folders("d") }
+  })
+
+  expect exit_code == 130 and Signals.exit_signal == :term
+  if is_made_again {
+    expect Log.lines == [] and io.read_text("d/week.json") == monday_best_of_50
+  } else {
+    expect Log.lines.any(it => it.contains("d/week.json") and it.contains("progress wasn't saved"))
+  }
+}
+
 type Trouble = no_folder | full_disk | denied | damaged_file
 
 // Mends the disk, and then breaks it in this way. `kept` is the save while it's out of reach.

@@ -172,3 +172,24 @@ test "with five stars, nothing is missing" {
   player.wait(1)
   expect player.row_with("★").trim() == "★ ★ ★ ★ ★" and not player.screen().contains("missing")
 }
+
+test "a Monday that's left alone earns nothing, and its tables walk out" {
+  var player = Player.at_work(:monday)
+  player.skip_to_results()
+  expect player.row_with("$").trim() == "$0" and player.screen().contains("The tea was nice")
+  expect player.row_with("missing").trim() == "$45 was missing for the next star."
+  expect player.figure("Tables that walked out") == "4"
+}
+
+test "each number of stars has its title" {
+  (takings, stars, title) = each(
+    (60, 1, "Basket washer"),
+    (108, 2, "Apprentice"),
+    (200, 3, "Steamer cook"),
+    (268, 4, "Dim sum chef"),
+    (280, 5, "Master of the tower"),
+  )
+  var player = Player.at_work(:monday)
+  player.finish_with(takings)
+  expect player.screen().count("★") == stars and player.row_with(title).trim() == title
+}

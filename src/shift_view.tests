@@ -151,6 +151,16 @@ test "the header counts down to closing, and counts the parties in line" {
   expect header.contains("{player.app.shift.queue_size()} parties in line")
 }
 
+test "once the doors close, the header says so, and shows no line" {
+  var player = Player.at_work(:monday)
+  player.skip_to(89300ms)
+  expect player.header().contains("Doors close in 0:01")
+  expect player.header().contains("8 parties in line")
+  player.skip_to(90200ms)
+  expect player.header().contains("Doors closed: feed the last tables")
+  expect not player.header().contains("in line")
+}
+
 test "the menu shows what's needed, and how long it would take at the marker" {
   var player = Player.at_work()
   [first, second] = player.app.shift.room.parties[0].ordered else panic("it orders two dishes")

@@ -12,6 +12,18 @@ fn Player.cooking_for_a() -> Player {
   player
 }
 
+test "README.md's first game earns the full tip" {
+  var player = Player.at_work(:monday)
+  player.press("3")
+  player.press_at(7s, "1")
+  player.skip_to(16s)
+  expect player.screen().count("READY  A") == 2 and player.header().contains("1 party in line")
+  player.press("AA")
+  player.skip_to(17s)
+  expect player.table(:a).heading.contains("All together! $10 + $20 tip")
+    and player.score() == "$30"
+}
+
 test "serving a table's whole order at once earns its bill and the full tip" {
   var player = Player.at_work()
 

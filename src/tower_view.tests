@@ -92,6 +92,47 @@ test "a lifted basket is shown cooling" {
   expect player.row_with("cooling").contains("Har gow") and player.screen().contains("100 escaping")
 }
 
+test "the dots in the gap count down a lift, and then the player is told to set it back" {
+  var player = Player.at_work()
+  player.press("2222")
+  player.press_at(2s, "jjjj")
+  player.press_at(3s, " ")
+  player.skip_to(3100ms)
+  expect player.row_with("escaping").contains("••••") and player.screen().count("•") == 4
+  expect player.status() == "Holding up 4 baskets…"
+  player.skip_to(3500ms)
+  expect player.screen().count("•") == 2
+  player.skip_to(4100ms)
+  expect player.screen().count("•") == 0
+  expect player.status() == "They're cooling! Space sets them back."
+}
+
+// How many baskets the screen shows, and how many rims.
+fn Player.baskets_and_rims(edit self) -> (Int, Int) {
+  (@screen().count("▐ Har gow"), @screen().count("╪╪"))
+}
+
+test "seven baskets have their rims, and eight have none" {
+  var player = Player.at_work()
+  player.press("2222222")
+  player.skip_to(3s)
+  expect player.baskets_and_rims() == (7, 7)
+  player.press_at(3500ms, "2")
+  player.skip_to(4300ms)
+  expect player.baskets_and_rims() == (8, 0)
+}
+
+test "on a taller screen, eleven baskets have their rims, and twelve have none" {
+  var player = Player.at_work()
+  player.session.resize((80, 32))
+  player.press("2222222")
+  player.press_at(3s, "2222")
+  player.skip_to(5s)
+  expect player.baskets_and_rims() == (11, 11)
+  player.press("2")
+  expect player.baskets_and_rims() == (12, 0)
+}
+
 test "a basket counts down, is ready, and then turns soggy" {
   var player = Player.at_work()
   player.press("1")

@@ -187,3 +187,14 @@ test "q quits when the terminal is too small" {
   player.press("q")
   expect player.session.has_quit()
 }
+
+test "on a large terminal, the shift is drawn at 80 by 32, in the middle" {
+  var player = Player.at_work(), twin = Player.at_work()
+  player.session.resize((120, 40))
+  twin.session.resize((80, 32))
+  stage = twin.screen().lines().map(row => Text() + (" ".repeat(20) + row).trim_end())
+  margin = List.filled(4, Text())
+  expect player.screen().split('\n').map(row => Text() + row.trim_end()) == margin + stage + margin
+  expect stage[0].contains("THE STEAMER TOWER") and stage[31].contains("p pause")
+  expect stage.map(row => row.char_count()).max() == 100
+}
