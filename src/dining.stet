@@ -231,6 +231,14 @@ pub fn Room.longest_waiting(self, dish: Dish) -> Size? {
   longest
 }
 
+// The position in `parties` of the one that would get this basket if it were slipped out now.
+pub fn Room.recipient(self, basket: Basket) -> Size? {
+  if basket.is_finished() { @longest_waiting(basket.dish) } else { none }
+}
+
+// The table of that party.
+pub fn Room.table_for(self, basket: Basket) -> Table? { @parties[try @recipient(basket)].table }
+
 // How many of this dish a party has yet to get.
 pub spec fn owed(party: Party, dish: Dish) -> Int { party.awaited.count(it => it == dish) }
 

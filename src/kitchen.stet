@@ -268,7 +268,7 @@ fn Kitchen.attempt(edit self, command: Command, edit room: Room, now: Size) -> B
   // Otherwise it changes nothing.
   claim if command is :serve(table) and result {
     if marker > 0
-        and recipient(stack[marker - 1], table, old room) is some(chosen)
+        and recipient_at(stack[marker - 1], table, old room) is some(chosen)
         and (old @lifting_for else chosen) == chosen {
       got_basket((old room).parties, room.parties, chosen, stack[marker - 1])
         and @tower.baskets.size == stack.size - 1
@@ -285,7 +285,7 @@ fn Kitchen.attempt(edit self, command: Command, edit room: Room, now: Size) -> B
       and (old @tower).busy_ticks == 0
       and old @lifting_for is none
       and any basket in stack {
-        not basket.is_spoiled() and recipient(basket, table, old room) is not none
+        not basket.is_spoiled() and recipient_at(basket, table, old room) is not none
       } {
     if result {
       billed(room) > billed(old room) and got_only_good_dishes((old room).parties, room.parties)
@@ -302,7 +302,7 @@ fn Kitchen.attempt(edit self, command: Command, edit room: Room, now: Size) -> B
     @tower.marker == marker
       and @tower.marked() is some(basket)
       and @lifting_for is not none
-      and @lifting_for == recipient(basket, table, room)
+      and @lifting_for == recipient_at(basket, table, room)
   }
 
   // A command waits only for the cook's hands, or for the lift that it has just begun.
@@ -398,11 +398,11 @@ fn Kitchen.open_gap(edit self) -> Bool {
 // dish that another table has waited longer for won't do.
 pub fn Kitchen.pick_for(self, table: Table, room: Room) -> (Size, Size)? {
   claim match result {
-    none => every basket in @tower.baskets { recipient(basket, table, room) is none }
+    none => every basket in @tower.baskets { recipient_at(basket, table, room) is none }
     some((level, chosen)) => level < @tower.baskets.size
-      and recipient(@tower.baskets[level], table, room) == some(chosen)
+      and recipient_at(@tower.baskets[level], table, room) == some(chosen)
       and every other, basket in @tower.baskets {
-        if recipient(basket, table, room) is not none {
+        if recipient_at(basket, table, room) is not none {
           is_alike = basket.is_spoiled() == @tower.baskets[level].is_spoiled()
           if is_alike { other <= level } else { basket.is_spoiled() }
         }
@@ -410,14 +410,15 @@ pub fn Kitchen.pick_for(self, table: Table, room: Room) -> (Size, Size)? {
   }
 
   stack = @tower.baskets
-  good = stack.find_last_where(it => not it.is_spoiled() and recipient(it, table, room) is not none)
-  level = try (good else stack.find_last_where(it => recipient(it, table, room) is not none))
-  recipient(stack[level], table, room).map(chosen => (level, chosen))
+  good =
+    stack.find_last_where(it => not it.is_spoiled() and recipient_at(it, table, room) is not none)
+  level = try (good else stack.find_last_where(it => recipient_at(it, table, room) is not none))
+  recipient_at(stack[level], table, room).map(chosen => (level, chosen))
 }
 
 // The position of the party that would get this basket if it were slipped out now, if that party is
 // at this table.
-fn recipient(basket: Basket, table: Table, room: Room) -> Size? {
+fn recipient_at(basket: Basket, table: Table, room: Room) -> Size? {
   // The claims about a table's key rest on this.
   claim match room.longest_waiting(basket.dish) {
     some(chosen) if basket.is_finished() and room.parties[chosen].table == table =>
@@ -425,8 +426,7 @@ fn recipient(basket: Basket, table: Table, room: Room) -> Size? {
     else => result is none
   }
 
-  if not basket.is_finished() { return none }
-  chosen = try room.longest_waiting(basket.dish)
+  chosen = try room.recipient(basket)
   if room.parties[chosen].table == table { chosen } else { none }
 }
 
@@ -434,8 +434,8 @@ fn recipient(basket: Basket, table: Table, room: Room) -> Size? {
 pub fn Kitchen.holdups(self, table: Table, room: Room) -> List<Holdup> {
   @tower.baskets.filter_map(basket => {
     is_awaited = room.parties.any(party => party.table == table and party.awaits(basket.dish))
-    if not basket.is_finished() or not is_awaited { return none }
-    first = room.parties[try room.longest_waiting(basket.dish)].table
+    if not is_awaited { return none }
+    first = try room.table_for(basket)
     if first == table { none } else { Holdup { table, dish: basket.dish, first } }
   })
 }
@@ -460,7 +460,7 @@ fn Kitchen.serve(edit self, table: Table, edit room: Room, now: Size) -> Bool {
 
   // During a long lift, the table may even have been cleared and given to another party.
   picked_for = @lifting_for.take()
-  if @tower.marked() is some(basket) and recipient(basket, table, room) == picked_for {
+  if @tower.marked() is some(basket) and recipient_at(basket, table, room) == picked_for {
     @take_out(edit room, now)
   } else {
     @news = (:left_during_lift(table), now)

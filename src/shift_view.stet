@@ -121,15 +121,14 @@ fn status(game: Shift) -> (Text, Style) {
 // section, that's only one that calls for a warning.
 fn next_serving(tower: Tower, room: Room) -> (Basket, Table)? {
   marked = try tower.marked()
-  if not marked.is_finished() or (tower.is_lifted and not marked.is_spoiled()) { return none }
-  (marked, room.parties[try room.longest_waiting(marked.dish)].table)
+  if tower.is_lifted and not marked.is_spoiled() { return none }
+  (marked, try room.table_for(marked))
 }
 
 fn is_still_true(news: News, kitchen: Kitchen, room: Room) -> Bool {
   match news {
     :served(_, _) | :binned(_) | :left_during_lift(_) | :off_the_menu(_) => true
-    :put_on_counter(basket) => kitchen.counter is not none
-      and not (basket.is_finished() and room.longest_waiting(basket.dish) is not none)
+    :put_on_counter(basket) => kitchen.counter is not none and room.table_for(basket) is none
     :counter_is_full => kitchen.counter is not none
     :counter_is_empty => kitchen.counter is none
     :nothing_marked => kitchen.tower.marked() is none
