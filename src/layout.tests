@@ -36,3 +36,7 @@ pub fn table_rows(screen: [Str], table: Table) -> TableRows {
   rows = screen[heading_row(table)..][..3].map(row => cells(row, tables_column))
   TableRows { heading: rows[0], order: rows[1..].join("\n") }
 }
+
+pub fn marked_row(screen: [Str]) -> Size {
+  screen.find_where(row => row.contains("▶")) else panic("the marker is always shown")
+}

@@ -1,5 +1,6 @@
 // A table's key: which basket it takes, its lift, and what it says when it serves nothing.
-// shift.tests compares it with the plain model, and with the arrows and Enter.
+// shift.tests compares it with the plain model, and with the arrows and Enter, and
+// status_line.tests checks what it says all through whole shifts.
 import ./layout
 import ./player { Player }
 import ./shift { Seed }
