@@ -1,4 +1,6 @@
 // What the cook does at the player's commands, with the tower and the counter beside it.
+part table_key
+
 import ./basket { Basket, Dish }
 import ./dining {
   Room, Table, got_basket, got_only_good_dishes, none_left_hungry, owed, served_in_turn,
@@ -18,7 +20,8 @@ pub type Command =
   | put_back
   | bin
 
-// What the last command led to, for the player to read.
+// What last happened, for the player to read. Commands make most of the news, but the counter makes
+// some by itself, when it serves its dish.
 pub type News =
   | served(Basket, Table)
   | put_on_counter(Basket)
@@ -29,11 +32,10 @@ pub type News =
   | nothing_to_lift
   | nothing_to_serve(Table)
   | held_up(Holdup)
+  // This is worded as `nothing_to_serve` is. But that's withdrawn once the table could be served,
+  // and this has to show even if a new party there wants the dish.
   | left_during_lift(Table)
   | off_the_menu(Dish)
-
-// `table` awaits a dish that's finished in the tower, but `first` has waited longer for it.
-pub data Holdup { table: Table, dish: Dish, first: Table }
 
 pub type Kitchen {
   pub readonly tower: Tower,
@@ -354,8 +356,8 @@ spec fn Kitchen.marker_for(self, command: Command, room: Room) -> Size {
   if command is :serve(table)
       and @tower.busy_ticks == 0
       and @lifting_for is none
-      and @pick_for(table, room) is some((level, _)) {
-    level + 1
+      and @pick_for(table, room) is some(pick) {
+    pick.level + 1
   } else {
     @tower.marker
   }
@@ -391,82 +393,6 @@ fn Kitchen.open_gap(edit self) -> Bool {
   if @tower.has_gap() { return true }
   @tower.lift()
   false
-}
-
-// The level of the basket that this table's key takes, and the position of its party. Of those that
-// would go to the table, it's the highest that's neither soggy nor cold, or else the highest. A
-// dish that another table has waited longer for won't do.
-pub fn Kitchen.pick_for(self, table: Table, room: Room) -> (Size, Size)? {
-  claim match result {
-    none => every basket in @tower.baskets { recipient_at(basket, table, room) is none }
-    some((level, chosen)) => level < @tower.baskets.size
-      and recipient_at(@tower.baskets[level], table, room) == some(chosen)
-      and every other, basket in @tower.baskets {
-        if recipient_at(basket, table, room) is not none {
-          is_alike = basket.is_spoiled() == @tower.baskets[level].is_spoiled()
-          if is_alike { other <= level } else { basket.is_spoiled() }
-        }
-      }
-  }
-
-  stack = @tower.baskets
-  good =
-    stack.find_last_where(it => not it.is_spoiled() and recipient_at(it, table, room) is not none)
-  level = try (good else stack.find_last_where(it => recipient_at(it, table, room) is not none))
-  recipient_at(stack[level], table, room).map(chosen => (level, chosen))
-}
-
-// The position of the party that would get this basket if it were slipped out now, if that party is
-// at this table.
-fn recipient_at(basket: Basket, table: Table, room: Room) -> Size? {
-  // The claims about a table's key rest on this.
-  claim match room.longest_waiting(basket.dish) {
-    some(chosen) if basket.is_finished() and room.parties[chosen].table == table =>
-      result == some(chosen)
-    else => result is none
-  }
-
-  chosen = try room.recipient(basket)
-  if room.parties[chosen].table == table { chosen } else { none }
-}
-
-// One for each finished basket that this table awaits and another would get, from the bottom up.
-pub fn Kitchen.holdups(self, table: Table, room: Room) -> List<Holdup> {
-  @tower.baskets.filter_map(basket => {
-    is_awaited = room.parties.any(party => party.table == table and party.awaits(basket.dish))
-    if not is_awaited { return none }
-    first = try room.table_for(basket)
-    if first == table { none } else { Holdup { table, dish: basket.dish, first } }
-  })
-}
-
-// Jumps to a basket for this table, and slips it out. Returns false if it has to wait for a lift.
-fn Kitchen.serve(edit self, table: Table, edit room: Room, now: Size) -> Bool {
-  proved require @tower.busy_ticks == 0
-
-  if @lifting_for is none {
-    (level, chosen) = @pick_for(table, room) else {
-      holdup = @holdups(table, room).last()
-      @news =
-        (if holdup is some(highest) { :held_up(highest) } else { :nothing_to_serve(table) }, now)
-      return true
-    }
-
-    if @tower.marker != level + 1 { @tower.move_marker(level + 1) }
-    @lifting_for = chosen
-  }
-
-  if not @open_gap() { return false }
-
-  // During a long lift, the table may even have been cleared and given to another party.
-  picked_for = @lifting_for.take()
-  if @tower.marked() is some(basket) and recipient_at(basket, table, room) == picked_for {
-    @take_out(edit room, now)
-  } else {
-    @news = (:left_during_lift(table), now)
-  }
-
-  true
 }
 
 // The marked basket goes to a table, or else to the counter, or else stays where it is.

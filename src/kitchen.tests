@@ -155,107 +155,3 @@ test "whatever the commands, baskets keep their order and none is lost" (command
     expect scene.dishes() == stack and scene.kitchen.counter?.dish == counter
   }
 }
-
-// These dishes are finished, from the wok up, and the marker is at the top.
-fn Scene.with_finished(dishes: [Dish]) -> Scene {
-  var scene = Scene {}
-  for dish in dishes { scene.run([:add(dish)]) }
-  while not scene.kitchen.tower.baskets.all(basket => basket.is_finished()) { scene.wait(1) }
-  scene
-}
-
-test "a table's key takes the highest basket that would do, even one that's lifted and cold" {
-  var scene = Scene.with_finished([:rice_roll, :har_gow, :siu_mai])
-  scene.run([:down, :down, :lift_or_set_back])
-  scene.wait(100)
-  expect scene.room.seat([:rice_roll, :har_gow], scene.now)
-  scene.run([:serve(:a)])
-  expect scene.news() is some(:served(basket, :a)) and basket.is_cold()
-  expect scene.dishes() == [:rice_roll, :siu_mai]
-}
-
-test "a table's key passes over a cold dish for a good one" {
-  var scene = Scene {}
-  scene.run([:add(:har_gow), :add(:rice_roll)])
-  while not scene.kitchen.tower.baskets[1].is_finished() { scene.wait(1) }
-  scene.run([:down, :lift_or_set_back])
-  scene.wait(50)
-  [lower, upper] = scene.kitchen.tower.baskets else panic("there are two")
-  expect lower.is_finished() and not lower.is_spoiled() and upper.is_cold() and not upper.is_soggy()
-  expect scene.room.seat([:rice_roll, :har_gow], scene.now)
-  scene.run([:serve(:a)])
-  expect scene.dishes() == [:rice_roll] and not scene.room.parties[0].had_spoiled_dish
-}
-
-test "a table's key keeps to a good basket that turns soggy during the lift" {
-  var scene = Scene {}
-  scene.run([:add(:siu_mai), :add(:har_gow), :add(:lotus_rice)])
-  while scene.kitchen.tower.baskets[1].cooked < 1330 { scene.wait(1) }
-  expect scene.room.seat([:har_gow, :siu_mai], scene.now)
-  scene.run([:serve(:a)])
-  expect scene.news() is some(:served(basket, :a)) and basket.is_soggy()
-  expect scene.dishes() == [:siu_mai, :lotus_rice]
-  expect scene.kitchen.tower.baskets[0].is_finished()
-    and not scene.kitchen.tower.baskets[0].is_spoiled()
-}
-
-test "a table's key passes over a dish that another table has waited longer for" {
-  var scene = Scene.with_finished([:rice_roll, :har_gow, :har_gow])
-  expect scene.room.seat([:har_gow], 0) and scene.room.seat([:rice_roll, :har_gow], each(0, 1))
-  scene.run([:serve(:b)])
-  expect scene.dishes() == [:har_gow, :har_gow]
-  before = copy scene
-  scene.run([:serve(:b)])
-  expect scene.news() == :held_up(Holdup { table: :b, dish: :har_gow, first: :a })
-  expect scene.kitchen.tower == before.kitchen.tower and scene.room == before.room
-  scene.run([:serve(:a), :serve(:b)])
-  expect scene.dishes() == [] and scene.room.parties.all(party => party.awaited.is_empty())
-}
-
-test "a table's key waits its turn, and picks its basket then" {
-  var scene = Scene.with_finished([:rice_roll])
-  scene.kitchen.command(:add(:siu_mai), edit scene.room, scene.now)
-  scene.kitchen.command(:serve(:a), edit scene.room, scene.now)
-  expect scene.kitchen.queued == [:serve(:a)] and scene.news() is none
-  expect scene.room.seat([:rice_roll], scene.now)
-  scene.wait(3)
-  expect scene.kitchen.tower.marker == 1 and scene.kitchen.queued == [:serve(:a)]
-  scene.wait(4)
-  expect scene.news() is some(:served(_, :a)) and scene.dishes() == [:siu_mai]
-}
-
-// Table A wants the har gow and table B both dishes, and B's key has begun its lift. Then A's party
-// walks out.
-fn Scene.lifting_for_b() -> Scene {
-  var scene = Scene.with_finished([:rice_roll, :har_gow])
-  expect scene.room.seat([:har_gow], 0) and scene.room.seat([:rice_roll, :har_gow], 1)
-  scene.wait(749 - scene.now)
-  scene.kitchen.command(:serve(:b), edit scene.room, scene.now)
-  scene.wait(1)
-  scene.room.lose_impatient(scene.now)
-  scene
-}
-
-test "a table's key keeps to its basket, though a higher one would do by the end of the lift" {
-  var scene = Scene.lifting_for_b()
-  scene.wait(3)
-  expect scene.news() is some(:served(_, :b)) and scene.dishes() == [:har_gow]
-}
-
-test "after a table's key is canceled, the next one picks afresh" {
-  var scene = Scene.lifting_for_b()
-  scene.kitchen.cancel_queued()
-  scene.run([:serve(:b)])
-  expect scene.news() is some(:served(_, :b)) and scene.dishes() == [:rice_roll]
-}
-
-test "if its party walks out during the lift, a table's key doesn't serve the next in line" {
-  var scene = Scene.with_finished([:rice_roll, :har_gow])
-  expect scene.room.seat([:rice_roll], 0) and scene.room.seat([:rice_roll], 100)
-  scene.wait(750 - scene.now)
-  scene.kitchen.command(:serve(:a), edit scene.room, scene.now)
-  scene.room.lose_impatient(scene.now)
-  scene.wait(4)
-  expect scene.news() == :left_during_lift(:a) and scene.room.sales() == 0
-  expect scene.dishes() == [:rice_roll, :har_gow] and scene.kitchen.counter is none
-}

@@ -1,6 +1,8 @@
 // A table's key: which basket it takes, its lift, and what it says when it serves nothing.
 // shift.tests compares it with the plain model, and with the arrows and Enter, and
 // status_line.tests checks what it says all through whole shifts.
+//
+// A `Player` goes through the screen, and a `Scene`, from kitchen.tests, has just the kitchen.
 import ./layout
 import ./player { Player }
 import ./shift { Seed }
@@ -28,6 +30,26 @@ fn Player.with_two_siu_mai() -> Player {
   player.press("3")
   player.press_at(1s, "3")
   player
+}
+
+// These dishes are finished, from the wok up, and the marker is at the top.
+fn Scene.with_finished(dishes: [Dish]) -> Scene {
+  var scene = Scene {}
+  for dish in dishes { scene.run([:add(dish)]) }
+  while not scene.kitchen.tower.baskets.all(basket => basket.is_finished()) { scene.wait(1) }
+  scene
+}
+
+// Table A wants the har gow and table B both dishes, and B's key has begun its lift. Then A's party
+// walks out.
+fn Scene.lifting_for_b() -> Scene {
+  var scene = Scene.with_finished([:rice_roll, :har_gow])
+  expect scene.room.seat([:har_gow], 0) and scene.room.seat([:rice_roll, :har_gow], 1)
+  scene.wait(749 - scene.now)
+  scene.kitchen.command(:serve(:b), edit scene.room, scene.now)
+  scene.wait(1)
+  scene.room.lose_impatient(scene.now)
+  scene
 }
 
 // **Serving.**
@@ -126,6 +148,54 @@ test "a table's key, pressed twice, serves the good dish and then the soggy one 
   expect player.table(:a).heading.contains("Soggy or cold: $11, no tip")
 }
 
+test "a table's key takes the highest basket that would do, even one that's lifted and cold" {
+  var scene = Scene.with_finished([:rice_roll, :har_gow, :siu_mai])
+  scene.run([:down, :down, :lift_or_set_back])
+  scene.wait(100)
+  expect scene.room.seat([:rice_roll, :har_gow], scene.now)
+  scene.run([:serve(:a)])
+  expect scene.news() is some(:served(basket, :a)) and basket.is_cold()
+  expect scene.dishes() == [:rice_roll, :siu_mai]
+}
+
+test "a table's key passes over a cold dish for a good one" {
+  var scene = Scene {}
+  scene.run([:add(:har_gow), :add(:rice_roll)])
+  while not scene.kitchen.tower.baskets[1].is_finished() { scene.wait(1) }
+  scene.run([:down, :lift_or_set_back])
+  scene.wait(50)
+  [lower, upper] = scene.kitchen.tower.baskets else panic("there are two")
+  expect lower.is_finished() and not lower.is_spoiled() and upper.is_cold() and not upper.is_soggy()
+  expect scene.room.seat([:rice_roll, :har_gow], scene.now)
+  scene.run([:serve(:a)])
+  expect scene.dishes() == [:rice_roll] and not scene.room.parties[0].had_spoiled_dish
+}
+
+test "a table's key passes over a dish that another table has waited longer for" {
+  var scene = Scene.with_finished([:rice_roll, :har_gow, :har_gow])
+  expect scene.room.seat([:har_gow], 0) and scene.room.seat([:rice_roll, :har_gow], each(0, 1))
+  scene.run([:serve(:b)])
+  expect scene.dishes() == [:har_gow, :har_gow]
+  before = copy scene
+  scene.run([:serve(:b)])
+  expect scene.news() == :held_up(Holdup { table: :b, dish: :har_gow, first: :a })
+  expect scene.kitchen.tower == before.kitchen.tower and scene.room == before.room
+  scene.run([:serve(:a), :serve(:b)])
+  expect scene.dishes() == [] and scene.room.parties.all(party => party.awaited.is_empty())
+}
+
+test "a table's key waits its turn, and picks its basket then" {
+  var scene = Scene.with_finished([:rice_roll])
+  scene.kitchen.command(:add(:siu_mai), edit scene.room, scene.now)
+  scene.kitchen.command(:serve(:a), edit scene.room, scene.now)
+  expect scene.kitchen.queued == [:serve(:a)] and scene.news() is none
+  expect scene.room.seat([:rice_roll], scene.now)
+  scene.wait(3)
+  expect scene.kitchen.tower.marker == 1 and scene.kitchen.queued == [:serve(:a)]
+  scene.wait(4)
+  expect scene.news() is some(:served(_, :a)) and scene.dishes() == [:siu_mai]
+}
+
 // **During its lift.**
 
 test "if the party walks out during the lift, its basket stays in and the section stays up" {
@@ -151,8 +221,8 @@ test "a party that sits down during a long lift doesn't get the basket of the on
   player.press_at(74900ms, "A")
   player.skip_to(79100ms)
   game = player.app.shift
-  expect game.kitchen.pick_for(:a, game.room) is some((0, chosen))
-    and game.room.parties[chosen].seated_at == 780
+  expect game.kitchen.pick_for(:a, game.room) is some(Pick { level: 0, party })
+    and game.room.parties[party].seated_at == 780
   expect player.status() == "Nothing to serve to table A." and player.score() == "$0"
   expect player.marker_and_lifted() == (1, 20) and player.row_with("Counter").contains("empty")
 }
@@ -164,6 +234,42 @@ test "Backspace cancels a table's key during its lift, and the section stays up"
   player.skip_to(20s)
   expect player.score() == "$0" and player.dishes() == [:pork_bun, :har_gow, :har_gow]
   expect player.marker_and_lifted() == (1, 2)
+}
+
+test "a table's key keeps to a good basket that turns soggy during the lift" {
+  var scene = Scene {}
+  scene.run([:add(:siu_mai), :add(:har_gow), :add(:lotus_rice)])
+  while scene.kitchen.tower.baskets[1].cooked < 1330 { scene.wait(1) }
+  expect scene.room.seat([:har_gow, :siu_mai], scene.now)
+  scene.run([:serve(:a)])
+  expect scene.news() is some(:served(basket, :a)) and basket.is_soggy()
+  expect scene.dishes() == [:siu_mai, :lotus_rice]
+  expect scene.kitchen.tower.baskets[0].is_finished()
+    and not scene.kitchen.tower.baskets[0].is_spoiled()
+}
+
+test "a table's key keeps to its basket, though a higher one would do by the end of the lift" {
+  var scene = Scene.lifting_for_b()
+  scene.wait(3)
+  expect scene.news() is some(:served(_, :b)) and scene.dishes() == [:har_gow]
+}
+
+test "after a table's key is canceled, the next one picks afresh" {
+  var scene = Scene.lifting_for_b()
+  scene.kitchen.cancel_queued()
+  scene.run([:serve(:b)])
+  expect scene.news() is some(:served(_, :b)) and scene.dishes() == [:rice_roll]
+}
+
+test "if its party walks out during the lift, a table's key doesn't serve the next in line" {
+  var scene = Scene.with_finished([:rice_roll, :har_gow])
+  expect scene.room.seat([:rice_roll], 0) and scene.room.seat([:rice_roll], 100)
+  scene.wait(750 - scene.now)
+  scene.kitchen.command(:serve(:a), edit scene.room, scene.now)
+  scene.room.lose_impatient(scene.now)
+  scene.wait(4)
+  expect scene.news() == :left_during_lift(:a) and scene.room.sales() == 0
+  expect scene.dishes() == [:rice_roll, :har_gow] and scene.kitchen.counter is none
 }
 
 // **When it serves nothing.**
