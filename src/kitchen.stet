@@ -213,111 +213,61 @@ fn Kitchen.attempt(edit self, command: Command, edit room: Room, now: Size) -> B
   spec stack = (old @tower).baskets
   spec marker = (old self).marker_for(command, old room)
   spec was_lifted = (old @tower).is_lifted and marker == (old @tower).marker
+  spec was_clear = was_lifted or marker == stack.size
 
-  // **Baskets keep their order and their cooking.** A command moves just the one that it names.
-  claim match command {
-    :add(dish) if result =>
-      @tower.baskets == with_basket(stack, marker, Basket.new(dish)) and @counter == old @counter
-    :put_back if result and old @counter is some(basket) =>
-      @tower.baskets == with_basket(stack, marker, basket) and @counter is none
-    :take_out | :serve(_) if result and marker > 0 =>
-      @tower.baskets == stack or @tower.baskets == stack[..marker - 1] + stack[marker..]
-    :bin if result => @tower.baskets == stack and @counter is none
-    else => @tower.baskets == stack and @counter == old @counter
-  }
-
+  // **Baskets keep their order and their cooking.** Cooking leaves only for a table or the bin.
+  claim moved_only_its_basket(command, result, marker, old self, self)
   claim kept_in_order(stack, @tower.baskets) by {
     after = @tower.baskets
     prove if after.size > stack.size { stack == after[..marker] + after[marker + 1..] }
   }
 
-  // Moving a basket needs free hands, and takes time.
-  claim if @tower.baskets != stack { (old @tower).busy_ticks == 0 and @tower.busy_ticks > 0 }
-
-  // **Nothing is slipped under a section that hasn't been lifted.**
-  claim if @tower.baskets != stack { was_lifted or marker == stack.size }
-
-  // **No cooking is lost or doubled.** It leaves the kitchen only for a table or the bin.
   claim if command is not :bin and room.parties == (old room).parties {
     total_cooking(self) == total_cooking(old self)
   }
 
-  claim served_in_turn((old room).parties, room.parties)
-  claim none_left_hungry((old room).parties, room.parties)
-  claim if command is not :take_out | :serve(_) { room == old room }
-  claim room.parties == (old room).parties or billed(room) > billed(old room)
-  claim @queued == old @queued
-
-  // Slipping out a finished dish serves the longest wait for it, and the tip is timed by `now`.
-  claim if command is :take_out and result and marker > 0 {
-    basket = stack[marker - 1]
-    if basket.is_finished() and (old room).longest_waiting(basket.dish) is some(chosen) {
-      got_basket((old room).parties, room.parties, chosen, basket)
-        and @tower.baskets.size == stack.size - 1
-        and room.parties[chosen].first_served_at
-          == some((old room).parties[chosen].first_served_at else now)
-    }
-  }
-
-  // **A table's key gives nothing to another table, and leaves the counter alone.**
-  claim if command is :serve(table) {
-    @counter == old @counter and every index, was in (old room).parties {
-      was.table == table or room.parties[index] == was
-    }
-  }
-
-  // It serves as Enter would, if the basket is still for the party that it was picked for.
-  // Otherwise it changes nothing.
-  claim if command is :serve(table) and result {
-    if marker > 0
-        and recipient_at(stack[marker - 1], table, old room) is some(chosen)
-        and (old @lifting_for else chosen) == chosen {
-      got_basket((old room).parties, room.parties, chosen, stack[marker - 1])
-        and @tower.baskets.size == stack.size - 1
-        and room.parties[chosen].first_served_at
-          == some((old room).parties[chosen].first_served_at else now)
-    } else {
-      @tower == old @tower and room == old room
-    }
-  }
-
-  // **It never picks a soggy or cold basket while a good one would go to its table.** So it serves
-  // a good one at once, or lifts for one.
-  claim if command is :serve(table)
-      and (old @tower).busy_ticks == 0
-      and old @lifting_for is none
-      and any basket in stack {
-        not basket.is_spoiled() and recipient_at(basket, table, old room) is not none
-      } {
-    if result {
-      billed(room) > billed(old room) and got_only_good_dishes((old room).parties, room.parties)
-    } else {
-      @tower.marked() is some(basket) and not basket.is_spoiled()
-    }
-  }
-
-  // It lifts only for a basket that it can serve, and remembers whose that is.
-  claim if command is :serve(table)
-      and not result
-      and (old @tower).busy_ticks == 0
-      and old @lifting_for is none {
-    @tower.marker == marker
-      and @tower.marked() is some(basket)
-      and @lifting_for is not none
-      and @lifting_for == recipient_at(basket, table, room)
-  }
-
-  // A command waits only for the cook's hands, or for the lift that it has just begun.
-  claim result or @tower.busy_ticks > 0
-  claim if (old @tower).busy_ticks == 0 and (was_lifted or marker == stack.size) { result }
-
-  // **A lift can't be cut short,** and no basket moves until it's over.
+  // **Nothing is slipped under a section that hasn't been lifted, and a lift can't be cut short.**
+  // Moving a basket needs free hands, and takes time.
+  claim if @tower.baskets != stack { was_clear }
+  claim if @tower.baskets != stack { (old @tower).busy_ticks == 0 and @tower.busy_ticks > 0 }
   claim if (old @tower).is_lifted and (old @tower).busy_ticks > 0 {
     not result and @tower == old @tower
   }
 
   claim if @tower.is_lifted and not was_lifted {
     @tower.busy_ticks == lift_ticks(stack.size - marker)
+  }
+
+  // A command waits only for the cook's hands, or for the lift that it has just begun.
+  claim result or @tower.busy_ticks > 0
+  claim if (old @tower).busy_ticks == 0 and was_clear { result }
+  claim @queued == old @queued
+
+  // **Only Enter and a table's key serve,** and they serve the longest wait.
+  claim served_in_turn((old room).parties, room.parties)
+  claim none_left_hungry((old room).parties, room.parties)
+  claim if command is not :take_out | :serve(_) { room == old room }
+  claim room.parties == (old room).parties or billed(room) > billed(old room)
+  claim if command is :take_out and result and marker > 0 {
+    basket = stack[marker - 1]
+    if basket.is_finished() and (old room).longest_waiting(basket.dish) is some(chosen) {
+      served_at(now, basket, chosen, old room, room) and @tower.baskets.size == stack.size - 1
+    }
+  }
+
+  // A table's key also keeps these rules, which are in table_key.stet.
+  spec is_picking = (old self).picks_afresh()
+  claim if command is :serve(table) { kept_to_its_table(table, old self, self, old room, room) }
+  claim if command is :serve(table) and result {
+    served_as_enter_would(table, now, old self, self, old room, room)
+  }
+
+  claim if command is :serve(table) and is_picking {
+    preferred_a_good_dish(table, result, stack, self, old room, room)
+  }
+
+  claim if command is :serve(table) and is_picking and not result {
+    lifted_for_its_pick(table, marker, self, room)
   }
 
   is_pointing = command is :up | :down and not @tower.is_lifted
@@ -353,14 +303,41 @@ fn Kitchen.attempt(edit self, command: Command, edit room: Room, now: Size) -> B
 
 // Where the command works. That's at the marker, unless it's a table's key that picks a basket now.
 spec fn Kitchen.marker_for(self, command: Command, room: Room) -> Size {
-  if command is :serve(table)
-      and @tower.busy_ticks == 0
-      and @lifting_for is none
-      and @pick_for(table, room) is some(pick) {
+  if command is :serve(table) and @picks_afresh() and @pick_for(table, room) is some(pick) {
     pick.level + 1
   } else {
     @tower.marker
   }
+}
+
+// The command moved just the basket that it names, and only once it was done.
+spec fn moved_only_its_basket(
+  command: Command,
+  is_done: Bool,
+  marker: Size,
+  was: Kitchen,
+  kitchen: Kitchen,
+) -> Bool {
+  require marker <= was.tower.baskets.size
+
+  (before, after) = (was.tower.baskets, kitchen.tower.baskets)
+  match command {
+    :add(dish) if is_done =>
+      after == with_basket(before, marker, Basket.new(dish)) and kitchen.counter == was.counter
+    :put_back if is_done and was.counter is some(basket) =>
+      after == with_basket(before, marker, basket) and kitchen.counter is none
+    :take_out | :serve(_) if is_done and marker > 0 =>
+      after == before or after == before[..marker - 1] + before[marker..]
+    :bin if is_done => after == before and kitchen.counter is none
+    else => after == before and kitchen.counter == was.counter
+  }
+}
+
+// The party at `chosen` got the basket, and its tip is timed by `now`.
+spec fn served_at(now: Size, basket: Basket, chosen: Size, before: Room, after: Room) -> Bool {
+  got_basket(before.parties, after.parties, chosen, basket)
+    and after.parties[chosen].first_served_at
+      == some(before.parties[chosen].first_served_at else now)
 }
 
 spec fn with_basket(stack: [Basket], level: Size, basket: Basket) -> [Basket] {
@@ -416,6 +393,9 @@ fn Kitchen.take_out(edit self, edit room: Room, now: Size) {
         @tower == old @tower
       }
   }
+
+  // This makes it quick to prove that a table's key serves a good dish at the full price.
+  claim if not basket.is_spoiled() { got_only_good_dishes((old room).parties, room.parties) }
 
   marked = @tower.baskets[@tower.marker - 1]
   if @offer(marked, edit room, now) {

@@ -82,3 +82,73 @@ pub fn Kitchen.holdups(self, table: Table, room: Room) -> List<Holdup> {
     if first == table { none } else { Holdup { table, dish: basket.dish, first } }
   })
 }
+
+// Whether a table's key would pick a basket now. It doesn't while the cook is busy, or when it
+// comes back to the one that it lifted for.
+spec fn Kitchen.picks_afresh(self) -> Bool { @tower.busy_ticks == 0 and @lifting_for is none }
+
+// **The key gives nothing to another table, and leaves the counter alone.**
+spec fn kept_to_its_table(
+  table: Table,
+  was: Kitchen,
+  kitchen: Kitchen,
+  before: Room,
+  after: Room,
+) -> Bool {
+  kitchen.counter == was.counter
+    and after.parties.size == before.parties.size
+    and every index, party in before.parties {
+      party.table == table or after.parties[index] == party
+    }
+}
+
+// It serves as Enter would, if the basket is still for the party that it was picked for. Otherwise
+// it changes nothing.
+spec fn served_as_enter_would(
+  table: Table,
+  now: Size,
+  was: Kitchen,
+  kitchen: Kitchen,
+  before: Room,
+  after: Room,
+) -> Bool {
+  (stack, marker) = (was.tower.baskets, was.marker_for(:serve(table), before))
+  if marker > 0
+      and recipient_at(stack[marker - 1], table, before) is some(chosen)
+      and (was.lifting_for else chosen) == chosen {
+    served_at(now, stack[marker - 1], chosen, before, after)
+      and kitchen.tower.baskets.size == stack.size - 1
+  } else {
+    kitchen.tower == was.tower and after == before
+  }
+}
+
+// **It never picks a soggy or cold basket while a good one in the stack would go to its table.** So
+// it serves a good one at once, or lifts for one.
+spec fn preferred_a_good_dish(
+  table: Table,
+  is_done: Bool,
+  stack: [Basket],
+  kitchen: Kitchen,
+  before: Room,
+  after: Room,
+) -> Bool {
+  has_good_one = any basket in stack {
+    not basket.is_spoiled() and recipient_at(basket, table, before) is not none
+  }
+
+  if not has_good_one { return true }
+  if is_done {
+    billed(after) > billed(before) and got_only_good_dishes(before.parties, after.parties)
+  } else {
+    kitchen.tower.marked() is some(basket) and not basket.is_spoiled()
+  }
+}
+
+// It lifts only for a basket that it can serve, and remembers whose that is.
+spec fn lifted_for_its_pick(table: Table, marker: Size, kitchen: Kitchen, room: Room) -> Bool {
+  kitchen.tower.marker == marker
+    and kitchen.tower.marked() is some(basket)
+    and kitchen.lifting_for is not none
+    and kitchen.lifting_for == recipient_at(basket, table, room)
+}
