@@ -5,12 +5,19 @@ import ./week { Week, keeps_progress }
 
 pub type Phase = choosing_day | welcome | playing | paused | results
 
+// Where the week is kept. A bare Path has no `==`, and neither would an App that held one.
+type SaveFile { path: Path }
+
+SaveFile is Equal {
+  fn equals(self, other: SaveFile) -> Bool { @path.display() == other.path.display() }
+}
+
 pub type App {
   pub shift: Shift,
   pub readonly phase: Phase = :welcome,
   pub readonly week: Week = Week.new(),
-  // Practice stays on one day, which may be a locked one.
-  pub readonly is_practice: Bool,
+  // Practice has none.
+  saved_in: SaveFile?,
   // The day that's marked on the week page.
   pub readonly marked_day: Day = :monday,
   // The day that the last finished shift opened.
@@ -21,20 +28,25 @@ pub type App {
   claim @week.is_open(@marked_day)
   claim every method { keeps_progress(old @week, @week) }
 
+// Practice stays on one day, which may be a locked one.
 pub fn App.practice(day: Day, seed: Seed) -> App {
-  App { shift: Shift.new(day, seed), is_practice: true }
+  App { shift: Shift.new(day, seed), saved_in: none }
 }
 
-pub fn App.for_week(week: Week) -> App {
+pub fn App.for_week(week: Week, file: Path) -> App {
   // This shift is never played, since choosing a day replaces it.
-  var app = App { shift: Shift.new(:monday, 0), week, is_practice: false }
+  var app = App { shift: Shift.new(:monday, 0), week, saved_in: SaveFile { path: file } }
   app.show_week()
   app
 }
 
+pub fn App.save_file(self) -> Path? { @saved_in?.path }
+
+pub fn App.is_practice(self) -> Bool { @saved_in is none }
+
 // Gives up any shift that's under way.
 pub fn App.show_week(edit self) {
-  if @is_practice { return }
+  if @is_practice() { return }
   @phase = :choosing_day
   @marked_day = @week.last_open_day()
 }
@@ -71,7 +83,11 @@ pub fn App.start_shift(edit self, seed: Seed) {
 
 pub fn App.tick(edit self) {
   // The shift stands still unless it's being played.
-  claim if old @phase is :playing { @shift.now == old @shift.now + 1 } else { self == old self }
+  claim if old @phase is :playing {
+    @shift.now == old @shift.now + 1
+  } else {
+    identical(self, old self)
+  }
 
   // A shift counts when it ends, and not before.
   claim if old @phase is :playing and @shift.is_over() {
@@ -85,7 +101,7 @@ pub fn App.tick(edit self) {
   if @shift.is_over() {
     @phase = :results
     opened = @week.record(@shift.day, @shift.room.takings())
-    if not @is_practice { @opened_day = opened }
+    if not @is_practice() { @opened_day = opened }
   }
 }
 

@@ -33,10 +33,10 @@ const time_to_stop = 5s
 const ui_options = ui.Options { uses_alt: false }
 
 // Takes over the terminal, runs the view until it ends, and then puts the terminal back.
-fn run_on_screen(edit app: App, save_file: Path?) -> ui.Ending {
+fn run_on_screen(edit app: App) -> ui.Ending {
   (ending, received) = terminal.full_screen(time_to_stop, screen => with ScreenIo = screen.io() {
     ui.run(edit app, ui_options, (edit draft, edit provider) => with ui.View = edit provider {
-      view.show(edit draft, save_file)
+      view.show(edit draft)
     })
   })
 
@@ -73,13 +73,13 @@ fn main() -> u8 {
       }
     }
 
-    App.for_week(progress)
+    App.for_week(progress, file)
   } else {
     App.practice(options.day else :wednesday, options.seed else view.fresh_seed())
   }
 
-  exit_code = play(edit app, save_file)
-  if app.is_unsaved and save_file is some(file) {
+  exit_code = play(edit app)
+  if app.is_unsaved and app.save_file() is some(file) {
     save_before_exit(file, app.week, exit_code)
   } else {
     exit_code
@@ -87,8 +87,8 @@ fn main() -> u8 {
 }
 
 // Returns the exit code.
-fn play(edit app: App, save_file: Path?) -> u8 {
-  ending = run_on_screen(edit app, save_file) catch e {
+fn play(edit app: App) -> u8 {
+  ending = run_on_screen(edit app) catch e {
     return io.report(1, "steamer-tower: can't use the terminal: {e}")
   }
 

@@ -31,7 +31,7 @@ pub fn Player.at_work(day: Day = :wednesday, seed: Seed = 1) -> Player {
 }
 
 // On the week page, from the save that's named "week". The test has to provide a disk.
-pub fn Player.from_save() -> Player { Player { app: App.for_week(save.load("week")) } }
+pub fn Player.from_save() -> Player { Player { app: App.for_week(save.load("week"), "week") } }
 
 // The same, after saving these bests from Monday on.
 pub fn Player.with_bests(bests: [Int]) -> Player {
@@ -107,10 +107,7 @@ pub fn Player.expect_sale_at(edit self, time: Duration, news: Str) {
 // **Reading the screen.**
 
 pub fn Player.screen(edit self) -> Text {
-  save_file: Path? = if @app.is_practice { none } else { "week" }
-  @session
-    .render((edit provider) => with ui.View = edit provider { view.show(edit @app, save_file) })
-    .text()
+  @session.render((edit provider) => with ui.View = edit provider { view.show(edit @app) }).text()
 }
 
 pub fn Player.row(edit self, index: Size) -> Text { @screen().lines()[index] }

@@ -30,9 +30,8 @@ const commands: List<Command> = Dish.all.map(dish => Command.add(dish))
   + Table.all.map(table => Command.serve(table))
   + [Command.up, :down, :lift_or_set_back, :take_out, :put_back, :bin]
 
-// This runs again after every key or timer, so the state changes only inside a handler. Practice
-// has no `save_file`.
-pub fn show(edit app: App, save_file: Path?) {
+// This runs again after every key or timer, so the state changes only inside a handler.
+pub fn show(edit app: App) {
   ui.with_size((columns, rows) => {
     if columns < shift_view.width or rows < min_stage_height {
       // No timer runs here, so the shift waits until the player can see it.
@@ -41,7 +40,7 @@ pub fn show(edit app: App, save_file: Path?) {
       return
     }
 
-    handle_events(edit app, save_file)
+    handle_events(edit app)
     ui.canvas((edit frame) => {
       stage = draw_stage(app, rows.clamp(min_stage_height, max_stage_height))
       frame = paint.blank(columns, rows)
@@ -50,7 +49,7 @@ pub fn show(edit app: App, save_file: Path?) {
   })
 }
 
-fn handle_events(edit app: App, save_file: Path?) {
+fn handle_events(edit app: App) {
   match app.phase {
     :choosing_day => {
       if is_any_pressed(command_keys(:up)) { app.mark_earlier_day() }
@@ -58,7 +57,7 @@ fn handle_events(edit app: App, save_file: Path?) {
       if ui.is_pressed(:enter) { app.choose_marked_day(fresh_seed()) }
       if ui.is_pressed(:char('q')) { ui.quit() }
     }
-    :playing => handle_play(edit app, save_file)
+    :playing => handle_play(edit app)
     :welcome | :paused => {
       if is_any_pressed([:enter, :char(' '), :char('p')]) { app.resume() }
       if ui.is_pressed(:char('w')) { app.show_week() }
@@ -74,12 +73,12 @@ fn handle_events(edit app: App, save_file: Path?) {
   }
 }
 
-fn handle_play(edit app: App, save_file: Path?) {
+fn handle_play(edit app: App) {
   if ui.every("tick", 1s / ticks_per_second) {
     app.tick()
 
     // Saving the whole week makes up for any save that failed.
-    if app.phase is :results and save_file is some(file) {
+    if app.phase is :results and app.save_file() is some(file) {
       app.note_save(save.store(file, app.week) catch _ { none })
     }
   }
@@ -104,7 +103,7 @@ pub fn fresh_seed() -> Seed { Seed(Random.below(100_000)) }
 
 fn draw_stage(app: App, height: Size) -> Frame {
   day = app.shift.day
-  exits: List<(Str, Str)> = if app.is_practice {
+  exits: List<(Str, Str)> = if app.is_practice() {
     [("q", "quit")]
   } else {
     [("w", "the week"), ("q", "quit")]
