@@ -3,17 +3,15 @@
 // A game in which you serve a dim sum rush from one stack of steamer baskets.
 import cli
 import io
-import json
 import screen_io { ScreenIo }
 import settings
 import terminal
 import extra/term_ui as ui
 import ./app { App }
 import ./day { Day }
-import ./save
+import ./saving
 import ./shift { Seed }
 import ./view
-import ./week { Week }
 
 // Serve a dim sum rush from one towering stack of baskets.
 data Options {
@@ -58,32 +56,25 @@ fn choose_save_file(options: Options) -> Path? {
   in_home
 }
 
+fn start(options: Options) -> App {
+  if choose_save_file(options) is some(file) {
+    App.for_week(saving.load_at_start(file), file)
+  } else {
+    App.practice(options.day else :wednesday, options.seed else shift.fresh_seed())
+  }
+}
+
 fn main() -> u8 {
   options = cli.read<Options>("steamer-tower") catch e { return cli.report(e) }
-  save_file = choose_save_file(options) catch e { return io.report(2, "steamer-tower: {e}") }
-  var app = if save_file is some(file) {
-    if not save.has_folder(file) {
-      return io.report(1, "steamer-tower: can't save {file}: its folder is missing or isn't one")
+  var app = start(options) catch e {
+    return match e {
+      settings.Invalid(error) => io.report(2, "steamer-tower: {error}")
+      saving.UnusableSave(error) => io.report(1, "steamer-tower: {error}")
     }
-
-    progress = save.load(file) catch e {
-      return match e {
-        io.Error(error) => io.report(1, "steamer-tower: can't read the save: {error}")
-        json.Error(_) => io.report(1, "steamer-tower: {file} isn't a save that this game can read")
-      }
-    }
-
-    App.for_week(progress, file)
-  } else {
-    App.practice(options.day else :wednesday, options.seed else view.fresh_seed())
   }
 
   exit_code = play(edit app)
-  if app.is_unsaved and app.save_file() is some(file) {
-    save_before_exit(file, app.week, exit_code)
-  } else {
-    exit_code
-  }
+  saving.before_exit(app, exit_code)
 }
 
 // Returns the exit code.
@@ -96,22 +87,4 @@ fn play(edit app: App) -> u8 {
     :quit => 0
     :interrupted => 130  // as a shell reports Ctrl-C
   }
-}
-
-// Tries once more after a save has failed, and returns the code to exit with.
-fn save_before_exit(file: Path, progress: Week, exit_code: u8) -> u8 {
-  // **The week is saved, or else the player is told** and the game doesn't exit with 0.
-  claim (save.store(_, progress) returned _ and result == exit_code)
-    or (io.report called and result != 0)
-
-  _ = save.store(file, progress) catch e {
-    reason: LogLine = match e {
-      io.Error(error) => "{error.reason}"
-      json.Error(_) => "it's no longer a save that this game can read"
-    }
-
-    return io.report(max(exit_code, 1), "steamer-tower: progress wasn't saved in {file}: {reason}")
-  }
-
-  exit_code
 }

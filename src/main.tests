@@ -4,6 +4,7 @@ import system { FakeDisk, FakeEnv, FakeLog, FakeStdin, FakeStdout }
 import tasks
 import unix { FakeTerminal }
 import extra/tui
+import ./save
 
 const home_save = "/home/cook/.steamer-tower.json"
 

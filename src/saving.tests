@@ -1,9 +1,7 @@
 // Saving as a shift ends, as the player sees it. main.tests has starting and quitting, and
 // save.tests has the file.
-import io
 import system { FakeDisk }
 import ./player { Player }
-import ./save
 
 with Fs, Disk, FileInfo, FileControl = FakeDisk.new()
 

@@ -14,6 +14,9 @@ pub fn closing_time(day: Day) -> Int { day.open_seconds * ticks_per_second }
 // Picks a shift's parties and their orders.
 pub type Seed = u32
 
+// Short enough to remember.
+pub fn fresh_seed() -> Seed { Seed(Random.below(100_000)) }
+
 data Arrival { at: Size, order: List<Dish>, mood: Mood = :relaxed }
 
 // A party in a hurry keeps only the two lowest-numbered dishes of its order.

@@ -7,8 +7,8 @@ import ./dining { Table }
 import ./kitchen { Command }
 import ./pages
 import ./paint
-import ./save
-import ./shift { Seed, ticks_per_second }
+import ./saving
+import ./shift { fresh_seed, ticks_per_second }
 import ./shift_view
 
 // The game is drawn on a stage in the middle of the terminal.
@@ -57,7 +57,10 @@ fn handle_events(edit app: App) {
       if ui.is_pressed(:enter) { app.choose_marked_day(fresh_seed()) }
       if ui.is_pressed(:char('q')) { ui.quit() }
     }
-    :playing => handle_play(edit app)
+    :playing => {
+      run_clock(edit app)
+      handle_shift_keys(edit app)
+    }
     :welcome | :paused => {
       if is_any_pressed([:enter, :char(' '), :char('p')]) { app.resume() }
       if ui.is_pressed(:char('w')) { app.show_week() }
@@ -73,16 +76,14 @@ fn handle_events(edit app: App) {
   }
 }
 
-fn handle_play(edit app: App) {
+fn run_clock(edit app: App) {
   if ui.every("tick", 1s / ticks_per_second) {
     app.tick()
-
-    // Saving the whole week makes up for any save that failed.
-    if app.phase is :results and app.save_file() is some(file) {
-      app.note_save(save.store(file, app.week) catch _ { none })
-    }
+    if app.phase is :results { saving.after_shift(edit app) }
   }
+}
 
+fn handle_shift_keys(edit app: App) {
   for command in commands {
     if is_any_pressed(command_keys(command)) { app.shift.command(command) }
   }
@@ -97,9 +98,6 @@ fn handle_play(edit app: App) {
 }
 
 fn is_any_pressed(keys: [Key]) -> Bool { keys.any(key => ui.is_pressed(key)) }
-
-// Short enough to remember.
-pub fn fresh_seed() -> Seed { Seed(Random.below(100_000)) }
 
 fn draw_stage(app: App, height: Size) -> Frame {
   day = app.shift.day
