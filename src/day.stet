@@ -1,6 +1,7 @@
 // The days of the week: how each one's shift differs, and what earns its stars.
+import random
 import ./basket { Dish }
-import ./dining { Table }
+import ./dining { Mood, Table }
 
 // - `table_count` and `dish_count` count from table A and from dish 1.
 // - `open_seconds` is how long the doors are open.
@@ -19,6 +20,30 @@ pub fn Day.title(self) -> Text { @name[..1].upper_ascii() + @name[1..] }
 pub fn Day.tables(self) -> List<Table> { copy Table.all[..@table_count] }
 
 pub fn Day.menu(self) -> List<Dish> { copy Dish.all[..@dish_count] }
+
+// The mood of the party that comes after this many others.
+pub fn Day.mood_of(self, earlier_parties: Size) -> Mood {
+  if self is :friday and earlier_parties % 3 == 2 { :hurried } else { :relaxed }
+}
+
+// Chooses an order of `size` dishes, or as near to that as the day allows, in the menu's order.
+pub fn Day.draw_order(self, size: Size, mood: Mood, edit rng: random.Rng) -> List<Dish> {
+  var order = match self {
+    :monday => rng.sample(@menu(), 2)
+    :tuesday => rng.sample(@menu(), min(size, 3))
+    :wednesday | :thursday | :friday => rng.sample(@menu(), size)
+    :saturday => {
+      dishes = rng.sample(@menu(), 2)
+      [dishes[0], dishes[0], dishes[1]]
+    }
+  }
+
+  // A party in a hurry keeps only its two lowest-numbered dishes. It still draws them all, so that
+  // a seed gives Friday the same parties as Wednesday.
+  order.sort_by(dish => Int(dish))
+  if mood is :hurried { order.truncate(2) }
+  order
+}
 
 // The takings that earn five stars, in dollars.
 table five_star_figure(day: Day) -> Int {

@@ -17,10 +17,7 @@ pub type Seed = u32
 // Short enough to remember.
 pub fn fresh_seed() -> Seed { Seed(Random.below(100_000)) }
 
-data Arrival { at: Size, order: List<Dish>, mood: Mood = :relaxed }
-
-// A party in a hurry keeps only the two lowest-numbered dishes of its order.
-fn Arrival.hurried(self) -> Arrival { Arrival { at: @at, order: copy @order[..2], mood: :hurried } }
+data Arrival { at: Size, order: List<Dish>, mood: Mood }
 
 // Parties come faster than one wok can feed them, and their orders grow as the shift goes on.
 fn plan_rush(day: Day, seed: Seed) -> List<Arrival> {
@@ -32,29 +29,13 @@ fn plan_rush(day: Day, seed: Seed) -> List<Arrival> {
       else => rng.between(3, 4)
     }
 
-    order = draw_order(day, size, edit rng).sorted_by(dish => Int(dish))
-    arrival = Arrival { at, order }
-
     // Parties sit down in the order that they arrive.
-    is_hurried = day is :friday and arrivals.size % 3 == 2
-    arrivals.push(if is_hurried { arrival.hurried() } else { arrival })
+    mood = day.mood_of(arrivals.size)
+    arrivals.push(Arrival { at, order: day.draw_order(size, mood, edit rng), mood })
     at += rng.between(5, 11) * ticks_per_second
   }
 
   arrivals
-}
-
-// Chooses an order of `size` dishes, or as near to that as the day allows.
-fn draw_order(day: Day, size: Size, edit rng: random.Rng) -> List<Dish> {
-  match day {
-    :monday => rng.sample(day.menu(), 2)
-    :tuesday => rng.sample(day.menu(), min(size, 3))
-    :wednesday | :thursday | :friday => rng.sample(day.menu(), size)
-    :saturday => {
-      dishes = rng.sample(day.menu(), 2)
-      [dishes[0], dishes[0], dishes[1]]
-    }
-  }
 }
 
 pub type Shift {
