@@ -3,12 +3,11 @@ import extra/tui { Frame }
 import ./app { App }
 import ./day { Day }
 import ./dining { Outcome }
-import ./paint { bold, ink, put_centered }
+import ./paint { bold, ink, min_stage_height, put_centered, stage_width }
 import ./shift { Shift }
 import ./week { Week }
 
-const width = 80
-const height = 24
+const keys_row = min_stage_height - 1
 
 const rules = [
   "One wok steams the whole tower, and every basket steals steam from those",
@@ -55,7 +54,7 @@ const ranks = [
 ]
 
 fn page(title: Str) -> Frame {
-  var frame = paint.blank(width, height)
+  var frame = paint.blank(stage_width, min_stage_height)
   trim = "══╪═══╪═══╪═══╪═══╪═══╪═══╪═══╪═══╪═══╪══"
   put_centered(edit frame, 0, "( ) ' ( ) ( ' )", ink(paint.gray))
   put_centered(edit frame, 1, trim, ink(paint.brown, paint.dark_bamboo))
@@ -84,7 +83,7 @@ pub fn week_page(progress: Week, marked: Day, is_unsaved: Bool) -> Frame {
 
   put_centered(edit frame, 19, "Two stars open the next day.", ink(paint.gray))
   if is_unsaved { put_centered(edit frame, 21, "Not saved", bold(paint.red)) }
-  paint.put_keys(edit frame, height - 1, [("↑↓", "choose a day"), ("Enter", "play"), ("q", "quit")])
+  paint.put_keys(edit frame, keys_row, [("↑↓", "choose a day"), ("Enter", "play"), ("q", "quit")])
   frame
 }
 
@@ -98,7 +97,7 @@ pub fn instructions(title: Str, day: Day, keys: [(Str, Str)]) -> Frame {
     frame.put(17, top + row, action, ink(paint.gray))
   }
 
-  paint.put_keys(edit frame, height - 1, keys)
+  paint.put_keys(edit frame, keys_row, keys)
   frame
 }
 
@@ -133,7 +132,7 @@ pub fn results(app: App, exits: [(Str, Str)]) -> Frame {
 
   if app.is_unsaved { frame.put(61, 12, "Not saved", bold(paint.red)) }  // Beside the best.
   again = "play rush {game.seed} again"
-  paint.put_keys(edit frame, height - 1, [("n", "new rush"), ("r", again[..])] + exits)
+  paint.put_keys(edit frame, keys_row, [("n", "new rush"), ("r", again[..])] + exits)
   frame
 }
 

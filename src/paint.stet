@@ -1,10 +1,16 @@
-// The colors and small shapes that every part of the screen shares. The game paints its own dark
-// background, so that it looks the same on a light terminal.
+// The size, colors and small shapes that every part of the screen shares. The game paints its own
+// dark background, so that it looks the same on a light terminal.
 import extra/tui { Color, Frame, Style }
 import ./basket { Dish }
 import ./day { Day }
 import ./dining { Table }
 import ./shift { ticks_per_second }
+
+// The game is drawn on a stage in the middle of the terminal. Only a shift uses more than the least
+// height.
+pub const stage_width = 80
+pub const min_stage_height = 24
+pub const max_stage_height = 32
 
 pub const night: Color = :numbered(234)
 pub const slate: Color = :numbered(237)

@@ -5,19 +5,17 @@ import ./basket { Basket }
 import ./day { Day }
 import ./dining_view
 import ./forecast
-import ./paint { bold, ink }
+import ./paint { bold, ink, stage_width }
 import ./shift { Shift }
 import ./status_line
 import ./tower_view
-
-pub const width = 80
 
 // The rows below the tower.
 const footer_height = 5
 const menu_item_width = 13
 
 pub fn draw(game: Shift, height: Size) -> Frame {
-  var frame = paint.blank(width, height)
+  var frame = paint.blank(stage_width, height)
   footer = height - footer_height
   tower = game.kitchen.tower
   prospects = forecast.prospects(tower.baskets, tower.wok_output, game.room, game.now, tower.marker)
@@ -50,7 +48,7 @@ fn draw_key_help(edit frame: Frame, y: Int, day: Day) {
 }
 
 fn draw_header(edit frame: Frame, game: Shift) {
-  frame.put(0, 0, " THE STEAMER TOWER".pad_end(width), bold(paint.gold, paint.lacquer))
+  frame.put(0, 0, " THE STEAMER TOWER".pad_end(stage_width), bold(paint.gold, paint.lacquer))
   frame.put(20, 0, game.day.title(), bold(paint.white, paint.lacquer))
   left = paint.seconds(shift.closing_time(game.day) - game.now)
   doors = if game.is_closed() {
@@ -65,7 +63,12 @@ fn draw_header(edit frame: Frame, game: Shift) {
     frame.put(53, 0, queue, ink(paint.white, paint.lacquer))
   }
 
-  frame.put(width - 8, 0, "${game.room.takings()}".pad_start(7), bold(paint.gold, paint.lacquer))
+  frame.put(
+    stage_width - 8,
+    0,
+    "${game.room.takings()}".pad_start(7),
+    bold(paint.gold, paint.lacquer),
+  )
 }
 
 fn draw_counter(edit frame: Frame, y: Int, counter: Basket?) {
@@ -79,7 +82,7 @@ fn draw_counter(edit frame: Frame, y: Int, counter: Basket?) {
 
 fn draw_menu(edit frame: Frame, y: Int, game: Shift) {
   tower = game.kitchen.tower
-  frame.put(0, y, "─".repeat(width), ink(paint.slate))
+  frame.put(0, y, "─".repeat(stage_width), ink(paint.slate))
   frame.put(1, y, " Time to cook if it goes in just above ▶ ", ink(paint.gray))
   for index, dish in game.day.menu() {
     x = 1 + index * menu_item_width

@@ -32,13 +32,13 @@ fn rows_of(tower: Tower, has_rims: Bool) -> List<Row> {
 // A tower that doesn't fit loses its rims, and if it's still too tall, it scrolls with the marker.
 pub fn draw(tower: Tower, prospects: [Prospect], now: Size, height: Size) -> Frame {
   var frame = paint.blank(width, height)
-  room = height - wok_height
-  has_rims = 2 * tower.baskets.size + 2 <= room
+  stack_rows = height - wok_height
+  has_rims = 2 * tower.baskets.size + 2 <= stack_rows
   rows = rows_of(tower, has_rims)
-  hidden_below = max(min(tower.marker - room / 2, rows.size - room), 0)
+  hidden_below = max(min(tower.marker - stack_rows / 2, rows.size - stack_rows), 0)
   flow = tower.flow()
-  for index, row in rows[hidden_below..].first_items(room) {
-    y = room - 1 - index
+  for index, row in rows[hidden_below..].first_items(stack_rows) {
+    y = stack_rows - 1 - index
     match row {
       :body(level) => {
         draw_basket(edit frame, basket_column, y, tower.baskets[level], underline: not has_rims)
@@ -53,14 +53,14 @@ pub fn draw(tower: Tower, prospects: [Prospect], now: Size, height: Size) -> Fra
   }
 
   if not tower.is_lifted {
-    draw_plume(edit frame, room - 1 - rows.size + hidden_below, flow, now)
+    draw_plume(edit frame, stack_rows - 1 - rows.size + hidden_below, flow, now)
   }
 
   if hidden_below > 0 {
-    frame.put(basket_column, room, "▼ {hidden_below} more below", ink(paint.gray))
+    frame.put(basket_column, stack_rows, "▼ {hidden_below} more below", ink(paint.gray))
   } else {
-    draw_wok(edit frame, room, tower.wok_output, now)
-    if tower.marker == 0 { draw_marker(edit frame, room) }
+    draw_wok(edit frame, stack_rows, tower.wok_output, now)
+    if tower.marker == 0 { draw_marker(edit frame, stack_rows) }
   }
 
   frame

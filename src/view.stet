@@ -6,14 +6,10 @@ import ./basket { Dish }
 import ./dining { Table }
 import ./kitchen { Command }
 import ./pages
-import ./paint
+import ./paint { max_stage_height, min_stage_height, stage_width }
 import ./saving
 import ./shift { fresh_seed, ticks_per_second }
 import ./shift_view
-
-// The game is drawn on a stage in the middle of the terminal.
-const min_stage_height = 24
-const max_stage_height = 32
 
 table command_keys(command: Command) -> List<Key> {
   :up               => [:up, :char('k')]
@@ -33,9 +29,9 @@ const commands: List<Command> = Dish.all.map(dish => Command.add(dish))
 // This runs again after every key or timer, so the state changes only inside a handler.
 pub fn show(edit app: App) {
   ui.with_size((columns, rows) => {
-    if columns < shift_view.width or rows < min_stage_height {
+    if columns < stage_width or rows < min_stage_height {
       // No timer runs here, so the shift waits until the player can see it.
-      ui.text("Make the terminal at least {shift_view.width} by {min_stage_height}, or press q.")
+      ui.text("Make the terminal at least {stage_width} by {min_stage_height}, or press q.")
       if ui.is_pressed(:char('q')) { ui.quit() }
       return
     }
