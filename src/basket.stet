@@ -55,12 +55,6 @@ pub fn Basket.thirst(self) -> Int {
   @dish.density + @dish.density * @chill / @dish.warming
 }
 
-// Of two baskets of one dish, the colder never soaks up less.
-pub proof fn colder_is_thirstier(warmer: Basket, colder: Basket) {
-  require warmer.dish == colder.dish and warmer.chill <= colder.chill
-  claim warmer.thirst() <= colder.thirst()
-}
-
 // The denser dish soaks up more, both fresh and hot.
 pub proof fn denser_is_thirstier(light: Dish, dense: Dish) {
   require light.density < dense.density

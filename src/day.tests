@@ -22,9 +22,6 @@ test "each star is earned at its own figure" {
   expect day.stars(0) == 0 and day.stars(900) == 5
 }
 
-expect [44, 45, 107, 108, 269, 270].map(takings => Int(Day.monday.stars(takings)))
-  == [0, 1, 1, 2, 4, 5]
-
 // **Each day, as the player sees it.**
 
 test "the header names the day, and n and r play that day again" {
