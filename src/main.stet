@@ -69,7 +69,7 @@ fn main() -> u8 {
   var app = start(options) catch e {
     return match e {
       settings.Invalid(error) => io.report(2, "steamer-tower: {error}")
-      saving.UnusableSave(error) => io.report(1, "steamer-tower: {error}")
+      saving.UnusableSave(error) => error.report()
     }
   }
 

@@ -103,6 +103,19 @@ test "a save that can't be read is named and left as it is, and the screen isn't
   expect Fs.files[home_save] == "hello".bytes and Stdout.out.is_empty()
 }
 
+test "each reason that the week can't start has its own message" {
+  run_as_written()
+  io.make_folders("d")
+  io.save("damaged", "hello")
+  (file, message) = each(
+    ("gone/week", "can't save gone/week: its folder is missing or isn't one"),
+    ("d", `can't read the save: "d": it's a folder`),
+    ("damaged", "damaged isn't a save that this game can read"),
+  )
+  Env.arguments = ["--save", file]
+  expect main() == 1 and Log.lines == ["steamer-tower: {message}"]
+}
+
 test "practice takes no notice of a damaged save" {
   run_as_written()
   Fs.files[home_save] = copy "hello".bytes

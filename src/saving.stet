@@ -9,13 +9,14 @@ import ./week { Week }
 // Why the week can't start.
 pub type UnusableSave = no_folder(Path) | unreadable(io.Error) | not_a_save(Path)
 
-pub UnusableSave is Shown {
-  fn text(self) -> LogLine {
-    match self {
-      :no_folder(file) => "can't save {file}: its folder is missing or isn't one"
-      :unreadable(error) => "can't read the save: {error}"
-      :not_a_save(file) => "{file} isn't a save that this game can read"
-    }
+// Tells the player, and returns the code to exit with.
+pub fn UnusableSave.report(self) -> u8 {
+  // Each of these is a whole line, since a log would quote a file's name that began one.
+  match self {
+    :no_folder(file) =>
+      io.report(1, "steamer-tower: can't save {file}: its folder is missing or isn't one")
+    :unreadable(error) => io.report(1, "steamer-tower: can't read the save: {error}")
+    :not_a_save(file) => io.report(1, "steamer-tower: {file} isn't a save that this game can read")
   }
 }
 
