@@ -168,6 +168,10 @@ fn Kitchen.work(edit self, edit room: Room, now: Size) {
     // A slip takes time, so there's no second one.
     invariant @tower.baskets == (old @tower).baskets or @tower.busy_ticks > 0
 
+    // Bills only grow, so if they end as they began, nothing was served. This keeps the proof
+    // quick.
+    invariant billed(room) >= billed(old room)
+
     _ = @queued.remove(0)
   }
 }
