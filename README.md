@@ -1,36 +1,25 @@
 # The Steamer Tower
-A game for the terminal. Serve a dim sum rush from one towering stack of baskets, where every basket steals steam from those above it.
+The Steamer Tower is a game for the terminal. You're the cook in a dim sum rush, with one wok and one towering stack of steamer baskets. Every basket steals steam from those above it, so the height at which you slip a dish in decides when it will be ready. Tables tip best when their dishes come together, and your score is your sales plus your tips.
+
+The game needs a terminal of at least 80 by 24, and looks best in 256 colors. A shift takes up to about four minutes.
+
+## A first game
+Build the game, and start a practice Monday whose orders are always the same.
 
     stet build
-    tmp/main                        # the week, with your progress saved
-    tmp/main --save FILE            # the same, saved in another file
-    tmp/main --day friday           # practice any day, even a locked one
-    tmp/main --day friday --seed 7  # the same parties and orders each time
-    tmp/main --seed 7               # the same, on Wednesday
+    tmp/main --day monday --seed 1
 
-It needs a terminal of at least 80 by 24, and looks best in 256 colors. A shift takes up to about four minutes.
+1. Read the rules, and press Enter to open the doors. Table A orders a rice roll and siu mai.
+2. Press 3 at once. That puts the siu mai, which is the slower dish, on the wok.
+3. After 7 seconds, when the header says "Doors close in 1:23", press 1 to put the rice roll on top.
+4. At about 16 seconds, both baskets show "READY  A". Press capital A twice to serve them.
+5. Table A shows "All together! $10 + $20 tip", and your takings in the top right corner are $30.
 
-## The week
-On Wednesday there are four tables and six dishes, the doors are open for three minutes, and a party orders two to four different dishes.
-
-| Day | What's different | Five stars |
-|-|-|-|
-| Monday | Tables A and B only. Doors open for 90 seconds. Orders are two different dishes, from 1 to 3. | $270 |
-| Tuesday | Tables A to C. Doors open for two minutes. Orders are two or three different dishes, from 1 to 5. | $450 |
-| Wednesday | Nothing. | $600 |
-| Thursday | The wok gives 150 units instead of 100. | $840 |
-| Friday | Every third party is in a hurry. It keeps only the two lowest-numbered dishes of its order, walks out after 45 seconds, and its full tip is four times its bill. | $600 |
-| Saturday | Every order is two baskets of one dish and one of another. A party waits for the doubled dish until it has both. | $480 |
-
-One to four stars take 1/6, 2/5, 3/5 and 4/5 of the day's figure. Monday is always open, and two stars open the next day for good.
-
-On the week page, ↑ ↓ or k j choose a day, Enter shows its rules, and Enter again opens the doors. From the rules, the pause or the results, w goes back to the week, and an unfinished shift counts for nothing. From the results, n plays a new rush of the same day, and r the same rush.
-
-**Saving.** Each day's best is saved as its shift ends, in `~/.steamer-tower.json`, or in the file that `--save` names. A missing file is a new week, and several games may use one file at once. If the file can't be read as a save, or its folder is missing or isn't a folder, the game names it, changes nothing and exits with 1. Any other trouble, such as a full disk, a read-only folder or a link that leads into a missing one, may show only when a save is tried. If saving fails, the results and the week page say "Not saved" until a save works, and that one includes what was missed. Quitting then tries once more. If that fails too, the game names the file on standard error and says that progress wasn't saved, and q exits with 1. Ctrl-C always exits with 130.
-
-**Practice,** with `--day` or `--seed`, has no week page and never reads or writes a save. So `--save` with either is refused.
+Table B is waiting by now, so carry on, or press q twice to quit.
 
 ## How to play
+The tower is on the left of the screen, and the tables are on the right. The marker ▶ shows the height at which you're working.
+
 | Key | What it does |
 |-|-|
 | ↑ ↓, or k j | Moves the marker ▶, and sets back anything that's lifted |
@@ -42,16 +31,57 @@ On the week page, ↑ ↓ or k j choose a day, Enter shows its rules, and Enter 
 | Backspace | Cancels keys that were typed ahead |
 | p, q or Esc | Pauses and shows the rules. Then q quits, and w goes back to the week |
 
-- **Steam.** The wok gives 100 units each tenth of a second, except on Thursday. Each basket takes a share of what reaches it, from 8% for a rice roll to 33% for lotus rice, and twice that when it's stone cold. The gauge on the left shows where it goes.
-- **Lifting** takes 0.2 seconds, and 0.2 more for each basket. Lifted baskets get no steam and cool, and have to warm up again before they go on cooking. A cold basket says "cold", in the tower or on the counter.
-- **Serving.** A finished dish that you slip out goes to the table that has waited longest for it. Any other basket goes to the counter, which holds one. A dish that's soggy from staying in too long, or has gone cold, sells at half price.
+- **Steam.** The wok gives 100 units each tenth of a second, except on Thursday. Each basket takes a share of what reaches it, from 8% for a rice roll to 33% for lotus rice, and twice that when it's stone cold. The gauge on the left shows where the steam goes.
+- **Lifting.** A lift takes 0.2 seconds, and 0.2 more for each basket. Lifted baskets get no steam and cool, and have to warm up again before they go on cooking. A cold basket says "cold", in the tower or on the counter.
+- **Serving.** A finished dish that you slip out goes to the table that has waited longest for it. Any other basket goes to the counter, which holds one. A dish that's soggy from staying in too long, or has gone cold, sells at half price. A party that isn't in a hurry walks out after 75 seconds.
+- **Tips.** A table whose dishes all come within 5 seconds of each other tips twice its bill, and that falls to nothing at 12 seconds. A party that's served any soggy or cold dish leaves no tip, though it waits for the rest and pays its bill. What counts is the dish as it's served, so a cold one that has warmed up again is fine.
+- **Planning.** Beside each basket are its countdown and the table that it should go to. The menu shows how long each dish would take at the marker. Pick heights that make a table's countdowns match. A "!", beside the basket and in its table's order, means that at this pace the party will walk out first. The mark goes if you speed the basket up enough.
 - **The counter.** A good dish on the counter goes by itself to the table that has waited longest for it, as soon as there is one. One that would be served soggy or cold stays there until you press c or x.
-- **A table's key** serves one dish, as if you had moved the marker there in no time and pressed Enter. Of the baskets that would go to its table, it takes the highest that's neither soggy nor cold, and only if there's none, the highest of the rest. It judges them as it picks, so one may still turn soggy during the lift. It passes over a dish that another table has waited longer for, until that table has been served. If it finds nothing to take, it changes nothing, and says which table to serve first, or else "Nothing to serve". If the party walks out during the lift, it says "Nothing to serve", and the basket stays in with the section up.
-- **Tips.** A table whose dishes all come within 5 seconds of each other tips twice its bill, and that falls to nothing at 12 seconds. A party that's served any soggy or cold dish leaves no tip, though it waits for the rest and pays its bill. What counts is the dish as it's served, so a cold one that has warmed up again is fine. A party that isn't in a hurry walks out after 75 seconds. Your score is the sales and the tips.
-- **Planning.** Beside each basket are its countdown and the table that it should go to. The menu shows how long each dish would take at the marker. Pick heights that make a table's countdowns match. A "!", beside the basket and in its table's order, means that it's late: at this pace the party will walk out first. The mark goes if you speed it up enough.
+
+**A table's key** serves one dish, as if you had moved the marker there in no time and pressed Enter. Of the baskets that would go to its table, it takes the highest that's neither soggy nor cold. If there's no such basket, it takes the highest of the rest. It judges them as it picks, so one may still turn soggy during the lift.
+
+The key passes over a dish that another table has waited longer for, until that table has been served. If it finds nothing to take, it changes nothing, and says which table to serve first, or else "Nothing to serve". If the party walks out during the lift, it says "Nothing to serve", and the basket stays in with the section up.
+
+## The week
+Run `tmp/main` with no options to play the week, from Monday to Saturday. Wednesday is the usual rush: there are four tables and six dishes, the doors are open for three minutes, and a party orders two to four different dishes.
+
+| Day | What's different | Five stars |
+|-|-|-|
+| Monday | Only tables A and B are laid, and the doors are open for 90 seconds. Orders are two different dishes, from 1 to 3. | $270 |
+| Tuesday | Tables A to C are laid, and the doors are open for two minutes. Orders are two or three different dishes, from 1 to 5. | $450 |
+| Wednesday | Nothing is different. | $600 |
+| Thursday | The wok gives 150 units instead of 100. | $840 |
+| Friday | Every third party is in a hurry. It keeps only the two lowest-numbered dishes of its order, walks out after 45 seconds, and its full tip is four times its bill. | $600 |
+| Saturday | Every order is two baskets of one dish and one of another. A party waits for the doubled dish until it has both. | $480 |
+
+One to four stars take 1/6, 2/5, 3/5 and 4/5 of the day's figure. Monday is always open, and two stars open the next day for good.
+
+On the week page, ↑ ↓ or k j choose a day, Enter shows its rules, and Enter again opens the doors. From the rules, the pause or the results, w goes back to the week, and an unfinished shift counts for nothing. From the results, n plays a new rush of the same day, and r plays the same rush again.
+
+## Practice
+With `--day` you can practice any day, even a locked one. With `--seed` you get the same parties and orders each time.
+
+    tmp/main --day friday           # a new rush on Friday
+    tmp/main --day friday --seed 7  # Friday's rush number 7
+    tmp/main --seed 7               # Wednesday's rush number 7
+
+Practice has no week page, and never reads or writes a save. So the game refuses `--save` with either option.
+
+## Saving
+Each day's best is saved as its shift ends, in `~/.steamer-tower.json`. To use another file, run `tmp/main --save FILE`. A missing file is a new week, and several games may use one file at once.
+
+The game checks the save as it starts. If the file can't be read as a save, or its folder is missing or isn't a folder, the game names the file, changes nothing and exits with 1. Any other trouble, such as a full disk, a read-only folder or a link that leads into a missing folder, may show only when a save is tried.
+
+If saving fails, you can play on. The results and the week page say "Not saved" until a save works, and that save includes what was missed.
+
+If you quit before then, the game tries once more. If that fails too, it names the file on standard error and says that progress wasn't saved, and q exits with 1. Ctrl-C always exits with 130.
 
 ## What's proved
-These hold on every day. A tick is a tenth of a second, and a command is one key's work in the kitchen.
+The main rules of the kitchen are proved. No steam appears or vanishes, and lifted baskets keep their order. A dish goes to the party that has waited longest for it, and the same dishes in the same state never earn a smaller tip for coming closer together. While a game runs, no best falls and no open day locks.
+
+The proofs don't cover the keyboard, the screen, or reading and writing the save, which are only tested. Nor do they rule out a crash.
+
+The lists below say just what's proved, on every day, and where the proofs stop. A tick is a tenth of a second, and a command is one key's work in the kitchen.
 
 **Steam**
 - The day's steam enters the stack in each tick, and equals the heat that its baskets gain plus the steam that escapes. Each tick adds just those amounts to the shift's totals.
@@ -90,23 +120,29 @@ These hold on every day. A tick is a tenth of a second, and a command is one key
 - They don't rule out a crash. Arithmetic and list indexes that aren't proved safe are checked as the game runs.
 
 ## What's only tested
-- **Against a plain model** of the rules, src/model.tests, after every command and tick of whole shifts on every day: keys that are typed ahead or canceled, the marker, the numbers for cooking, lifting and tips, the line for tables, who's in a hurry, prices and the score.
-- **By examples and generated inputs:** each key on each screen, the stars and the figures in the results, the parties that a seed gives, the command line, what happens to a damaged save or a missing folder, that practice leaves the save alone, the countdowns, the marks for late and cold baskets, the warning of no tip, what a table's key says when it serves nothing, and the rest of the screen's text. Colors aren't tested.
-- **Against the arrows and Enter,** whenever the cook is free in whole shifts on every day: that a table's key serves at the same moment and for the same money, and leaves the tower the same.
-- **Against figures recorded before there were days:** that the scripted cooks play and score on Wednesday as they did in the one shift.
-- **On a simulated disk:** that a shift is saved as it ends and can be loaded again, games that save at once, each way of quitting after a failed save, and a kill, a power cut or a failing disk at each step of a save.
+- **A plain model** of the rules, in src/model.tests, is compared with the game after every command and tick of whole shifts on every day. That checks keys that are typed ahead or canceled, the marker, the numbers for cooking, lifting and tips, the line for tables, who's in a hurry, prices and the score.
+- **Examples and generated inputs** check each key on each screen, the stars and the figures in the results, the parties that a seed gives and the command line. They check what happens to a damaged save or a missing folder, and that practice leaves the save alone. They also check the countdowns, the marks for late and cold baskets, the warning of no tip, what a table's key says when it serves nothing, and the rest of the screen's text. Colors aren't tested.
+- **A table's key** is compared with the arrows and Enter, whenever the cook is free in whole shifts on every day. It has to serve at the same moment and for the same money, and leave the tower the same.
+- **Recorded figures** check what three scripted cooks take on eight of Wednesday's rushes, and when they finish.
+- **A simulated disk** checks that a shift is saved as it ends and can be loaded again. It also tries games that save at once, each way of quitting after a failed save, and a kill, a power cut or a failing disk at each step of a save.
 
-The balance is tested only by a few scripted cooks. test/balance.stet plays Wednesday's seeds 1 to 40 at 0.4 seconds a key, serving at once or holding dishes for their table, with limits of 4 to 16 baskets. No cook who always uses the top earns five stars more than 4 times. The best who chooses heights earns them at least 12 times, and averages at least 10% more than any who always uses the top or the bottom. The top can still earn five stars on a lucky rush, such as seed 5, or with faster keys. The cooks serve with the arrows and Enter. With the tables' keys, the top earns five stars more often (see REVIEWS.md).
+The balance is tested only by a few scripted cooks. In test/balance.stet they play Wednesday's seeds 1 to 40 at 0.4 seconds a key, serving at once or holding dishes for their table, with limits of 4 to 16 baskets. No cook who always uses the top earns five stars more than 4 times. The best who chooses heights earns them at least 12 times, and averages at least 10% more than any who always uses the top or the bottom. The top can still earn five stars on a lucky rush, such as seed 5, or with faster keys.
 
-slow/week_balance.stet plays the same seeds on every day. The best cook who chooses heights earns five stars at least 3 times on each, and from Tuesday on averages more than any who always uses the top. It takes over a minute, so the ordinary tests play a sample. Run it with `stet run slow/week_balance.stet`.
+Those cooks serve with the arrows and Enter. In trials with the tables' keys, a cook who always used the top earned five stars on 7 or 8 of Wednesday's 40 seeds. No test checks this.
+
+In slow/week_balance.stet the cooks play the same seeds on every day. The best who chooses heights earns five stars at least 3 times on each, and from Tuesday on averages more than any who always uses the top. It takes over a minute, so the ordinary tests play a sample. Run it with `stet run slow/week_balance.stet`.
 
 ## The code
 | In src/ | What it has |
 |-|-|
 | basket, steam, tower | The menu, how steam is shared, and lifting |
-| dining, kitchen, shift | Tables and tips, the player's commands, and the rush |
-| day, week, save | How the days differ, the player's bests, and the file that keeps them |
+| dining, kitchen, table_key, shift | Tables and tips, the player's commands, a table's key, and the rush |
+| day, week | How the days differ, and the player's bests |
+| save, saving | The file that keeps the bests, and when it's loaded and saved |
 | forecast | The countdowns |
 | app, view, main | The phases of the program, its keys and the terminal |
+| status_line | The messages under the menu, and which of them wins |
 | shift_view, tower_view, dining_view, pages, paint | Drawing |
 | cooks | Scripted cooks for the balance tests |
+
+A module's tests are beside it, in a .tests file of the same name, and tips, counter and balance have the tests of those subjects. The helpers that tests share are in player, layout, samples, random_cook and finished_shifts. Run them all with `stet test --scripts`, and check the proofs with `stet prove`.
